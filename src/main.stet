@@ -1,0 +1,49 @@
+// where-time-went FOLDER BEFORE AFTER
+//
+// Loads two Python profiles, and prints an account of the difference between them.
+import cli
+import grants
+import io
+import system
+import ./loader { Pstats }
+import ./profile { Profile }
+
+// Compares two Python profiles, and shows which functions account for a slowdown.
+data Options {
+  folder: cli.File,  // the folder that holds the profiles
+  before: Text,      // the earlier profile's name in that folder
+  after: Text,       // the later profile's name
+}
+
+Options is cli.Cli { folder as "FOLDER", before as "BEFORE", after as "AFTER" }
+
+type Failure { exit_code: u8, message: Text }
+
+fn load(folder: grants.Readable, folder_name: Str, name: Str) -> Profile {
+  Profile.from_records(Pstats.load(folder, name)) catch e {
+    reason = match e {
+      loader.Unreadable(unreadable) => copy unreadable.reason
+      profile.Damage(damage) => "{damage.message}"
+    }
+
+    fail Failure { exit_code: 1, message: "can't use {name} in {folder_name}: {reason}" }
+  }
+}
+
+fn run(options: Options) {
+  folder = grants.readable(options.folder.path())
+  before = load(folder, options.folder.text(), options.before)
+  after = load(folder, options.folder.text(), options.after)
+  io.write_stdout("{before.total} ns -> {after.total} ns\n") catch e {
+    fail Failure { exit_code: 3, message: "the report is incomplete: {e}" }
+  }
+}
+
+fn main() -> u8 {
+  options = cli.read<Options>("where-time-went") catch e { return cli.report(e) }
+  run(options) catch failure {
+    return io.report(failure.exit_code, "where-time-went: {system.unquoted_line(failure.message)}")
+  }
+
+  0
+}

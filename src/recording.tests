@@ -1,0 +1,84 @@
+// Makes profiles for tests from a list of stacks, the way that cProfile would have recorded them.
+import ./loader { Site }
+import ./profile { Caller, Function, Profile, Times }
+
+pub const ms = 1_000_000
+
+// A name is "f", "f:12" or "lib.py:f:12". The file is job.py and the line is 1 unless it says.
+pub fn site(text: Str) -> Site {
+  match text.split(':').list() {
+    [name] => Site { file: "job.py", line: 1, name }
+    [name, line] => Site { file: "job.py", line: number(line), name }
+    [file, name, line] => Site { file, line: number(line), name }
+    else => panic("bad name in a test")
+  }
+}
+
+fn number(digits: Str) -> Int { digits.to_int() else panic("bad number in a test") }
+
+// The innermost function was called `calls` times from the rest of the stack, and those calls spent
+// `own` nanoseconds in it.
+pub data Stack { sites: List<Site>, calls: Int, own: Int }
+
+// Each line is a stack, a count and milliseconds. "main parse 3 20" says that main called parse 3
+// times, for 20 ms in all. A function that no line ends with is given one call, which took no time.
+pub fn run_of(lines: [Str]) -> Profile {
+  record(lines.map(line => {
+    words = line.words().list()
+    Stack {
+      sites: words[..words.size - 2].map(site),
+      calls: number(words[words.size - 2]),
+      own: number(words[words.size - 1]) * ms,
+    }
+  }))
+}
+
+pub fn record(stacks: [Stack]) -> Profile {
+  var frames = Map<List<Site>, (Int, Int)>()
+  for stack in stacks {
+    edit frame = frames.get_or_insert(stack.sites, (0, 0))
+    frame = (frame.0 + stack.calls, frame.1 + stack.own)
+  }
+
+  for stack in stacks {
+    for depth in 1..stack.sites.size { _ = frames.get_or_insert(copy stack.sites[..depth], (1, 0)) }
+  }
+
+  all = frames.map((sites, frame) => Stack { sites, calls: frame.0, own: frame.1 })
+  sites = Set.of(all.flat_map(stack => copy stack.sites)).keys()
+  Profile.of(sites.map(callee => {
+    (calls, times) = measure(all, [callee])
+    var callers = List<Caller>()
+    for position, caller in sites {
+      (edge_calls, edge_times) = measure(all, [caller, callee])
+      if edge_calls > 0 {
+        callers.push(Caller { position, calls: edge_calls, times: edge_times })
+      }
+    }
+
+    Function { site: callee, calls, times, callers }
+  })) catch _ {
+    panic("a test's profile is too large")
+  }
+}
+
+// Measures a function, or a caller and its callee. A stack counts once, however often they're on
+// it.
+fn measure(stacks: [Stack], chain: [Site]) -> (Int, Times) {
+  var calls = 0, own = 0, cumulative = 0
+  for stack in stacks {
+    if stack.sites.last_items(chain.size) == chain {
+      calls += stack.calls
+      own += stack.own
+    }
+
+    for start in 0..stack.sites.size {
+      if stack.sites[start..].first_items(chain.size) == chain {
+        cumulative += stack.own
+        break
+      }
+    }
+  }
+
+  (calls, Times { own, cumulative })
+}

@@ -1,0 +1,43 @@
+#!/usr/bin/env python3
+"""What pstats can load is accepted, and anything else is refused with a message."""
+import os
+import profile
+
+from harness import expect_in, record, report, run, save
+
+JOB = "def main():\n    clock[0] += 1500\n"
+record("good.prof", JOB)
+record("older.prof", JOB, profiler=profile.Profile)
+record("odd name.prof", JOB, file="caf\udce9\x1b[2J.py")
+for name in ["good.prof", "older.prof", "odd name.prof"]:
+    expect_in(report("good.prof", name), "1500000000 ns -> 1500000000 ns")
+
+
+def expect_refused(name, reason):
+    result = run(".", name, name)
+    assert (result.returncode, result.stdout) == (1, ""), result
+    assert result.stderr == f"where-time-went: can't use {name} in .: {reason}\n", result
+
+
+NOT_A_PROFILE = "it isn't a Python profile, or it's empty or damaged"
+expect_refused("missing.prof", "no such file or directory")
+for contents in [b"", b"some text\n", open("good.prof", "rb").read()[:-5]]:
+    with open("bad.prof", "wb") as file:
+        file.write(contents)
+    expect_refused("bad.prof", NOT_A_PROFILE)
+
+F = ("job.py", 1, "f")
+for stats, reason in [
+    ({}, NOT_A_PROFILE),
+    ([1, 2], NOT_A_PROFILE),
+    ({F: (1, 1, 1.0, "1", {})}, NOT_A_PROFILE),
+    ({F: (1, 1 << 70, 1.0, 1.0, {})}, NOT_A_PROFILE),
+    ({F: (1, 1, 1.0, 1.0, {F: (1, 1)})}, NOT_A_PROFILE),
+    ({F: (1, 1, float("nan"), 1.0, {})}, "a time in it is negative, too large or not a number"),
+    ({F: (1, 1, 1.0, 1.0, {("job.py", 9, "g"): 1})}, "it names a caller that it has no record of"),
+]:
+    save("bad.prof", stats)
+    expect_refused("bad.prof", reason)
+
+os.mkdir("folder")
+expect_refused("folder", "is a directory")
