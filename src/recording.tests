@@ -82,3 +82,21 @@ fn measure(stacks: [Stack], chain: [Site]) -> (Int, Times) {
 
   (calls, Times { own, cumulative })
 }
+
+// Generated runs draw on few functions, so that they often recurse and share names.
+pub type Name = parse | walk | emit
+pub data Frame { name: Name, is_namesake: Bool }
+pub data Sample { frames: List<Frame>, extra_calls: u8, own: u32 }
+
+fn frame_site(frame: Frame) -> Site {
+  line = 10 + 20 * Int(frame.name) + (if frame.is_namesake { 10 } else { 0 })
+  Site { file: "job.py", line, name: frame.name.name }
+}
+
+pub fn sampled(samples: [Sample]) -> Profile {
+  record(samples.map(sample => Stack {
+    sites: [site("main")] + sample.frames.first_items(6).map(frame_site),
+    calls: 1 + Int(sample.extra_calls),
+    own: sample.own,
+  }))
+}

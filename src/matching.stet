@@ -1,0 +1,177 @@
+// Decides which function in one run is which in the other. A profile only knows a function by its
+// file, line and bare name. Lines shift whenever a file is edited, so functions are matched by file
+// and name, and it takes more evidence to tell apart namesakes, such as two classes' `__init__`.
+import ./profile { Function, Profile }
+
+// Why a match may be wrong.
+pub table Doubt | explanation: Str {
+  unnamed       | "it has no name of its own, and its line changed"
+  other_callers | "its line and all of its callers changed"
+  namesakes     | "others in its file have this name, so it was paired by its calls, order and time"
+  pooled        | "these functions share a name and can't be told apart, so they're compared as one"
+  unpaired      | "the other run has functions of this name in this file, and it may be one of them"
+}
+
+// Positions in each run's profile. There's usually one on each side. A side is empty if the
+// function only ran in the other, and has several if they were pooled.
+pub data Match { before: List<Size>, after: List<Size>, doubt: Doubt? }
+
+// Lines are left out, so that these stay the same when code moves.
+data Neighbors { callers: List<Text>, callees: List<Text> }
+
+data Candidate { position: Size, line: Int, own: Int, neighbors: Neighbors }
+
+// Functions that might be each other.
+data Family { before: List<Candidate> = [], after: List<Candidate> = [] }
+
+// Every function of either run is in exactly one of the matches.
+pub fn match_runs(before: Profile, after: Profile) -> List<Match> {
+  var families = Map<(Text, Text), Family>()
+  for candidate in candidates(before.functions) {
+    site = before.functions[candidate.position].site
+    families.get_or_insert((site.file, stable_name(site.name)), Family {}).before.push(candidate)
+  }
+
+  for candidate in candidates(after.functions) {
+    site = after.functions[candidate.position].site
+    families.get_or_insert((site.file, stable_name(site.name)), Family {}).after.push(candidate)
+  }
+
+  var matches = List<Match>()
+  for (_, name), family in families { matches.append(match_family(name, family)) }
+  matches
+}
+
+// Some built-ins are named with an address that's different in each run, as in
+// `<built-in method __new__ of type object at 0x7f3a5c>`.
+pub fn stable_name(name: Str) -> Text {
+  (start, some(_)) = name.cut_text(" at 0x") else return name
+  "{start}>"
+}
+
+fn candidates(functions: [Function]) -> List<Candidate> {
+  names = functions.map(function => stable_name(function.site.name))
+  var callees = List.filled(functions.size, List<Text>())
+  for position, function in functions {
+    for caller in function.callers { callees[caller.position].push(names[position]) }
+  }
+
+  List.filled_by(functions.size, position => {
+    function = functions[position]
+    callers = function.callers.map(caller => copy names[caller.position])
+    neighbors = Neighbors { callers: distinct(callers), callees: distinct(callees[position]) }
+    Candidate { position, line: function.site.line, own: function.times.own, neighbors }
+  })
+}
+
+fn distinct(names: [Text]) -> List<Text> { Set.of(names).keys().sorted() }
+
+fn match_family(name: Str, family: Family) -> List<Match> {
+  // A function that's alone with its name is matched, wherever in the file it is.
+  claim if family.before.size == 1 and family.after.size == 1 {
+    result.size == 1
+      and result[0].before == [family.before[0].position]
+      and result[0].after == [family.after[0].position]
+  }
+
+  // Nothing is flatly called new if the earlier run had that name in that file.
+  claim if family.before.size > 0 {
+    every found in result { found.before.size > 0 or found.doubt is not none }
+  }
+
+  if family.before.is_empty() or family.after.is_empty() { return each_alone(family, none) }
+  if family.before.size == 1 and family.after.size == 1 {
+    before = family.before[0]
+    after = family.after[0]
+    return [pair(before, after, doubt_about_move(name, before, after))]
+  }
+
+  match_namesakes(family)
+}
+
+fn doubt_about_move(name: Str, before: Candidate, after: Candidate) -> Doubt? {
+  // A module's line is where its first statement is, in some versions of Python.
+  if before.line == after.line or name == "<module>" { return none }
+  if name.starts_with("<") { return :unnamed }
+
+  // It could be a method of another class, which only ran this time.
+  callers = Set.of(before.neighbors.callers)
+  is_called_alike = before.neighbors.callers == after.neighbors.callers
+    or after.neighbors.callers.any(caller => callers.has(caller))
+  if is_called_alike { none } else { :other_callers }
+}
+
+// Pairs off those that have the same neighbors, and then the rest. If the rest aren't as many on
+// each side, any pairing could leave out one that only moved and blame it as new, so they're
+// pooled.
+fn match_namesakes(family: Family) -> List<Match> {
+  claim every found in result { found.before.size > 0 or found.doubt is not none }
+
+  var pairs = List<(Candidate, Candidate)>(), rest = Family {}
+  for _, alike in by_neighbors(family) {
+    if alike.before.size == alike.after.size {
+      pairs.append(pair_off(alike))
+    } else {
+      rest.before.extend(alike.before)
+      rest.after.extend(alike.after)
+    }
+  }
+
+  if rest.before.size == rest.after.size {
+    pairs.append(pair_off(rest))
+    rest = Family {}
+  }
+
+  // Built-ins all have the line 0, so there a line that stayed the same shows nothing.
+  is_settled = pairs.all(((before, after)) => before.line == after.line and before.line != 0)
+  doubt: Doubt? = if is_settled { none } else { :namesakes }
+  paired = pairs.map(((before, after)) => pair(before, after, doubt))
+  if rest.before.is_empty() or rest.after.is_empty() { return paired + each_alone(rest, :unpaired) }
+  paired + [Match { before: positions(rest.before), after: positions(rest.after), doubt: :pooled }]
+}
+
+fn by_neighbors(family: Family) -> Map<Neighbors, Family> {
+  var parts = Map<Neighbors, Family>()
+  for member in family.before {
+    parts.get_or_insert(member.neighbors, Family {}).before.push(member)
+  }
+
+  for member in family.after {
+    parts.get_or_insert(member.neighbors, Family {}).after.push(member)
+  }
+
+  parts
+}
+
+// Edits mostly keep a file's functions in order. But if that would have them trading time with each
+// other, they've more likely traded places, and they're paired from the quickest to the slowest.
+fn pair_off(family: Family) -> List<(Candidate, Candidate)> {
+  require family.before.size == family.after.size
+
+  in_order = pair_by(family, member => (member.line, member.own))
+  by_time = pair_by(family, member => (member.own, member.line))
+  if 2 * time_apart(by_time) < time_apart(in_order) { by_time } else { in_order }
+}
+
+fn pair_by(family: Family, key: fn(Candidate) -> (Int, Int)) -> List<(Candidate, Candidate)> {
+  before = family.before.sorted_by(key)
+  after = family.after.sorted_by(key)
+  List.filled_by(before.size, rank => (copy before[rank], copy after[rank]))
+}
+
+fn time_apart(pairs: [(Candidate, Candidate)]) -> Int {
+  pairs.sum(((before, after)) => (after.own - before.own).abs())
+}
+
+fn pair(before: Candidate, after: Candidate, doubt: Doubt?) -> Match {
+  Match { before: [before.position], after: [after.position], doubt }
+}
+
+fn each_alone(family: Family, doubt: Doubt?) -> List<Match> {
+  family.before.map(member => Match { before: [member.position], after: [], doubt })
+    + family.after.map(member => Match { before: [], after: [member.position], doubt })
+}
+
+fn positions(members: [Candidate]) -> List<Size> {
+  members.sorted_by(member => member.line).map(member => member.position)
+}

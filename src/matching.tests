@@ -1,0 +1,71 @@
+import ./recording { Sample, run_of, sampled }
+
+// Describes each match of a function that has this name, as in "10 -> 12 namesakes".
+fn matches_of(name: Str, before_lines: [Str], after_lines: [Str]) -> List<Text> {
+  before = run_of(before_lines)
+  after = run_of(after_lines)
+  match_runs(before, after)
+    .filter_map(found => {
+      before_sites = found.before.map(position => copy before.functions[position].site)
+      after_sites = found.after.map(position => copy after.functions[position].site)
+      if not (before_sites + after_sites)[0].name.starts_with(name) { return none }
+      from = before_sites.map(site => "{site.line}").join(",")
+      to = after_sites.map(site => "{site.line}").join(",")
+      doubt = found.doubt?.name else ""
+      "{"{from} -> {to} {doubt}".trim()}"
+    })
+    .sorted()
+}
+
+test "a function that moved is matched for certain" {
+  expect matches_of("f", ["main f:10 1 5"], ["main f:90 1 5"]) == ["10 -> 90"]
+}
+
+test "a function in only one run is left alone" {
+  expect matches_of("f", ["main f1:10 1 5"], ["main f2:10 1 5"]) == ["-> 10", "10 ->"]
+  expect matches_of("f", ["main f:10 1 5"], ["main f:10 1 5", "main lib.py:f:10 1 5"])
+    == ["-> 10", "10 -> 10"]
+}
+
+test "a lambda that moved, or a function that also changed callers, is uncertain" {
+  expect matches_of("<", ["main <lambda>:3 1 5"], ["main <lambda>:3 1 5"]) == ["3 -> 3"]
+  expect matches_of("<", ["main <lambda>:3 1 5"], ["main <lambda>:4 1 5"]) == ["3 -> 4 unnamed"]
+  expect matches_of("f", ["a f:3 1 5"], ["b f:4 1 5"]) == ["3 -> 4 other_callers"]
+}
+
+test "namesakes that kept their lines are certain" {
+  expect matches_of("f", ["m f:10 1 5", "m f:20 1 7"], ["m f:10 1 50", "m f:20 1 7"])
+    == ["10 -> 10", "20 -> 20"]
+}
+
+test "a namesake that moved onto another's line isn't taken for it" {
+  expect matches_of("f", ["m f:10 1 5", "m f:20 1 7"], ["m f:20 1 50", "m f:30 1 7"])
+    == ["10 -> 20 namesakes", "20 -> 30 namesakes"]
+}
+
+test "namesakes that traded places are told apart by their callers, or else their times" {
+  traded: List<Text> = ["10 -> 20 namesakes", "20 -> 10 namesakes"]
+  expect matches_of("f", ["a f:10 1 5", "b f:20 1 7"], ["a f:20 1 90", "b f:10 1 7"]) == traded
+  expect matches_of("f", ["m f:10 1 5", "m f:20 1 90"], ["m f:20 1 6", "m f:10 1 88"]) == traded
+}
+
+test "an extra namesake is uncertain, and is pooled if it could be any of them" {
+  expect matches_of("f", ["a f:10 1 5"], ["a f:20 1 5", "b f:10 1 7"])
+    == ["-> 10 unpaired", "10 -> 20 namesakes"]
+  expect matches_of("f", ["m f:10 1 5"], ["m f:20 1 5", "m f:10 1 7"]) == ["10 -> 10,20 pooled"]
+}
+
+expect stable_name("<built-in method __new__ of type object at 0x7f3a5c>")
+  == "<built-in method __new__ of type object>"
+
+expect stable_name("parse") == "parse"
+
+test "every function is in exactly one match" (earlier: List<Sample>, later: List<Sample>) {
+  before = sampled(earlier)
+  after = sampled(later)
+  matches = match_runs(before, after)
+  expect matches.flat_map(found => copy found.before).sorted()
+    == List.filled_by(before.functions.size, position => position)
+  expect matches.flat_map(found => copy found.after).sorted()
+    == List.filled_by(after.functions.size, position => position)
+}
