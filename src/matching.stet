@@ -1,12 +1,14 @@
 // Decides which function in one run is which in the other. A profile only knows a function by its
 // file, line and bare name. Lines shift whenever a file is edited, so functions are matched by file
 // and name, and it takes more evidence to tell apart namesakes, such as two classes' `__init__`.
+import ./moved_files
 import ./profile { Function, Profile }
 
 // Why a match may be wrong.
 pub table Doubt | explanation: Str {
   unnamed       | "it has no name of its own, and its line changed"
   other_callers | "its line and all of its callers changed"
+  other_path    | "its file has a different path in each run"
   namesakes     | "others in its file have this name, so it was paired by its calls, order and time"
   pooled        | "these functions share a name and can't be told apart, so they're compared as one"
   unpaired      | "the other run has functions of this name in this file, and it may be one of them"
@@ -32,14 +34,27 @@ pub fn match_runs(before: Profile, after: Profile) -> List<Match> {
     families.get_or_insert((site.file, stable_name(site.name)), Family {}).before.push(candidate)
   }
 
+  earlier_paths = moved_files.earlier_paths(files(before), files(after))
   for candidate in candidates(after.functions) {
     site = after.functions[candidate.position].site
-    families.get_or_insert((site.file, stable_name(site.name)), Family {}).after.push(candidate)
+    file = earlier_paths.get(site.file) else site.file
+    families.get_or_insert((file, stable_name(site.name)), Family {}).after.push(candidate)
   }
 
+  moved = Set.of(earlier_paths.values())
   var matches = List<Match>()
-  for (_, name), family in families { matches.append(match_family(name, family)) }
+  for (file, name), family in families {
+    for found in match_family(name, family) {
+      doubt: Doubt? = if moved.has(file) { found.doubt else :other_path } else { found.doubt }
+      matches.push(Match { ..found, doubt })
+    }
+  }
+
   matches
+}
+
+fn files(run: Profile) -> Set<Text> {
+  Set.of(run.functions.map(function => copy function.site.file))
 }
 
 // Some built-ins are named with an address that's different in each run, as in

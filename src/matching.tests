@@ -33,6 +33,10 @@ test "a lambda that moved, or a function that also changed callers, is uncertain
   expect matches_of("f", ["a f:3 1 5"], ["b f:4 1 5"]) == ["3 -> 4 other_callers"]
 }
 
+test "a function in another checkout is matched, but not for certain" {
+  expect matches_of("f", ["/41/a.py:f:3 1 5"], ["/42/a.py:f:3 1 5"]) == ["3 -> 3 other_path"]
+}
+
 test "namesakes that kept their lines are certain" {
   expect matches_of("f", ["m f:10 1 5", "m f:20 1 7"], ["m f:10 1 50", "m f:20 1 7"])
     == ["10 -> 10", "20 -> 20"]
