@@ -37,6 +37,6 @@ pub fn earlier_paths(before: Set<Text>, after: Set<Text>) -> Map<Text, Text> {
 // A profile may come from Windows.
 const separators = ascii_set(`/\`)
 
-pub fn parts(path: Str) -> List<Text> { path.split_in(separators).map(part => "{part}") }
+fn parts(path: Str) -> List<Text> { path.split_in(separators).map(part => "{part}") }
 
 fn ending(path: Str, depth: Size) -> List<Text> { copy parts(path).last_items(depth) }

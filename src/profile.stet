@@ -1,5 +1,6 @@
 // One run's profile, with its numbers checked. Times are whole nanoseconds from here on, so that
 // sums are exact.
+import graph
 import ./loader { CallerRecord, FunctionRecord, Seconds, Site }
 
 // All the times in a profile, and all its counts, have to add up to no more than this, so that sums
@@ -62,6 +63,15 @@ pub fn Profile.of(take functions: List<Function>) -> Profile {
   recorded = functions.sum(function => function.times.own)
   total = max(recorded, outermost_time(functions))
   Profile { functions, recorded, total }
+}
+
+// Divides the functions into sets that can reach each other by calls. Most are alone in theirs.
+pub fn Profile.cycles(self) -> graph.Components {
+  callers = graph.Graph.of(@functions, (edges, function) => {
+    for caller in function.callers { edges.add(caller.position) }
+  })
+
+  callers.strongly_connected_components()
 }
 
 fn add_up(edit sum: Amount, amount: Amount) {

@@ -93,10 +93,12 @@ fn frame_site(frame: Frame) -> Site {
   Site { file: "job.py", line, name: frame.name.name }
 }
 
-pub fn sampled(samples: [Sample]) -> Profile {
-  record(samples.map(sample => Stack {
+pub fn stack_of(sample: Sample) -> Stack {
+  Stack {
     sites: [site("main")] + sample.frames.first_items(6).map(frame_site),
     calls: 1 + Int(sample.extra_calls),
     own: sample.own,
-  }))
+  }
 }
+
+pub fn sampled(samples: [Sample]) -> Profile { record(samples.map(stack_of)) }

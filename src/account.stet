@@ -1,0 +1,77 @@
+// Divides the difference between two runs into ranked slowdowns, ranked speedups and a remainder.
+import ./comparison { Comparison }
+import ./profile { Amount }
+
+// `added` is negative for a speedup.
+pub data Finding { group: Size, added: Int }
+
+pub data Account {
+  noise: Amount,
+  slowdowns: List<Finding>,
+  speedups: List<Finding>,
+
+  // These two are the unexplained remainder. Each is measured, and neither is just what's left
+  // over.
+  within_noise: Int,
+  unrecorded: Int,
+}
+
+// Half a percent of the longer run, and at least a millisecond.
+pub fn default_noise(compared: Comparison) -> Amount {
+  max(max(compared.before.profile.total, compared.after.profile.total) / 200, 1_000_000)
+}
+
+pub fn Account.new(compared: Comparison, noise: Amount) -> Account {
+  claim result.slowdowns.sum(finding => finding.added)
+      + result.speedups.sum(finding => finding.added)
+      + result.within_noise
+      + result.unrecorded
+    == compared.after.profile.total - compared.before.profile.total
+
+  // A group is only blamed for what its own time grew by, so one that only waited isn't blamed.
+  claim every finding in result.slowdowns {
+    finding.added > noise and finding.added == compared.changes[finding.group].added()
+  }
+
+  claim every finding in result.speedups {
+    finding.added < -noise and finding.added == compared.changes[finding.group].added()
+  }
+
+  // No slowdown above the noise can hide in the remainder.
+  claim every group, change in compared.changes {
+    if change.added() > noise { result.slowdowns.any(finding => finding.group == group) }
+  }
+
+  claim every rank in 1..result.slowdowns.size {
+    result.slowdowns[rank - 1].added >= result.slowdowns[rank].added
+  }
+
+  claim every rank in 1..result.speedups.size {
+    result.speedups[rank - 1].added <= result.speedups[rank].added
+  }
+
+  var slowdowns = List<Finding>(), speedups = List<Finding>(), within_noise = 0
+  for group, change in compared.changes {
+    invariant slowdowns.sum(finding => finding.added)
+        + speedups.sum(finding => finding.added)
+        + within_noise
+      == compared.changes[..group].sum(done => done.after.own)
+        - compared.changes[..group].sum(done => done.before.own)
+
+    added = change.added()
+    if added > noise {
+      slowdowns.push(Finding { group, added })
+    } else if added < -noise {
+      speedups.push(Finding { group, added })
+    } else {
+      within_noise += added
+    }
+  }
+
+  slowdowns.sort_by(finding => -finding.added)
+  speedups.sort_by(finding => finding.added)
+  before = compared.before.profile
+  after = compared.after.profile
+  unrecorded = (after.total - after.recorded) - (before.total - before.recorded)
+  Account { noise, slowdowns, speedups, within_noise, unrecorded }
+}
