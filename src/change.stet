@@ -1,7 +1,60 @@
-// How much a function, or a group of them, did in each run.
+// How much a function, or a group of them, did in each run, and why that changed.
+import ./profile { Amount }
 
-pub data Usage { calls: Int = 0, own: Int = 0 }
+pub data Usage { calls: Amount = 0, own: Amount = 0 }
 pub data Change { before: Usage, after: Usage }
 
 // Time spent waiting for other functions is left out, since it's counted as theirs.
 pub fn Change.added(self) -> Int { @after.own - @before.own }
+
+pub data Split { from_calls: Int, from_cost: Int }
+
+// Estimates how much of the added time came from the number of calls, and how much from their cost.
+// The calls that one run had over the other are priced at that run's average, so that neither part
+// can be larger than a run's time.
+pub fn Change.split(self) -> Split {
+  claim result.from_calls + result.from_cost == @after.own - @before.own
+  claim if @before.calls == @after.calls { result.from_calls == 0 }
+
+  from_calls = if @after.calls >= @before.calls {
+    time_beyond(@after, @before.calls)
+  } else {
+    -time_beyond(@before, @after.calls)
+  }
+
+  Split { from_calls, from_cost: @added() - from_calls }
+}
+
+fn time_beyond(usage: Usage, calls: Amount) -> Int {
+  require calls <= usage.calls
+
+  if calls == usage.calls { return 0 }
+  usage.own.mul_div(usage.calls - calls, usage.calls, :floor) else never
+}
+
+pub table Cause | of_slowdown: Str                             | of_speedup: Str {
+  calls         | "called more often"                          | "called less often"
+  cost          | "costs more per call"                        | "costs less per call"
+  both          | "called more often, and costs more per call" | "called less often, and costs less per call"
+}
+
+// Names the larger reason why `slow` took longer than `fast`, or both if each grew by over a
+// quarter.
+pub fn cause(fast: Usage, slow: Usage) -> Cause {
+  require slow.own > fast.own
+
+  // Neither reason is ever given unless it's true.
+  claim if result != :cost { slow.calls > fast.calls }
+  claim if result != :calls and fast.calls > 0 { slow.own * fast.calls > fast.own * slow.calls }
+
+  if slow.calls <= fast.calls { return :cost }
+
+  // These are the two costs per call, multiplied by both counts so that they're whole numbers.
+  slow_cost = i128(slow.own) * fast.calls
+  fast_cost = i128(fast.own) * slow.calls
+  if slow_cost <= fast_cost { return :calls }
+  if 4 * slow.calls > 5 * fast.calls and 4 * slow_cost > 5 * fast_cost { return :both }
+
+  parts = Change { before: fast, after: slow }.split()
+  if parts.from_calls >= parts.from_cost { :calls } else { :cost }
+}
