@@ -1,21 +1,32 @@
-// where-time-went FOLDER BEFORE AFTER
+// where-time-went FOLDER BEFORE AFTER [OPTIONS]
 //
 // Loads two Python profiles, and prints an account of the difference between them.
 import cli
 import grants
 import io
 import system
+import ./account { Account }
+import ./comparison { Comparison }
 import ./loader { Pstats }
 import ./profile { Profile }
+import ./report
 
 // Compares two Python profiles, and shows which functions account for a slowdown.
 data Options {
   folder: cli.File,  // the folder that holds the profiles
   before: Text,      // the earlier profile's name in that folder
   after: Text,       // the later profile's name
+  // leave changes up to this unexplained, as in 50ms (default: 0.5% of the longer run)
+  noise: Noise?,
+  top: Count = 5,  // how many slowdowns, speedups and members of a recursion to list
 }
 
-Options is cli.Cli { folder as "FOLDER", before as "BEFORE", after as "AFTER" }
+type Count = Size where it >= 1, "has to be at least 1"
+type Noise = Duration where 0 <= it.micros() <= profile.max_amount / 1000, "is negative or too long"
+
+Options is cli.Cli {
+  folder as "FOLDER", before as "BEFORE", after as "AFTER", noise as "--noise TIME"
+}
 
 type Failure { exit_code: u8, message: Text }
 
@@ -34,7 +45,15 @@ fn run(options: Options) {
   folder = grants.readable(options.folder.path())
   before = load(folder, options.folder.text(), options.before)
   after = load(folder, options.folder.text(), options.after)
-  io.write_stdout("{before.total} ns -> {after.total} ns\n") catch e {
+  compared = Comparison(before, after)
+  noise = if options.noise is some(time) {
+    time.micros() * 1000
+  } else {
+    account.default_noise(compared)
+  }
+
+  text = report.render(compared, Account(compared, noise), report.Detail { top: options.top })
+  io.write_stdout(text) catch e {
     fail Failure { exit_code: 3, message: "the report is incomplete: {e}" }
   }
 }

@@ -26,7 +26,8 @@ test "a profile with impossible numbers is refused" {
   ]
 }
 
-test "both profiles have to be named" {
-  Env.arguments = ["profiles", "a.prof"]
+test "a wrong command line is refused" {
+  arguments = each("dir a", "dir a b --top 0", "dir a b --noise=-1ms", "dir a b --noise 5")
+  Env.arguments = arguments.words().map(word => "{word}")
   expect main() == 2
 }

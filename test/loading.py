@@ -10,7 +10,7 @@ record("good.prof", JOB)
 record("older.prof", JOB, profiler=profile.Profile)
 record("odd name.prof", JOB, file="caf\udce9\x1b[2J.py")
 for name in ["good.prof", "older.prof", "odd name.prof"]:
-    expect_in(report("good.prof", name), "1500000000 ns -> 1500000000 ns")
+    expect_in(report("good.prof", name), "1.500 s before 1.500 s after +0.000 s difference")
 
 
 def expect_refused(name, reason):

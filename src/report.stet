@@ -1,0 +1,182 @@
+// Lays out an account as text: a column of times, with what each is for beside it.
+import printf
+import ./account { Account, Finding }
+import ./change { Change, Usage, cause }
+import ./comparison { Comparison, Member }
+import ./labels
+import ./units { Unit }
+
+// How many findings of each kind to describe, and how many members of a recursion.
+pub data Detail { top: Size }
+
+data Row { figure: Text = "", text: Text = "" }
+
+type Page { compared: read Comparison, detail: Detail, unit: Unit, rows: List<Row> = [] }
+
+pub fn render(compared: Comparison, account: Account, detail: Detail) -> Text {
+  before = compared.before.profile.total
+  after = compared.after.profile.total
+  unit = Unit.suiting(max(before, after))
+  var page = Page { compared, detail, unit }
+  page.add(unit.time(before), "before")
+  page.add(unit.time(after), "after")
+  difference = unit.ticks(after) - unit.ticks(before)
+  page.add(unit.signed(difference), "difference{percentage(before, after)}")
+
+  slowdowns = page.add_findings("Slowdowns", account.slowdowns)
+  speedups = page.add_findings("Speedups", account.speedups)
+  page.add_summary(account, difference, slowdowns, speedups)
+  page.text()
+}
+
+fn percentage(before: Int, after: Int) -> Text {
+  if before == 0 { return "" }
+  percent = 100.0 * F64(after - before) / F64(before)
+  " ({if after < before { "-" } else { "+" }}{percent.abs().to_fixed(1)}%)"
+}
+
+// Returns the sum of the figures that it printed, in ticks.
+fn Page.add_findings(edit self, title: Str, findings: [Finding]) -> Int {
+  if findings.is_empty() { return 0 }
+
+  @add_heading(title)
+  shown = findings.first_items(@detail.top)
+  var printed = 0
+  for rank, finding in shown {
+    if rank > 0 { @add("", "") }
+    printed += @add_amount(finding.added, "{rank + 1}. {labels.of_group(@compared, finding.group)}")
+    @describe(finding)
+  }
+
+  rest = findings[shown.size..]
+  if not rest.is_empty() {
+    @add("", "")
+    printed += @add_amount(
+      rest.sum(finding => finding.added),
+      "{rest.size.with_commas()} more (see --top)",
+    )
+  }
+
+  printed
+}
+
+fn Page.describe(edit self, finding: Finding) {
+  members = labels.ranked_members(@compared, finding.group)
+  change = @compared.changes[finding.group]
+  if members is [member] {
+    @note(reason(member))
+    @describe_numbers(change)
+    @describe_doubt(member, "")
+    return
+  }
+
+  @note(reason_in_both_runs(change))
+  @describe_numbers(change)
+  @describe_members(members)
+}
+
+fn Page.describe_numbers(edit self, change: Change) {
+  before = change.before
+  after = change.after
+  @note(
+    "calls {before.calls.with_commas()} -> {after.calls.with_commas()}, "
+      + "own time per call {cost(before)} -> {cost(after)}"
+  )
+  if before.calls > 0 and after.calls > 0 and before.calls != after.calls {
+    parts = change.split()
+    @note(
+      "estimated: {@unit.difference(parts.from_calls)} from the number of calls, "
+        + "{@unit.difference(parts.from_cost)} from their cost"
+    )
+  }
+}
+
+fn cost(usage: Usage) -> Text {
+  if usage.calls == 0 { "none" } else { units.time(usage.own / usage.calls) }
+}
+
+fn Page.describe_members(edit self, members: [Member]) {
+  @note("in the recursion:")
+  largest = members.sorted_by(member => -member.change.added().abs())
+  shown = largest.first_items(@detail.top)
+  for member in shown {
+    label = labels.of_member(@compared, member)
+    @note("  {@unit.difference(member.change.added())}  {label}: {reason(member)}")
+    @describe_doubt(member, "    ")
+  }
+
+  rest = largest[shown.size..]
+  if not rest.is_empty() {
+    added = rest.sum(member => member.change.added())
+    @note("  {@unit.difference(added)}  {rest.size.with_commas()} more")
+  }
+}
+
+fn Page.describe_doubt(edit self, member: Member, indent: Str) {
+  if member.found.doubt is some(doubt) { @note("{indent}uncertain: {doubt.explanation}") }
+}
+
+fn reason(member: Member) -> Str {
+  is_certain = member.found.doubt is none
+  if member.found.before.is_empty() {
+    return if is_certain { "new: it didn't run before" } else { "only found in the later run" }
+  }
+
+  if member.found.after.is_empty() {
+    return if is_certain { "gone: it no longer runs" } else { "only found in the earlier run" }
+  }
+
+  reason_in_both_runs(member.change)
+}
+
+fn reason_in_both_runs(change: Change) -> Str {
+  if change.added() > 0 { return cause(change.before, change.after).of_slowdown }
+  if change.added() < 0 { return cause(change.after, change.before).of_speedup }
+  "took the same time"
+}
+
+// The figures are in ticks. Whatever rounding them did has a line of its own, so that they add up
+// exactly as they're printed.
+fn Page.add_summary(edit self, account: Account, difference: Int, slowdowns: Int, speedups: Int) {
+  @add_heading("Account")
+  @add(@unit.signed(slowdowns), account.slowdowns.size.with_noun("slowdown"))
+  @add(@unit.signed(speedups), account.speedups.size.with_noun("speedup"))
+  var printed = slowdowns + speedups
+  printed += @add_amount(
+    account.within_noise,
+    "unexplained: changes within the noise threshold of {units.time(account.noise)} each",
+  )
+  if @unit.ticks(account.unrecorded) != 0 {
+    printed += @add_amount(
+      account.unrecorded,
+      "unexplained: time that the profiles give to no function",
+    )
+  }
+
+  if printed != difference { @add(@unit.signed(difference - printed), "rounding") }
+  @add(@unit.signed(difference), "in all")
+}
+
+// Returns the figure that it printed, in ticks.
+fn Page.add_amount(edit self, nanoseconds: Int, text: Str) -> Int {
+  ticks = @unit.ticks(nanoseconds)
+  @add(@unit.signed(ticks), text)
+  ticks
+}
+
+fn Page.add_heading(edit self, title: Str) {
+  @add("", "")
+  @add("", title.upper_ascii())
+}
+
+fn Page.note(edit self, text: Str) { @add("", "   {text}") }
+
+// Names come from the profiles, so they could hold anything.
+fn Page.add(edit self, figure: Str, text: Str) {
+  @rows.push(Row { figure, text: printf.replace_control_chars(text) })
+}
+
+fn Page.text(self) -> Text {
+  width = @rows.map(row => row.figure.size).max() else 0
+  @rows.map(row => "{"{row.figure.pad_start(width)}  {row.text}".trim_end()}\n").join("")
+}

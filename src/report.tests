@@ -1,0 +1,107 @@
+import ./recording { Sample, ms, run_of, sampled }
+
+fn report_of(before: [Str], after: [Str], top: Size = 5) -> Text {
+  compared = Comparison(run_of(before), run_of(after))
+  render(compared, Account(compared, 10 * ms), Detail { top })
+}
+
+test "a whole report" {
+  report = report_of(
+    ["main 1 100", "main split:10 100 1000", "main fetch:20 10 1000", "main save:30 1 500"],
+    ["main 1 105", "main split:14 100 4000", "main fetch:24 30 3300", "main log:40 2 50"],
+  )
+  expect report == """
+     2.600 s  before
+     7.455 s  after
+    +4.855 s  difference (+186.7%)
+
+              SLOWDOWNS
+    +3.000 s  1. split (job.py:14, was line 10)
+                 costs more per call
+                 calls 100 -> 100, own time per call 10.000 ms -> 40.000 ms
+
+    +2.300 s  2. fetch (job.py:24, was line 20)
+                 called more often
+                 calls 10 -> 30, own time per call 100.000 ms -> 110.000 ms
+                 estimated: +2.200 s from the number of calls, +0.100 s from their cost
+
+    +0.050 s  3. log (job.py:40)
+                 new: it didn't run before
+                 calls 0 -> 2, own time per call none -> 25.000 ms
+
+              SPEEDUPS
+    -0.500 s  1. save (job.py:30)
+                 gone: it no longer runs
+                 calls 1 -> 0, own time per call 500.000 ms -> none
+
+              ACCOUNT
+    +5.350 s  3 slowdowns
+    -0.500 s  1 speedup
+    +0.005 s  unexplained: changes within the noise threshold of 10.000 ms each
+    +4.855 s  in all
+
+    """
+}
+
+test "a recursion is one finding, which is named after its culprit" {
+  report = report_of(
+    ["main even odd even 9 1000", "main even odd 9 1000"],
+    ["main even odd even 9 1020", "main even odd 9 3000"],
+    top: 1,
+  )
+  expect report.contains("+2.020 s  1. odd (job.py:1) and 1 other in a recursion\n")
+  expect report.contains("+2.000 s  odd (job.py:1): costs more per call\n")
+  expect report.contains("+0.020 s  1 more\n")
+}
+
+test "an uncertain match is marked, and is never called new" {
+  report = report_of(["a f:10 1 1000"], ["a f:20 1 2000", "b f:10 1 500"])
+  expect report.contains("1. f (job.py:20, was line 10) [uncertain match]\n")
+  expect report.contains("2. f (job.py:10) [uncertain match]\n")
+  expect report.contains("uncertain: the other run has functions of this name")
+  expect not report.contains("new")
+}
+
+test "a recursion is marked if any of its members is uncertain" {
+  report = report_of(["f <lambda>:3 f 1 1000"], ["f <lambda>:4 f 1 2000"])
+  expect report.contains("and 1 other in a recursion [has uncertain matches]\n")
+}
+
+test "a name can't drive the terminal" {
+  expect not report_of(["f 1 0"], ["\u{1b}[2J 1 100"]).has(0x1b)
+}
+
+// Reads the figures down the left of a section, in ticks.
+fn figures(report: Str, title: Str) -> List<Int> {
+  var found = List<Int>(), section = ""
+  for line in report.lines() {
+    if line.trim() is "SLOWDOWNS" | "SPEEDUPS" | "ACCOUNT" { section = line.trim() }
+
+    // Notes are indented past the whole column, and so past "before" on the first line.
+    column = report.find_bytes("before") else panic("it's on the first line")
+    if section == title and line.first_bytes(column).words().first() is some(figure) {
+      found.push(figure.replace(".", "").replace(",", "").to_int() else panic("not a figure"))
+    }
+  }
+
+  found
+}
+
+test "the figures add up as they're printed" (
+  earlier: List<Sample>,
+  later: List<Sample>,
+  noise: u16,
+  top: u8,
+) {
+  compared = Comparison(sampled(earlier), sampled(later))
+  report = render(compared, Account(compared, noise), Detail { top: 1 + top % 4 })
+  totals = figures(report, "")
+  summary = figures(report, "ACCOUNT")
+  expect totals[2] == totals[1] - totals[0]
+  expect summary[0] == figures(report, "SLOWDOWNS").sum()
+  expect summary[1] == figures(report, "SPEEDUPS").sum()
+  expect summary[..summary.size - 1].sum() == totals[2] and summary.last() == totals[2]
+
+  // At most 14 figures were rounded, by half a tick each.
+  if report.contains("rounding") { expect summary[summary.size - 2].abs() <= 7 }
+}
