@@ -18,7 +18,8 @@ data Options {
   after: Text,       // the later profile's name
   // leave changes up to this unexplained, as in 50ms (default: 0.5% of the longer run)
   noise: Noise?,
-  top: Count = 5,  // how many slowdowns, speedups and members of a recursion to list
+  top: Count = 5,    // how many slowdowns, speedups and members of a recursion to list
+  depth: Count = 5,  // how many levels of callers to show
 }
 
 type Count = Size where it >= 1, "has to be at least 1"
@@ -52,7 +53,11 @@ fn run(options: Options) {
     account.default_noise(compared)
   }
 
-  text = report.render(compared, Account(compared, noise), report.Detail { top: options.top })
+  text = report.render(compared, Account(compared, noise), report.Detail {
+    top: options.top,
+    depth: options.depth,
+  })
+
   io.write_stdout(text) catch e {
     fail Failure { exit_code: 3, message: "the report is incomplete: {e}" }
   }

@@ -4,20 +4,30 @@ import ./account { Account, Finding }
 import ./change { Change, Usage, cause }
 import ./comparison { Comparison, Member }
 import ./labels
+import ./tracing { CallGraph }
+import ./trail { Callers }
 import ./units { Unit }
 
-// How many findings of each kind to describe, and how many members of a recursion.
-pub data Detail { top: Size }
+pub data Detail {
+  top: Size,    // How many findings of each kind to describe, and how many members of a recursion.
+  depth: Size,  // How many levels of callers to show.
+}
 
 data Row { figure: Text = "", text: Text = "" }
 
-type Page { compared: read Comparison, detail: Detail, unit: Unit, rows: List<Row> = [] }
+type Page {
+  compared: read Comparison,
+  call_graph: CallGraph,
+  detail: Detail,
+  unit: Unit,
+  rows: List<Row> = [],
+}
 
 pub fn render(compared: Comparison, account: Account, detail: Detail) -> Text {
   before = compared.before.profile.total
   after = compared.after.profile.total
   unit = Unit.suiting(max(before, after))
-  var page = Page { compared, detail, unit }
+  var page = Page { compared, call_graph: CallGraph(compared), detail, unit }
   page.add(unit.time(before), "before")
   page.add(unit.time(after), "after")
   difference = unit.ticks(after) - unit.ticks(before)
@@ -46,6 +56,7 @@ fn Page.add_findings(edit self, title: Str, findings: [Finding]) -> Int {
     if rank > 0 { @add("", "") }
     printed += @add_amount(finding.added, "{rank + 1}. {labels.of_group(@compared, finding.group)}")
     @describe(finding)
+    if finding.added > 0 { @describe_callers(finding.group) }
   }
 
   rest = findings[shown.size..]
@@ -78,10 +89,7 @@ fn Page.describe(edit self, finding: Finding) {
 fn Page.describe_numbers(edit self, change: Change) {
   before = change.before
   after = change.after
-  @note(
-    "calls {before.calls.with_commas()} -> {after.calls.with_commas()}, "
-      + "own time per call {cost(before)} -> {cost(after)}"
-  )
+  @note("{calls(change)}, own time per call {cost(before)} -> {cost(after)}")
   if before.calls > 0 and after.calls > 0 and before.calls != after.calls {
     parts = change.split()
     @note(
@@ -114,6 +122,45 @@ fn Page.describe_members(edit self, members: [Member]) {
 
 fn Page.describe_doubt(edit self, member: Member, indent: Str) {
   if member.found.doubt is some(doubt) { @note("{indent}uncertain: {doubt.explanation}") }
+}
+
+fn Page.describe_callers(edit self, culprit: Size) {
+  steps = trail.follow(@compared, @call_graph, culprit, @detail.depth)
+  if steps.is_empty() { return }
+
+  @note("called from:")
+  for step in steps {
+    figure = @unit.difference(step.added)
+    estimate = if step.is_estimated { " [estimated]" } else { "" }
+    more = if step.is_cut_off { " ..." } else { "" }
+    @note("{"  ".repeat(step.depth + 1)}{figure}  {@callers_label(step.callers)}{estimate}{more}")
+  }
+}
+
+// A caller's own count of calls shows how far up the extra calls began.
+fn Page.callers_label(self, callers: Callers) -> Text {
+  match callers {
+    :others(count) => count.with_noun("other caller")
+    :one(:top_level) => "outside the profile"
+    :one(:member(id)) => {
+      members = @compared.members[id.group]
+      member = members[id.index]
+      var label = labels.of_member(@compared, member)
+      if members.size > 1 {
+        label.add(", in a recursion of {members.size.with_commas()}")
+      }
+
+      if member.change.before.calls != member.change.after.calls {
+        label.add(", {calls(member.change)}")
+      }
+
+      label
+    }
+  }
+}
+
+fn calls(change: Change) -> Text {
+  "calls {change.before.calls.with_commas()} -> {change.after.calls.with_commas()}"
 }
 
 fn reason(member: Member) -> Str {

@@ -2,7 +2,7 @@ import ./recording { Sample, ms, run_of, sampled }
 
 fn report_of(before: [Str], after: [Str], top: Size = 5) -> Text {
   compared = Comparison(run_of(before), run_of(after))
-  render(compared, Account(compared, 10 * ms), Detail { top })
+  render(compared, Account(compared, 10 * ms), Detail { top, depth: 2 })
 }
 
 test "a whole report" {
@@ -19,15 +19,21 @@ test "a whole report" {
     +3.000 s  1. split (job.py:14, was line 10)
                  costs more per call
                  calls 100 -> 100, own time per call 10.000 ms -> 40.000 ms
+                 called from:
+                   +3.000 s  main (job.py:1)
 
     +2.300 s  2. fetch (job.py:24, was line 20)
                  called more often
                  calls 10 -> 30, own time per call 100.000 ms -> 110.000 ms
                  estimated: +2.200 s from the number of calls, +0.100 s from their cost
+                 called from:
+                   +2.300 s  main (job.py:1)
 
     +0.050 s  3. log (job.py:40)
                  new: it didn't run before
                  calls 0 -> 2, own time per call none -> 25.000 ms
+                 called from:
+                   +0.050 s  main (job.py:1)
 
               SPEEDUPS
     -0.500 s  1. save (job.py:30)
@@ -67,6 +73,15 @@ test "a recursion is marked if any of its members is uncertain" {
   expect report.contains("and 1 other in a recursion [has uncertain matches]\n")
 }
 
+test "an estimated share is labeled, and a measured one isn't" {
+  report = report_of(
+    ["main a load f 1 1000", "main b load f 1 1000"],
+    ["main a load f 1 1000", "main b load 4 0", "main b load f 4 4000"],
+  )
+  expect report.contains("  +3.000 s  load (job.py:1), calls 2 -> 5\n")
+  expect report.contains("    +3.000 s  b (job.py:1) [estimated] ...\n")
+}
+
 test "a name can't drive the terminal" {
   expect not report_of(["f 1 0"], ["\u{1b}[2J 1 100"]).has(0x1b)
 }
@@ -94,7 +109,7 @@ test "the figures add up as they're printed" (
   top: u8,
 ) {
   compared = Comparison(sampled(earlier), sampled(later))
-  report = render(compared, Account(compared, noise), Detail { top: 1 + top % 4 })
+  report = render(compared, Account(compared, noise), Detail { top: 1 + top % 4, depth: 9 })
   totals = figures(report, "")
   summary = figures(report, "ACCOUNT")
   expect totals[2] == totals[1] - totals[0]
