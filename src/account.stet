@@ -16,9 +16,8 @@ pub data Account {
   unrecorded: Int,
 }
 
-// Half a percent of the longer run, and at least a millisecond.
 pub fn default_noise(compared: Comparison) -> Amount {
-  max(max(compared.before.profile.total, compared.after.profile.total) / 200, 1_000_000)
+  profile.negligible_time(max(compared.before.profile.total, compared.after.profile.total))
 }
 
 pub fn Account.new(compared: Comparison, noise: Amount) -> Account {

@@ -31,6 +31,8 @@ pub fn ranked_members(compared: Comparison, group: Size) -> List<Member> {
   compared.members[group].sorted_by(member => -direction * member.change.added())
 }
 
+pub fn of_site(site: Site) -> Text { of_sites([site], "") }
+
 fn sites(run: Profile, positions: [Size]) -> List<Site> {
   positions.map(position => copy run.functions[position].site)
 }

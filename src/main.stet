@@ -18,7 +18,7 @@ data Options {
   after: Text,       // the later profile's name
   // leave changes up to this unexplained, as in 50ms (default: 0.5% of the longer run)
   noise: Noise?,
-  top: Count = 5,    // how many slowdowns, speedups and members of a recursion to list
+  top: Count = 5,    // how many entries to show in each list
   depth: Count = 5,  // how many levels of callers to show
 }
 

@@ -74,6 +74,9 @@ pub fn Profile.cycles(self) -> graph.Components {
   callers.strongly_connected_components()
 }
 
+// Half a percent of a run, and at least a millisecond.
+pub fn negligible_time(total: Amount) -> Amount { max(total / 200, 1_000_000) }
+
 fn add_up(edit sum: Amount, amount: Amount) {
   sum = Amount.of(sum + amount) else fail Damage.too_large
 }

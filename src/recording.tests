@@ -88,7 +88,7 @@ pub type Name = parse | walk | emit
 pub data Frame { name: Name, is_namesake: Bool }
 pub data Sample { frames: List<Frame>, extra_calls: u8, own: u32 }
 
-fn frame_site(frame: Frame) -> Site {
+pub fn frame_site(frame: Frame) -> Site {
   line = 10 + 20 * Int(frame.name) + (if frame.is_namesake { 10 } else { 0 })
   Site { file: "job.py", line, name: frame.name.name }
 }

@@ -1,15 +1,17 @@
 // Lays out an account as text: a column of times, with what each is for beside it.
 import printf
 import ./account { Account, Finding }
+import ./audit { Gap }
 import ./change { Change, Usage, cause }
 import ./comparison { Comparison, Member }
 import ./labels
+import ./profile { Profile }
 import ./tracing { CallGraph }
 import ./trail { Callers }
 import ./units { Unit }
 
 pub data Detail {
-  top: Size,    // How many findings of each kind to describe, and how many members of a recursion.
+  top: Size,    // How many entries to show in a list of findings, a recursion's members or flaws.
   depth: Size,  // How many levels of callers to show.
 }
 
@@ -36,6 +38,9 @@ pub fn render(compared: Comparison, account: Account, detail: Detail) -> Text {
   slowdowns = page.add_findings("Slowdowns", account.slowdowns)
   speedups = page.add_findings("Speedups", account.speedups)
   page.add_summary(account, difference, slowdowns, speedups)
+  page.add_heading("Checks")
+  page.add_checks("before", compared.before.profile)
+  page.add_checks("after", compared.after.profile)
   page.text()
 }
 
@@ -202,6 +207,33 @@ fn Page.add_summary(edit self, account: Account, difference: Int, slowdowns: Int
 
   if printed != difference { @add(@unit.signed(difference - printed), "rounding") }
   @add(@unit.signed(difference), "in all")
+}
+
+fn Page.add_checks(edit self, title: Str, run: Profile) {
+  flaws = audit.flaws(run)
+  verdict = if flaws.is_empty() { "its times add up" } else { "WARNING: its times don't add up" }
+  @add("", "{title}: {verdict}")
+  shown = flaws.first_items(@detail.top)
+  for flaw in shown {
+    @note("{labels.of_site(run.functions[flaw.position].site)}: {gap_text(flaw.gap)}")
+  }
+
+  if flaws.size > shown.size {
+    @note("{(flaws.size - shown.size).with_commas()} more (see --top)")
+  }
+
+  if run.functions.size > 1 and not profile.has_caller_records(run.functions) {
+    @note("it records no callers, so it shows no recursions or callers' shares")
+  }
+}
+
+fn gap_text(gap: Gap) -> Text {
+  match gap {
+    :extra_calls(count) => "its callers made {count.with_noun("call")} more than it got"
+    :callers_disagree(time) => "its own time is {units.time(time)} off from its callers' records"
+    :missing_time(time) => "{units.time(time)} of its time is in no function's record"
+    :excess_time(time) => "it took {units.time(time)} less than its parts add up to"
+  }
 }
 
 // Returns the figure that it printed, in ticks.

@@ -46,6 +46,10 @@ test "a whole report" {
     +0.005 s  unexplained: changes within the noise threshold of 10.000 ms each
     +4.855 s  in all
 
+              CHECKS
+              before: its times add up
+              after: its times add up
+
     """
 }
 
@@ -119,4 +123,43 @@ test "the figures add up as they're printed" (
 
   // At most 14 figures were rounded, by half a tick each.
   if report.contains("rounding") { expect summary[summary.size - 2].abs() <= 7 }
+}
+
+// Any numbers at all, on few enough functions that they meet.
+data Scribble {
+  frame: recording.Frame,
+  calls: u8,
+  own: u8,
+  cumulative: u8,
+  callers: List<(u8, u8, (u8, u8)?)>,
+}
+
+fn scribbled(scribbles: [Scribble], scale: Int) -> Profile {
+  Profile.of(scribbles.map(scribble => profile.Function {
+    site: recording.frame_site(scribble.frame),
+    calls: scribble.calls * scale,
+    times: profile.Times { own: scribble.own * scale, cumulative: scribble.cumulative * scale },
+    callers: scribble.callers.map(((position, calls, times)) => profile.Caller {
+      position: position % scribbles.size,
+      calls: calls * scale,
+      times: times.map(((own, cumulative)) => profile.Times {
+        own: own * scale,
+        cumulative: cumulative * scale,
+      }),
+    }),
+  }))
+}
+
+test "profiles that make no sense still get a report that adds up" (
+  earlier: List<Scribble>,
+  later: List<Scribble>,
+  is_huge: Bool,
+) {
+  scale = if is_huge { profile.max_amount / 1000 } else { ms }
+  compared = Comparison(scribbled(earlier, scale), scribbled(later, scale)) catch :too_large {
+    return
+  }
+
+  summary = figures(render(compared, Account(compared, 0), Detail { top: 9, depth: 9 }), "ACCOUNT")
+  expect summary[..summary.size - 1].sum() == summary[summary.size - 1]
 }
