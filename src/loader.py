@@ -4,6 +4,7 @@ from __future__ import annotations
 import io
 import os
 import pstats
+import types
 
 from stet import CallerRecord, FunctionRecord, Seconds, Site, Unreadable
 
@@ -23,6 +24,8 @@ def load(folder: str, name: str) -> list[FunctionRecord]:
 
 def function_record(key, entry, positions) -> FunctionRecord:
     file, line, name = key
+    if isinstance(name, types.CodeType):
+        name = name.co_name  # `python -m profile` names its outermost entry by the script's code.
     _primitive_calls, calls, own, cumulative, callers = entry
     return FunctionRecord(
         Site(text(file), integer(line), text(name)),

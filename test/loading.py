@@ -2,6 +2,8 @@
 """What pstats can load is accepted, and anything else is refused with a message."""
 import os
 import profile
+import subprocess
+import sys
 
 from harness import expect_in, record, report, run, save
 
@@ -11,6 +13,12 @@ record("older.prof", JOB, profiler=profile.Profile)
 record("odd name.prof", JOB, file="caf\udce9\x1b[2J.py")
 for name in ["good.prof", "older.prof", "odd name.prof"]:
     expect_in(report("good.prof", name), "1.500 s before 1.500 s after +0.000 s difference")
+
+with open("job.py", "w") as file:
+    file.write("import json\njson.dumps([1])\n")
+for module in ["cProfile", "profile"]:
+    subprocess.run([sys.executable, "-m", module, "-o", "script.prof", "job.py"], check=True)
+    expect_in(report("script.prof", "script.prof"), "difference (+0.0%)", "0 slowdowns")
 
 
 def expect_refused(name, reason):
