@@ -15,7 +15,8 @@ pub fn of_member(compared: Comparison, member: Member) -> Text {
 
 // A recursion is named after the member that changed most in the direction that the group did.
 pub fn of_group(compared: Comparison, group: Size) -> Text {
-  members = ranked_members(compared, group)
+  direction = if compared.changes[group].added() < 0 { -1 } else { 1 }
+  members = compared.members[group].sorted_by(member => -direction * member.change.added())
   first = of_member(compared, members[0])
   if members.size == 1 { return first }
 
@@ -24,11 +25,6 @@ pub fn of_group(compared: Comparison, group: Size) -> Text {
   has_guess = others.any(member => member.found.doubt is not none)
   mark = if has_guess { " [has uncertain matches]" } else { "" }
   "{first} and {others.size.with_noun("other")} in a recursion{mark}"
-}
-
-pub fn ranked_members(compared: Comparison, group: Size) -> List<Member> {
-  direction = if compared.changes[group].added() < 0 { -1 } else { 1 }
-  compared.members[group].sorted_by(member => -direction * member.change.added())
 }
 
 pub fn of_site(site: Site) -> Text { of_sites([site], "") }

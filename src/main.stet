@@ -22,7 +22,7 @@ data Options {
   depth: Count = 5,  // how many levels of callers to show
 }
 
-type Count = Size where it >= 1, "has to be at least 1"
+type Count = Size where it >= 1
 type Noise = Duration where 0 <= it.micros() <= profile.max_amount / 1000, "is negative or too long"
 
 Options is cli.Cli {

@@ -76,57 +76,50 @@ fn Page.add_findings(edit self, title: Str, findings: [Finding]) -> Int {
   printed
 }
 
+// Reasons are given for each member of a recursion and not for the whole, whose average call would
+// seem to cost more whenever a costly member was called more often.
 fn Page.describe(edit self, finding: Finding) {
-  members = labels.ranked_members(@compared, finding.group)
-  change = @compared.changes[finding.group]
+  members = @compared.members[finding.group]
   if members is [member] {
     @note(reason(member))
-    @describe_numbers(change)
-    @describe_doubt(member, "")
+    @describe_member(member, "")
     return
   }
 
-  @note(reason_in_both_runs(change))
-  @describe_numbers(change)
-  @describe_members(members)
-}
-
-fn Page.describe_numbers(edit self, change: Change) {
-  before = change.before
-  after = change.after
-  @note("{calls(change)}, own time per call {cost(before)} -> {cost(after)}")
-  if before.calls > 0 and after.calls > 0 and before.calls != after.calls {
-    parts = change.split()
-    @note(
-      "estimated: {@unit.difference(parts.from_calls)} from the number of calls, "
-        + "{@unit.difference(parts.from_cost)} from their cost"
-    )
-  }
-}
-
-fn cost(usage: Usage) -> Text {
-  if usage.calls == 0 { "none" } else { units.time(usage.own / usage.calls) }
-}
-
-fn Page.describe_members(edit self, members: [Member]) {
   @note("in the recursion:")
-  largest = members.sorted_by(member => -member.change.added().abs())
-  shown = largest.first_items(@detail.top)
+  ranked = members.sorted_by(member => -member.change.added().abs())
+  smallest = ranked[0].change.added().abs() / trail.smallest_fraction
+  shown = ranked.first_items(@detail.top).filter(member => member.change.added().abs() >= smallest)
   for member in shown {
     label = labels.of_member(@compared, member)
     @note("  {@unit.difference(member.change.added())}  {label}: {reason(member)}")
-    @describe_doubt(member, "    ")
+    @describe_member(member, "    ")
   }
 
-  rest = largest[shown.size..]
+  rest = ranked[shown.size..]
   if not rest.is_empty() {
     added = rest.sum(member => member.change.added())
     @note("  {@unit.difference(added)}  {rest.size.with_commas()} more")
   }
 }
 
-fn Page.describe_doubt(edit self, member: Member, indent: Str) {
+fn Page.describe_member(edit self, member: Member, indent: Str) {
+  before = member.change.before
+  after = member.change.after
+  @note("{indent}{calls(member.change)}, own time per call {cost(before)} -> {cost(after)}")
+  if before.calls > 0 and after.calls > 0 and before.calls != after.calls {
+    parts = member.change.split()
+    @note(
+      "{indent}estimated: {@unit.difference(parts.from_calls)} from the number of calls, "
+        + "{@unit.difference(parts.from_cost)} from their cost"
+    )
+  }
+
   if member.found.doubt is some(doubt) { @note("{indent}uncertain: {doubt.explanation}") }
+}
+
+fn cost(usage: Usage) -> Text {
+  if usage.calls == 0 { "none" } else { units.time(usage.own / usage.calls) }
 }
 
 fn Page.describe_callers(edit self, culprit: Size) {
@@ -135,6 +128,7 @@ fn Page.describe_callers(edit self, culprit: Size) {
 
   @note("called from:")
   for step in steps {
+    if step.callers is :others(_) and @unit.ticks(step.added) == 0 { continue }
     figure = @unit.difference(step.added)
     estimate = if step.is_estimated { " [estimated]" } else { "" }
     more = if step.is_cut_off { " ..." } else { "" }
@@ -178,10 +172,7 @@ fn reason(member: Member) -> Str {
     return if is_certain { "gone: it no longer runs" } else { "only found in the earlier run" }
   }
 
-  reason_in_both_runs(member.change)
-}
-
-fn reason_in_both_runs(change: Change) -> Str {
+  change = member.change
   if change.added() > 0 { return cause(change.before, change.after).of_slowdown }
   if change.added() < 0 { return cause(change.after, change.before).of_speedup }
   "took the same time"

@@ -64,6 +64,15 @@ test "a recursion is one finding, which is named after its culprit" {
   expect report.contains("+0.020 s  1 more\n")
 }
 
+test "more calls to a recursion's costly member aren't taken for costlier calls" {
+  report = report_of(
+    ["main cheap costly cheap 999 1", "main cheap costly 1 1000"],
+    ["main cheap costly cheap 999 1", "main cheap costly 3 3000"],
+  )
+  expect report.contains("costly (job.py:1): called more often\n")
+  expect not report.contains("costs more")
+}
+
 test "an uncertain match is marked, and is never called new" {
   report = report_of(["a f:10 1 1000"], ["a f:20 1 2000", "b f:10 1 500"])
   expect report.contains("1. f (job.py:20, was line 10) [uncertain match]\n")
