@@ -1,0 +1,36 @@
+#!/usr/bin/env python3
+"""Profiles of 100,000 functions, in the shapes that would make a careless algorithm slow or deep."""
+from harness import expect_in, report, save
+
+COUNT = 100_000
+
+
+def chain(key, last_ms, is_ring=False):
+    """Each function spends a millisecond and calls the next, apart from the last."""
+    stats = {}
+    for n in range(COUNT):
+        own = (last_ms if n == COUNT - 1 else 1) / 1000
+        cumulative = (COUNT - 1 - n + last_ms) / 1000
+        callers = {key(n - 1): (1, 1, own, cumulative)} if n else {}
+        if is_ring and n == 0:
+            callers = {key(COUNT - 1): (1, 0, 0.0, 0.0)}
+        stats[key(n)] = (1, 2 if is_ring and n == 0 else 1, own, cumulative, callers)
+    return stats
+
+
+def check(before_key, after_key, culprit, is_ring=False):
+    save("before.prof", chain(before_key, 1, is_ring))
+    save("after.prof", chain(after_key, 20_001, is_ring))
+    output = report("before.prof", "after.prof")
+    expect_in(output, "100.000 s before 120.000 s after", f"+20.000 s 1. {culprit}", "after: its times add up")
+    assert len(output.splitlines()) < 30, output
+
+
+def named(n):
+    return ("job.py", n + 1, f"f{n}")
+
+
+check(named, named, "f99999 (job.py:100000) costs more")
+check(named, named, "f99999 (job.py:100000) and 99,999 others in a recursion", is_ring=True)
+check(lambda n: ("job.py", n + 1, "f"), lambda n: ("job.py", n + 2, "f"), "f (job.py:100001, was line 100000)")
+check(lambda n: (f"/41/{n}/a.py", 1, "f"), lambda n: (f"/42/{n}/a.py", 1, "f"), "f (/42/99999/a.py:1, was /41/")

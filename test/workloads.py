@@ -1,0 +1,89 @@
+#!/usr/bin/env python3
+"""Runs small workloads under the real cProfile, and checks what the report says about them."""
+import os
+import subprocess
+import sys
+
+from harness import expect_in, record, report
+
+
+def compare(before, after, *options):
+    record("before.prof", before)
+    record("after.prof", after)
+    return report("before.prof", "after.prof", *options)
+
+
+# One helper got slower, and its callers only waited.
+JOB = """
+def helper():
+    clock[0] += 10
+def load():
+    clock[0] += 500
+    for _ in range(100):
+        helper()
+def main():
+    load()
+"""
+expect_in(
+    compare(JOB, JOB.replace("+= 10", "+= 30")),
+    "+2.000 s 1. helper (job.py:2) costs more per call",
+    "called from: +2.000 s load (job.py:4) +2.000 s main (job.py:8) ACCOUNT +2.000 s 1 slowdown",
+    "before: its times add up after: its times add up",
+)
+expect_in(compare(JOB, JOB.replace("(100)", "(150)")), "+0.500 s 1. helper (job.py:2) called more often")
+expect_in(
+    compare(JOB, JOB.replace("(100)", "(150)"), "--noise", "500ms"),
+    "0 slowdowns",
+    "+0.500 s unexplained: changes within the noise threshold of 500.000 ms each",
+)
+
+# Code that only moved isn't blamed, even when one method lands on its namesake's line.
+QUICK = "class Quick:\n    def run(self):\n        clock[0] += 100\n"
+SLOW = "class Slow:\n    def run(self):\n        clock[0] += 2000\n"
+MAIN = "def main():\n    Quick().run()\n    Slow().run()\n"
+for moved in ["\n\n\n" + QUICK + SLOW + MAIN, SLOW + QUICK + MAIN]:
+    expect_in(compare(QUICK + SLOW + MAIN, moved), "0 slowdowns +0.000 s 0 speedups +0.000 s unexplained")
+expect_in(
+    compare(QUICK + SLOW + MAIN, "\n\n\n" + QUICK + SLOW.replace("2000", "3000") + MAIN),
+    "+1.000 s 1. run (job.py:8, was line 5) [uncertain match] costs more per call",
+)
+
+# A mutual recursion's time counts once.
+RECURSION = """
+def even(n):
+    clock[0] += 10
+    return n == 0 or odd(n - 1)
+def odd(n):
+    clock[0] += 20
+    return n != 0 and even(n - 1)
+def main():
+    even(99)
+"""
+expect_in(
+    compare(RECURSION, RECURSION.replace("+= 20", "+= 60")),
+    "1.500 s before 3.500 s after",
+    "+2.000 s 1. odd (job.py:5) and 1 other in a recursion",
+    "called from: +2.000 s main (job.py:8) ACCOUNT +2.000 s 1 slowdown",
+    "before: its times add up after: its times add up",
+)
+
+# cProfile keeps only one of two lambdas on a line. Half of their time is lost, but still counts.
+LAMBDAS = """
+def main():
+    a, b = lambda: clock.__setitem__(0, clock[0] + 1000), lambda: clock.__setitem__(0, 1000 + clock[0])
+    a()
+    b()
+"""
+expect_in(
+    compare(LAMBDAS, LAMBDAS.replace("1000", "4000")),
+    "+6.000 s difference",
+    "+3.000 s 1 slowdown",
+    "+3.000 s unexplained: time that the profiles give to no function +6.000 s in all",
+    "after: WARNING: its times don't add up",
+    "main (job.py:2): 4.000 s of its time is in no function's record",
+)
+
+# The samples run by the real clock, so only their counts are sure.
+samples = os.path.join(os.path.dirname(os.path.abspath(__file__)), "..", "samples", "record.py")
+subprocess.run([sys.executable, samples, "."], check=True)
+expect_in(report("yesterday.prof", "today.prof", "--noise", "0s"), "look_up_rate (job.py:20, was line 18)", "calls 200 -> 800")
