@@ -18,11 +18,10 @@ data Options {
   after: Text,       // the later profile's name
   // leave changes up to this unexplained, as in 50ms (default: 0.5% of the longer run)
   noise: Noise?,
-  top: Count = 5,    // how many entries to show in each list
-  depth: Count = 5,  // how many levels of callers to show
+  top: report.Limit = 5,    // how many entries to show in each list
+  depth: report.Limit = 5,  // how many levels of callers to show
 }
 
-type Count = Size where it >= 1
 type Noise = Duration where 0 <= it.micros() <= profile.max_amount / 1000, "is negative or too long"
 
 Options is cli.Cli {

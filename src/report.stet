@@ -10,9 +10,11 @@ import ./tracing { CallGraph }
 import ./trail { Callers }
 import ./units { Unit }
 
+pub type Limit = Int where it >= 1
+
 pub data Detail {
-  top: Size,    // How many entries to show in a list of findings, a recursion's members or flaws.
-  depth: Size,  // How many levels of callers to show.
+  top: Limit,    // How many entries to show in a list of findings, a recursion's members or flaws.
+  depth: Limit,  // How many levels of callers to show.
 }
 
 data Row { figure: Text = "", text: Text = "" }

@@ -1,6 +1,6 @@
 import ./recording { Sample, ms, run_of, sampled }
 
-fn report_of(before: [Str], after: [Str], top: Size = 5) -> Text {
+fn report_of(before: [Str], after: [Str], top: Limit = 5) -> Text {
   compared = Comparison(run_of(before), run_of(after))
   render(compared, Account(compared, 10 * ms), Detail { top, depth: 2 })
 }

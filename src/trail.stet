@@ -18,12 +18,7 @@ pub data Step {
   is_cut_off: Bool = false,  // It has callers of its own, beyond the depth that was asked for.
 }
 
-pub fn follow(
-  compared: Comparison,
-  calls: CallGraph,
-  culprit: Size,
-  max_depth: Size,
-) -> List<Step> {
+pub fn follow(compared: Comparison, calls: CallGraph, culprit: Size, max_depth: Int) -> List<Step> {
   smallest = compared.changes[culprit].added() / smallest_fraction
   var pending = steps_for(calls.direct_shares(compared, culprit), 0, smallest).reversed()
   var trail = List<Step>(), path: List<Size> = [culprit], on_path = Set.of(path)

@@ -1,7 +1,7 @@
 import ./recording { Sample, ms, run_of, sampled }
 
 // Describes the trail from f, with a dot for each level.
-fn trail_of(before: [Str], after: [Str], max_depth: Size = 9) -> List<Text> {
+fn trail_of(before: [Str], after: [Str], max_depth: Int = 9) -> List<Text> {
   compared = Comparison(run_of(before), run_of(after))
   functions = compared.after.profile.functions
   culprit = functions.find_where(function => function.site.name == "f") else panic("no f")
