@@ -36,9 +36,22 @@ pub fn Account.new(compared: Comparison, noise: Amount) -> Account {
     finding.added < -noise and finding.added == compared.changes[finding.group].added()
   }
 
-  // No slowdown above the noise can hide in the remainder.
+  // Nothing above the noise can hide in the remainder.
+  claim result.within_noise == compared.changes.sum(change => if -noise <= change.added() <= noise {
+    change.added()
+  } else {
+    0
+  })
+
+  claim result.unrecorded
+    == (compared.after.profile.total - compared.after.profile.recorded)
+      - (compared.before.profile.total - compared.before.profile.recorded)
   claim every group, change in compared.changes {
     if change.added() > noise { result.slowdowns.any(finding => finding.group == group) }
+  }
+
+  claim every group, change in compared.changes {
+    if change.added() < -noise { result.speedups.any(finding => finding.group == group) }
   }
 
   claim every rank in 1..result.slowdowns.size {
