@@ -5,8 +5,8 @@
   of its functions' own times, as pstats prints it, unless its outermost calls took longer than
   that. Then the longer time counts, and the gap is unexplained.
 - **What if the times don't add up?** Real profiles often don't, since cProfile keeps only one of
-  two functions that share a file, a line and a name. So that's a warning in the report. Only numbers
-  that can't be times or counts get a profile refused.
+  two functions that share a file, a line and a name. So that's a warning in the report. A profile is
+  only refused if it can't be read as one (see the last rule below).
 
 ## Rules that must always hold
 1. The slowdowns, the speedups and the unexplained remainder add up to the real difference.
@@ -17,3 +17,25 @@
 6. A function that's called just as often as before is never said to be called more, and one whose
    calls cost the same is never said to cost more.
 7. A damaged profile is refused or warned about, and never passed off as sound.
+
+## Other rules
+- A function that was renamed, or moved to another file, shows as one that's gone and one that's new.
+- A file that only one run has is matched with the other's whose path ends most like it, and all its
+  matches are uncertain. A tie matches nothing.
+- Namesakes in a file are paired by their callers and callees, then in order, or by their times if they
+  seem to have traded places. That's only certain if they all kept their lines. If they can't be paired
+  one for one, they're compared as one.
+- A lambda or a comprehension whose line changed is uncertain, and so is a function whose line and
+  callers all changed.
+- Functions that recurse in either run are a group in both. A group is ranked by its net change, so one
+  member's speedup can cancel another's slowdown.
+- A finding gives the larger reason for its change, or both if each is over a quarter higher in the
+  slower run. The calls that one run had over the other are priced at that run's average.
+- Only slowdowns are traced. Each fork shows up to three callers, and after the first, only those with
+  a twentieth of the slowdown.
+- The left column adds up exactly, with a line for rounding if it needs one. Indented figures are
+  rounded one by one.
+- A gap in a profile's times is let go up to 0.5% of that run, or 1 ms if that's more, whatever
+  `--noise` says.
+- A profile is refused if it's empty, has a negative time or count, names a caller that it has no record
+  of, or has times that add up to over 31 years.
