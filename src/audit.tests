@@ -1,14 +1,18 @@
 import ./recording { Sample, ms, run_of, sampled }
 
 // Audits a sound profile after one function's record was changed.
-fn gaps_after(name: Str, damage: fn(edit Function)) -> List<(Text, Gap)> {
-  var functions = copy run_of(["main 1 10", "main a b a 1 40", "main a b leaf 2 50"]).functions
+fn gaps_in(sound: Profile, name: Str, damage: fn(edit Function)) -> List<(Text, Gap)> {
+  var functions = copy sound.functions
   for edit function in functions {
     if function.site.name == name { damage(edit function) }
   }
 
   run = Profile.of(functions)
   flaws(run).map(flaw => (copy run.functions[flaw.position].site.name, flaw.gap))
+}
+
+fn gaps_after(name: Str, damage: fn(edit Function)) -> List<(Text, Gap)> {
+  gaps_in(run_of(["main 1 10", "main a b a 1 40", "main a b leaf 2 50"]), name, damage)
 }
 
 test "what cProfile would record has no flaws" (samples: List<Sample>) {
@@ -32,4 +36,28 @@ test "callers that disagree with a function's record are found" {
 
 test "a gap of a millisecond is let go" {
   expect gaps_after("main", main => { main.times.cumulative += ms }) == []
+}
+
+test "a gap is let go up to half a percent of the run, or a millisecond, and no further" {
+  (scale, limit) = each((1000, 500 * ms), (1, ms))
+  run = run_of(["main 1 {40 * scale}", "main a 1 {20 * scale}", "main a leaf 2 {40 * scale}"])
+  gap = each(limit, limit + 1)
+  count = if gap > limit { 1 } else { 0 }
+  expect gaps_in(run, "a", a => { a.times.cumulative += gap })
+    == List.filled(count, ("a", Gap.missing_time(gap)))
+  expect gaps_in(run, "a", a => { a.times.cumulative -= gap })
+    == List.filled(count, ("a", Gap.excess_time(gap)))
+  expect gaps_in(run, "leaf", leaf => { leaf.times.cumulative -= gap })
+    == List.filled(count, ("leaf", Gap.excess_time(gap)))
+
+  change = each(gap, -gap)
+  expect gaps_in(run, "a", a => {
+    a.callers[0].times = profile.Times { own: a.times.own + change, cumulative: a.times.cumulative }
+  }) == List.filled(count, ("a", Gap.callers_disagree(gap)))
+}
+
+test "the worst gap comes first" {
+  var functions = copy run_of(["main a 1 100", "main b 1 100", "main c 1 100"]).functions
+  for position, gap in [0, 20, 30, 10] { functions[position].times.cumulative -= gap * ms }
+  expect flaws(Profile.of(functions)).map(flaw => flaw.position) == [2, 1, 3]
 }

@@ -95,6 +95,58 @@ test "an estimated share is labeled, and a measured one isn't" {
   expect report.contains("    +3.000 s  b (job.py:1) [estimated] ...\n")
 }
 
+// Returns the lines under CHECKS, without their indents.
+fn checks_of(before: Profile, after: Profile, noise: profile.Amount = 0) -> List<Text> {
+  compared = Comparison(before, after)
+  report = render(compared, Account(compared, noise), Detail { top: 2, depth: 2 })
+  (_, some(checks)) = report.cut_text("CHECKS\n") else panic("every report has checks")
+  checks.lines().map(line => "{line.trim()}")
+}
+
+fn damaged(sound: Profile, damage: fn(edit [profile.Function])) -> Profile {
+  var functions = copy sound.functions
+  damage(edit functions)
+  Profile.of(functions)
+}
+
+test "each profile gets its own verdict, whatever the noise threshold" {
+  sound = run_of(["main 1 100", "main load 1 900"])
+  bad = damaged(sound, functions => { functions[0].times.cumulative += 50 * ms })
+  gap = "main (job.py:1): 50.000 ms of its time is in no function's record"
+  noise = each(0, 1000 * ms)
+  expect checks_of(bad, sound, noise)
+    == ["before: WARNING: its times don't add up", gap, "after: its times add up"]
+  expect checks_of(sound, bad, noise)
+    == ["before: its times add up", "after: WARNING: its times don't add up", gap]
+}
+
+test "each kind of gap is put in words, and those that don't fit are counted" {
+  sound = run_of(["main a 1 100", "main b 1 100", "main c 3 100"])
+  expect checks_of(sound, damaged(sound, functions => { functions[3].calls = 1 }))[2..]
+    == ["c (job.py:1): its callers made 2 calls more than it got"]
+
+  bad = damaged(sound, functions => {
+    functions[1].times.own -= 20 * ms
+    functions[2].times.cumulative -= 30 * ms
+    functions[3].calls = 1
+  })
+
+  expect checks_of(sound, bad)[2..] == [
+    "b (job.py:1): it took 30.000 ms less than its parts add up to",
+    "a (job.py:1): its own time is 20.000 ms off from its callers' records",
+    "1 more (see --top)",
+  ]
+}
+
+test "a profile without callers says what it can't show" {
+  sound = run_of(["main a 1 100"])
+  expect checks_of(damaged(sound, functions => { functions[1].callers.clear() }), sound) == [
+    "before: its times add up",
+    "it records no callers, so it shows no recursions or callers' shares",
+    "after: its times add up",
+  ]
+}
+
 test "a name can't drive the terminal" {
   expect not report_of(["f 1 0"], ["\u{1b}[2J 1 100"]).has(0x1b)
 }

@@ -83,6 +83,11 @@ expect_in(
     "main (job.py:2): 4.000 s of its time is in no function's record",
 )
 
+# The warning goes with the profile that lost the time, and not with the other.
+record("sound.prof", JOB)
+expect_in(report("after.prof", "sound.prof"), "before: WARNING: its times don't add up", "after: its times add up")
+expect_in(report("sound.prof", "after.prof"), "before: its times add up after: WARNING: its times don't add up")
+
 # The samples run by the real clock, so only their counts are sure.
 samples = os.path.join(os.path.dirname(os.path.abspath(__file__)), "..", "samples", "record.py")
 subprocess.run([sys.executable, samples, "."], check=True)
