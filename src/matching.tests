@@ -1,3 +1,4 @@
+import ./loader
 import ./recording { Sample, run_of, sampled }
 
 // Describes each match of a function that has this name, as in "10 -> 12 namesakes".
@@ -57,6 +58,35 @@ test "an extra namesake is uncertain, and is pooled if it could be any of them" 
   expect matches_of("f", ["a f:10 1 5"], ["a f:20 1 5", "b f:10 1 7"])
     == ["-> 10 unpaired", "10 -> 20 namesakes"]
   expect matches_of("f", ["m f:10 1 5"], ["m f:20 1 5", "m f:10 1 7"]) == ["10 -> 10,20 pooled"]
+}
+
+// A test's stacks are split at spaces, so this writes `@` for the " at 0x" in a built-in's name.
+fn with_addresses(lines: [Str]) -> Profile {
+  Profile.of(run_of(lines).functions.map(function => Function {
+    ..function,
+    site: loader.Site { ..function.site, name: function.site.name.replace("@", " at 0x") },
+  }))
+}
+
+test "a built-in is matched for certain, whichever run has an address in its name" {
+  (earlier, later) = each(("<new@1f>", "<new@2e>"), ("<new>", "<new@2e>"), ("<new@1f>", "<new>"))
+  expect match_runs(with_addresses(["~:{earlier}:0 1 5"]), with_addresses(["~:{later}:0 1 5"]))
+    == [Match { before: [0], after: [0], doubt: none }]
+}
+
+test "a function that moved is still certain if its caller's address changed" {
+  before = with_addresses(["~:<new@1f>:0 f:3 1 5"])
+  after = with_addresses(["~:<new@2e>:0 f:4 1 5"])
+  expect match_runs(before, after)[1] == Match { before: [1], after: [1], doubt: none }
+}
+
+test "built-in namesakes are never certain, since they have no lines to keep" {
+  before = with_addresses(["~:<new@1a>:0 1 5", "~:<new@1b>:0 1 90"])
+  after = with_addresses(["~:<new@2a>:0 1 90", "~:<new@2b>:0 1 5"])
+  expect match_runs(before, after) == [
+    Match { before: [0], after: [1], doubt: :namesakes },
+    Match { before: [1], after: [0], doubt: :namesakes },
+  ]
 }
 
 expect stable_name("<built-in method __new__ of type object at 0x7f3a5c>")

@@ -5,6 +5,12 @@ fn report_of(before: [Str], after: [Str], top: Limit = 5) -> Text {
   render(compared, Account(compared, 10 * ms), Detail { top, depth: 2 })
 }
 
+fn line_after(marker: Str, report: Str) -> Text {
+  lines = report.lines()
+  at = lines.find_where(line => line.contains(marker)) else panic("it isn't in the report")
+  "{lines[at + 1].trim()}"
+}
+
 test "a whole report" {
   report = report_of(
     ["main 1 100", "main split:10 100 1000", "main fetch:20 10 1000", "main save:30 1 500"],
@@ -73,6 +79,27 @@ test "more calls to a recursion's costly member aren't taken for costlier calls"
   expect not report.contains("costs more")
 }
 
+test "a slowdown and the speedup that undoes it each get the right words" {
+  (slow, of_slowdown, of_speedup) = each(
+    ("main f 30 3000", "called more often", "called less often"),
+    ("main f 10 3000", "costs more per call", "costs less per call"),
+    (
+      "main f 20 4000",
+      "called more often, and costs more per call",
+      "called less often, and costs less per call",
+    ),
+  )
+  expect line_after("1. f (", report_of(["main f 10 1000"], [slow])) == of_slowdown
+  expect line_after("1. f (", report_of([slow], ["main f 10 1000"])) == of_speedup
+}
+
+test "a recursion's members each get their own reason, even against the group's direction" {
+  report =
+    report_of(["main a b a 9 1000", "main a b 30 3000"], ["main a b a 9 9000", "main a b 10 1000"])
+  expect report.contains("+8.000 s  a (job.py:1): costs more per call\n")
+  expect report.contains("-2.000 s  b (job.py:1): called less often\n")
+}
+
 test "an uncertain match is marked, and is never called new" {
   report = report_of(["a f:10 1 1000"], ["a f:20 1 2000", "b f:10 1 500"])
   expect report.contains("1. f (job.py:20, was line 10) [uncertain match]\n")
@@ -84,6 +111,31 @@ test "an uncertain match is marked, and is never called new" {
 test "a recursion is marked if any of its members is uncertain" {
   report = report_of(["f <lambda>:3 f 1 1000"], ["f <lambda>:4 f 1 2000"])
   expect report.contains("and 1 other in a recursion [has uncertain matches]\n")
+}
+
+test "an uncertain caller is marked at every level, and a certain one isn't" {
+  report = report_of(["a:5 <lambda>:3 f 1 1000"], ["a:6 <lambda>:4 f 1 2000"])
+  expect report.contains("1. f (job.py:1)\n")
+  expect report.contains("  +1.000 s  <lambda> (job.py:4, was line 3) [uncertain match]\n")
+  expect report.contains("    +1.000 s  a (job.py:6, was line 5)\n")
+
+  higher = report_of(["<lambda>:3 a:5 f 1 1000"], ["<lambda>:4 a:6 f 1 2000"])
+  expect higher.contains("    +1.000 s  <lambda> (job.py:4, was line 3) [uncertain match]\n")
+}
+
+test "an uncertain speedup is marked, and is never called gone" {
+  report = report_of(["a f:20 1 2000", "b f:10 1 500"], ["a f:10 1 1000"])
+  expect report.contains("1. f (job.py:10, was line 20) [uncertain match]\n")
+  expect line_after("2. f (job.py:10) [uncertain match]", report) == "only found in the earlier run"
+}
+
+test "an uncertain member of a recursion is marked on its own line" {
+  report = report_of(
+    ["f <lambda>:3 f 1 1000", "f <lambda>:3 1 1000"],
+    ["f <lambda>:4 f 1 3000", "f <lambda>:4 1 2000"],
+  )
+  expect report.contains("<lambda> (job.py:4, was line 3) [uncertain match]: costs more per call\n")
+  expect report.contains("uncertain: it has no name of its own, and its line changed\n")
 }
 
 test "an estimated share is labeled, and a measured one isn't" {

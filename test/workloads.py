@@ -4,7 +4,7 @@ import os
 import subprocess
 import sys
 
-from harness import expect_in, record, report
+from harness import expect_in, record, report, save
 
 
 def compare(before, after, *options):
@@ -47,6 +47,11 @@ expect_in(
     compare(QUICK + SLOW + MAIN, "\n\n\n" + QUICK + SLOW.replace("2000", "3000") + MAIN),
     "+1.000 s 1. run (job.py:8, was line 5) [uncertain match] costs more per call",
 )
+
+# Nor is a built-in whose name has a different address in each run.
+for name, address in [("before.prof", "0x7f3a5c"), ("after.prof", "0x55d2e0")]:
+    save(name, {("~", 0, f"<built-in method __new__ of type object at {address}>"): (1, 1, 2.0, 2.0, {})})
+expect_in(report("before.prof", "after.prof"), "0 slowdowns +0.000 s 0 speedups")
 
 # A mutual recursion's time counts once.
 RECURSION = """
