@@ -7,6 +7,10 @@
 - **What if the times don't add up?** Real profiles often don't, since cProfile keeps only one of
   two functions that share a file, a line and a name. So that's a warning in the report. A profile is
   only refused if it can't be read as one (see the last rule below).
+- **Did two namesakes trade places, or trade workloads?** The profiles can be the same either way, and
+  then rules 3 and 6 pull apart. We pick the likelier, and the reason that's given is true of that
+  pairing. A trade is always marked as a guess. Namesakes that seem to have kept their lines mostly
+  aren't, so a trade in which one also changed a lot can be missed.
 
 ## Rules that must always hold
 1. The slowdowns, the speedups and the unexplained remainder add up to the real difference.
@@ -22,9 +26,11 @@
 - A function that was renamed, or moved to another file, shows as one that's gone and one that's new.
 - A file that only one run has is matched with the other's whose path ends most like it, and all its
   matches are uncertain. A tie matches nothing.
-- Namesakes in a file are paired by their callers and callees, then in order, or by their times if they
-  seem to have traded places. That's only certain if they all kept their lines. If they can't be paired
-  one for one, they're compared as one.
+- Namesakes in a file are paired by their callers and callees, and then in order. They're taken to have
+  traded places if that brings their times over twice as close, and fits their counts and costs per
+  call at least as well. If they can't be paired one for one, they're compared as one.
+- Namesakes are only certain if they all kept their lines. Even then they aren't if their times suggest
+  a trade, and a cost per call moved by over a quarter.
 - A lambda or a comprehension whose line changed is uncertain, and so is a function whose line and
   callers all changed.
 - Functions that recurse in either run are a group in both. A group is ranked by its net change, so one

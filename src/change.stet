@@ -7,6 +7,18 @@ pub data Change { before: Usage, after: Usage }
 // Time spent waiting for other functions is left out, since it's counted as theirs.
 pub fn Change.added(self) -> Int { @after.own - @before.own }
 
+// How far the cost per call moved: by a thousandth at most, by a quarter at most, or by more.
+pub type Drift = steady | slight | large
+
+pub fn Change.drift(self) -> Drift {
+  // These are the two costs per call, multiplied by both counts so that they're whole numbers.
+  earlier = i128(@before.own) * @after.calls
+  later = i128(@after.own) * @before.calls
+  lower = min(earlier, later)
+  gap = max(earlier, later) - lower
+  if gap <= lower / 1000 { :steady } else if gap <= lower / 4 { :slight } else { :large }
+}
+
 pub data Split { from_calls: Int, from_cost: Int }
 
 // Estimates how much of the added time came from the number of calls, and how much from their cost.

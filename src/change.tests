@@ -25,3 +25,9 @@ test "swapping the runs turns the split around" (change: Change) {
   back = Change { before: change.after, after: change.before }.split()
   expect change.split() == Split { from_calls: -back.from_calls, from_cost: -back.from_cost }
 }
+
+test "drift goes by the cost per call, in either direction" {
+  (own, expected) = each((3003, Drift.steady), (3004, :slight), (3750, :slight), (3751, :large))
+  expect Change { before: usage(10, 1000), after: usage(30, own) }.drift() == expected
+  expect Change { before: usage(30, own), after: usage(10, 1000) }.drift() == expected
+}

@@ -1,6 +1,7 @@
 // Decides which function in one run is which in the other. A profile only knows a function by its
 // file, line and bare name. Lines shift whenever a file is edited, so functions are matched by file
 // and name, and it takes more evidence to tell apart namesakes, such as two classes' `__init__`.
+import ./change { Change, Usage }
 import ./moved_files
 import ./profile { Function, Profile }
 
@@ -21,7 +22,9 @@ pub data Match { before: List<Size>, after: List<Size>, doubt: Doubt? }
 // Lines are left out, so that these stay the same when code moves.
 data Neighbors { callers: List<Text>, callees: List<Text> }
 
-data Candidate { position: Size, line: Int, own: Int, neighbors: Neighbors }
+data Candidate { position: Size, line: Int, usage: Usage, neighbors: Neighbors }
+
+data Pair { before: Candidate, after: Candidate }
 
 // Functions that might be each other.
 data Family { before: List<Candidate> = [], after: List<Candidate> = [] }
@@ -75,7 +78,8 @@ fn candidates(functions: [Function]) -> List<Candidate> {
     function = functions[position]
     callers = function.callers.map(caller => copy names[caller.position])
     neighbors = Neighbors { callers: distinct(callers), callees: distinct(callees[position]) }
-    Candidate { position, line: function.site.line, own: function.times.own, neighbors }
+    usage = Usage { calls: function.calls, own: function.times.own }
+    Candidate { position, line: function.site.line, usage, neighbors }
   })
 }
 
@@ -98,7 +102,7 @@ fn match_family(name: Str, family: Family) -> List<Match> {
   if family.before.size == 1 and family.after.size == 1 {
     before = family.before[0]
     after = family.after[0]
-    return [pair(before, after, doubt_about_move(name, before, after))]
+    return [Pair { before, after }.matched(doubt_about_move(name, before, after))]
   }
 
   match_namesakes(family)
@@ -122,10 +126,10 @@ fn doubt_about_move(name: Str, before: Candidate, after: Candidate) -> Doubt? {
 fn match_namesakes(family: Family) -> List<Match> {
   claim every found in result { found.before.size > 0 or found.doubt is not none }
 
-  var pairs = List<(Candidate, Candidate)>(), rest = Family {}
+  var pairing = Pairing {}, rest = Family {}
   for _, alike in by_neighbors(family) {
     if alike.before.size == alike.after.size {
-      pairs.append(pair_off(alike))
+      pairing.add(pair_off(alike))
     } else {
       rest.before.extend(alike.before)
       rest.after.extend(alike.after)
@@ -133,14 +137,15 @@ fn match_namesakes(family: Family) -> List<Match> {
   }
 
   if rest.before.size == rest.after.size {
-    pairs.append(pair_off(rest))
+    pairing.add(pair_off(rest))
     rest = Family {}
   }
 
   // Built-ins all have the line 0, so there a line that stayed the same shows nothing.
-  is_settled = pairs.all(((before, after)) => before.line == after.line and before.line != 0)
+  is_settled = not pairing.is_contested
+    and pairing.pairs.all(pair => pair.before.line == pair.after.line and pair.before.line != 0)
   doubt: Doubt? = if is_settled { none } else { :namesakes }
-  paired = pairs.map(((before, after)) => pair(before, after, doubt))
+  paired = pairing.pairs.map(pair => pair.matched(doubt))
   if rest.before.is_empty() or rest.after.is_empty() { return paired + each_alone(rest, :unpaired) }
   paired + [Match { before: positions(rest.before), after: positions(rest.after), doubt: :pooled }]
 }
@@ -158,28 +163,55 @@ fn by_neighbors(family: Family) -> Map<Neighbors, Family> {
   parts
 }
 
+// It's contested if the evidence points both ways, so that it's a guess even if no line changed.
+data Pairing { pairs: List<Pair> = [], is_contested: Bool = false }
+
+fn Pairing.add(edit self, take other: Pairing) {
+  @is_contested = @is_contested or other.is_contested
+  @pairs.append(other.pairs)
+}
+
 // Edits mostly keep a file's functions in order. But if that would have them trading time with each
-// other, they've more likely traded places, and they're paired from the quickest to the slowest.
-fn pair_off(family: Family) -> List<(Candidate, Candidate)> {
+// other, they may have traded places, and they're paired from the quickest to the slowest. A change
+// in how often each is called can turn their times around too, so the trade also has to fit their
+// counts and their costs per call.
+fn pair_off(family: Family) -> Pairing {
   require family.before.size == family.after.size
 
-  in_order = pair_by(family, member => (member.line, member.own))
-  by_time = pair_by(family, member => (member.own, member.line))
-  if 2 * time_apart(by_time) < time_apart(in_order) { by_time } else { in_order }
+  in_order = pair_by(family, member => (member.line, member.usage.own, member.usage.calls))
+  by_time = pair_by(family, member => (member.usage.own, member.usage.calls, member.line))
+  if 2 * time_apart(by_time) >= time_apart(in_order) { return Pairing { pairs: in_order } }
+  if misfit(by_time) <= misfit(in_order) { return Pairing { pairs: by_time } }
+  is_contested = in_order.any(pair => pair.change().drift() == :large)
+  Pairing { pairs: in_order, is_contested }
 }
 
-fn pair_by(family: Family, key: fn(Candidate) -> (Int, Int)) -> List<(Candidate, Candidate)> {
+fn pair_by(family: Family, key: fn(Candidate) -> (Int, Int, Int)) -> List<Pair> {
   before = family.before.sorted_by(key)
   after = family.after.sorted_by(key)
-  List.filled_by(before.size, rank => (copy before[rank], copy after[rank]))
+  List.filled_by(before.size, rank => Pair { before: before[rank], after: after[rank] })
 }
 
-fn time_apart(pairs: [(Candidate, Candidate)]) -> Int {
-  pairs.sum(((before, after)) => (after.own - before.own).abs())
+fn time_apart(pairs: [Pair]) -> Int { pairs.sum(pair => pair.change().added().abs()) }
+
+// How much would have changed, if these were the pairs. A cost per call says more about which code
+// ran than a count does. Pairs are weighed by their time, since a quick one's is mostly noise.
+fn misfit(pairs: [Pair]) -> i128 {
+  var total: i128 = 0
+  for pair in pairs {
+    change = pair.change()
+    points =
+      2 * Int(change.drift()) + (if change.before.calls == change.after.calls { 0 } else { 1 })
+    total += i128(change.before.own + change.after.own) * points
+  }
+
+  total
 }
 
-fn pair(before: Candidate, after: Candidate, doubt: Doubt?) -> Match {
-  Match { before: [before.position], after: [after.position], doubt }
+fn Pair.change(self) -> Change { Change { before: @before.usage, after: @after.usage } }
+
+fn Pair.matched(self, doubt: Doubt?) -> Match {
+  Match { before: [@before.position], after: [@after.position], doubt }
 }
 
 fn each_alone(family: Family, doubt: Doubt?) -> List<Match> {

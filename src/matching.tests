@@ -1,3 +1,4 @@
+import random
 import ./loader
 import ./recording { Sample, run_of, sampled }
 
@@ -52,6 +53,53 @@ test "namesakes that traded places are told apart by their callers, or else thei
   traded: List<Text> = ["10 -> 20 namesakes", "20 -> 10 namesakes"]
   expect matches_of("f", ["a f:10 1 5", "b f:20 1 7"], ["a f:20 1 90", "b f:10 1 7"]) == traded
   expect matches_of("f", ["m f:10 1 5", "m f:20 1 90"], ["m f:20 1 6", "m f:10 1 88"]) == traded
+}
+
+test "namesakes whose calls cost what they did don't trade places when their counts change" {
+  before = ["m f:2 100 10000", "m f:5 1 2000"]
+  after = each(
+    ["m f:2 1 100", "m f:5 10 20000"],
+    ["m f:2 1 104", "m f:5 10 19500"],    // A real clock is never exact.
+    ["m f:2 1 104", "m f:5 100 195000"],  // Each has the count that the other had.
+  )
+  expect matches_of("f", before, after) == ["2 -> 2", "5 -> 5"]
+  expect matches_of("f", before, ["m f:5 1 100", "m f:8 10 20000"])
+    == ["2 -> 5 namesakes", "5 -> 8 namesakes"]
+  expect matches_of("f", ["m f:2 100 10000", "m f:5 1 120"], ["m f:2 1 100", "m f:5 100 12000"])
+    == ["2 -> 2", "5 -> 5"]
+}
+
+test "namesakes that traded places are followed through noise and a change of count" {
+  (before, after) = each(
+    (["m f:2 100 1000", "m f:5 1 10"], ["m f:5 100 1030", "m f:2 1 11"]),
+    (["m f:2 1 100", "m f:5 2 4000"], ["m f:5 1 100", "m f:2 1 2000"]),
+    (["m f:2 1 100", "m f:5 1 2000"], ["m f:5 1 140", "m f:2 1 3000"]),
+  )
+  expect matches_of("f", before, after) == ["2 -> 5 namesakes", "5 -> 2 namesakes"]
+}
+
+test "namesakes that kept their lines are a guess if neither their times nor their costs agree" {
+  expect matches_of("f", ["m f:2 100 10000", "m f:5 1 2000"], ["m f:2 100 1900", "m f:5 5 10000"])
+    == ["2 -> 2 namesakes", "5 -> 5 namesakes"]
+}
+
+// Each namesake has a cost per call of its own, and any count in each run.
+test "namesakes in order whose calls cost the same are never taken for each other" (
+  counts: List<(u8, u8)>,
+  seed: u32,
+  shift: u8,
+) {
+  var costs: List<Int> = [100, 101, 120, 500, 2000, 9000], rng = random.new(seed)
+  rng.shuffle(edit costs)
+  var before = List<Text>(), after = List<Text>()
+  for index, (earlier, later) in counts.first_items(costs.size) {
+    before.push("m f:{index + 1} {Int(earlier) + 1} {(Int(earlier) + 1) * costs[index]}")
+    after.push("m f:{index + 1 + shift} {Int(later) + 1} {(Int(later) + 1) * costs[index]}")
+  }
+
+  matches = match_runs(run_of(before.map(line => line[..])), run_of(after.map(line => line[..])))
+  expect matches.all(found => found.before == found.after)
+  if shift == 0 { expect matches.all(found => found.doubt is none) }
 }
 
 test "an extra namesake is uncertain, and is pooled if it could be any of them" {

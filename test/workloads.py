@@ -53,6 +53,14 @@ for name, address in [("before.prof", "0x7f3a5c"), ("after.prof", "0x55d2e0")]:
     save(name, {("~", 0, f"<built-in method __new__ of type object at {address}>"): (1, 1, 2.0, 2.0, {})})
 expect_in(report("before.prof", "after.prof"), "0 slowdowns +0.000 s 0 speedups")
 
+# Namesakes in a file that wasn't edited keep their places, though their counts turn their times around.
+COUNTED = QUICK + SLOW + "def main():\n    for _ in range(%d): Quick().run()\n    for _ in range(%d): Slow().run()\n"
+expect_in(
+    compare(COUNTED % (100, 1), COUNTED % (1, 10)),
+    "+18.000 s 1. run (job.py:5) called more often calls 1 -> 10",
+    "-9.900 s 1. run (job.py:2) called less often calls 100 -> 1",
+)
+
 # A mutual recursion's time counts once.
 RECURSION = """
 def even(n):
