@@ -28,7 +28,8 @@
   matches are uncertain. A tie matches nothing.
 - Namesakes in a file are paired by their callers and callees, and then in order. They're taken to have
   traded places if that brings their times over twice as close, and fits their counts and costs per
-  call at least as well. If they can't be paired one for one, they're compared as one.
+  call at least as well. If they can't be paired one for one, they're compared as one, and no reason
+  is given for their change.
 - Namesakes are only certain if they all kept their lines. Even then they aren't if their times suggest
   a trade, and a cost per call moved by over a quarter.
 - A lambda or a comprehension whose line changed is uncertain, and so is a function whose line and

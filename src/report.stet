@@ -109,7 +109,8 @@ fn Page.describe_member(edit self, member: Member, indent: Str) {
   before = member.change.before
   after = member.change.after
   @note("{indent}{calls(member.change)}, own time per call {cost(before)} -> {cost(after)}")
-  if before.calls > 0 and after.calls > 0 and before.calls != after.calls {
+  is_split = before.calls > 0 and after.calls > 0 and before.calls != after.calls
+  if is_split and member.found.doubt != :pooled {
     parts = member.change.split()
     @note(
       "{indent}estimated: {@unit.difference(parts.from_calls)} from the number of calls, "
@@ -175,9 +176,18 @@ fn reason(member: Member) -> Str {
   }
 
   change = member.change
-  if change.added() > 0 { return cause(change.before, change.after).of_slowdown }
-  if change.added() < 0 { return cause(change.after, change.before).of_speedup }
-  "took the same time"
+  if change.added() == 0 { return "took the same time" }
+
+  // A pool's average call would seem to cost more whenever a costly namesake joined it.
+  if member.found.doubt == :pooled {
+    return if change.added() > 0 { "took longer in all" } else { "took less time in all" }
+  }
+
+  if change.added() > 0 {
+    cause(change.before, change.after).of_slowdown
+  } else {
+    cause(change.after, change.before).of_speedup
+  }
 }
 
 // The figures are in ticks. Whatever rounding them did has a line of its own, so that they add up

@@ -100,6 +100,17 @@ test "a recursion's members each get their own reason, even against the group's 
   expect report.contains("-2.000 s  b (job.py:1): called less often\n")
 }
 
+test "namesakes that are compared as one get no reason, since their average call misleads" {
+  alone = ["main f:2 100 1000"]
+  joined = ["main f:2 100 1000", "main f:5 1 5000"]
+  report = report_of(alone, joined)
+  expect line_after("1. f (job.py:2,5, was line 2) [uncertain match]", report)
+    == "took longer in all"
+  expect report.contains("calls 100 -> 101, own time per call 10.000 ms -> 59.406 ms\n")
+  expect not report.contains("from their cost")
+  expect line_after("1. f (", report_of(joined, alone)) == "took less time in all"
+}
+
 test "an uncertain match is marked, and is never called new" {
   report = report_of(["a f:10 1 1000"], ["a f:20 1 2000", "b f:10 1 500"])
   expect report.contains("1. f (job.py:20, was line 10) [uncertain match]\n")
