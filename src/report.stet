@@ -166,6 +166,25 @@ fn calls(change: Change) -> Text {
 }
 
 fn reason(member: Member) -> Str {
+  // These go by the words themselves, so that they cover the tables that hold them.
+  spec before = member.change.before
+  spec after = member.change.after
+  claim if result.contains("more often") { after.calls > before.calls }
+  claim if result.contains("less often") { after.calls < before.calls }
+  claim if result.contains("costs more") and before.calls > 0 {
+    after.own * before.calls > before.own * after.calls
+  }
+
+  claim if result.contains("costs less") and after.calls > 0 {
+    after.own * before.calls < before.own * after.calls
+  }
+
+  claim if result.contains("new") {
+    member.found.before.is_empty() and member.found.doubt is none
+  }
+
+  claim if result.contains("gone") { member.found.after.is_empty() and member.found.doubt is none }
+
   is_certain = member.found.doubt is none
   if member.found.before.is_empty() {
     return if is_certain { "new: it didn't run before" } else { "only found in the later run" }
