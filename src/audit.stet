@@ -13,15 +13,15 @@ pub data Flaw { position: Size, gap: Gap }
 // Returns the worst first. Most real profiles have tiny gaps, so those are let go.
 pub fn flaws(run: Profile) -> List<Flaw> {
   tolerance = profile.negligible_time(run.total)
-  cycles = run.cycles()
+  roots = run.cycle_roots()
 
   // For each cycle, the time that it spent in calls out of it. Those never overlap.
-  var waited = List.filled(cycles.count, 0), is_timed = profile.has_caller_records(run.functions)
+  var waited = List.filled(roots.size, 0), is_timed = profile.has_caller_records(run.functions)
   for position, function in run.functions {
     for caller in function.callers {
-      cycle = cycles.labels[caller.position]
+      cycle = roots[caller.position]
       if caller.times is some(times) {
-        if cycle != cycles.labels[position] { waited[cycle] += times.cumulative }
+        if cycle != roots[position] { waited[cycle] += times.cumulative }
       } else {
         is_timed = false
       }
@@ -29,7 +29,7 @@ pub fn flaws(run: Profile) -> List<Flaw> {
   }
 
   var found = List<Flaw>()
-  for cycle, members in cycles.to_lists() {
+  for cycle, members in List.filled_by(roots.size, at => at).group_by(position => roots[position]) {
     own_flaws = members.filter_map(position => {
       Flaw { position, gap: try gap_in_record(run.functions[position], tolerance) }
     })

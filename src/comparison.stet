@@ -75,10 +75,8 @@ fn match_numbers(run: Profile, sides: [List<Size>]) -> List<Size> {
 }
 
 fn join_cycles(edit recursions: graph.UnionFind, run: Profile, match_of: [Size]) {
-  cycles = run.cycles()
-  for position, number in match_of {
-    _ = recursions.union(number, match_of[cycles.root_of(position)])
-  }
+  roots = run.cycle_roots()
+  for position, number in match_of { _ = recursions.union(number, match_of[roots[position]]) }
 }
 
 // Numbers the labels from 0 with no gaps, and says how many there are.

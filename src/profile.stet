@@ -1,7 +1,8 @@
 // One run's profile, with its numbers checked. Times are whole nanoseconds from here on, so that
 // sums are exact.
-import graph
+import ./cycles
 import ./loader { CallerRecord, FunctionRecord, Seconds, Site }
+import ./paths
 
 // All the times in a profile, and all its counts, have to add up to no more than this, so that sums
 // and differences of them fit in an Int. In nanoseconds, it's 31 years.
@@ -65,13 +66,25 @@ pub fn Profile.of(take functions: List<Function>) -> Profile {
   Profile { functions, recorded, total }
 }
 
-// Divides the functions into sets that can reach each other by calls. Most are alone in theirs.
-pub fn Profile.cycles(self) -> graph.Components {
-  callers = graph.Graph.of(@functions, (edges, function) => {
-    for caller in function.callers { edges.add(caller.position) }
-  })
+// Whether each of the functions at these positions calls the other, directly or through others.
+pub spec fn Profile.recurse_together(self, a: Int, b: Int) -> Bool {
+  paths.share_cycle(
+    @functions.map(function => function.callers.map(caller => caller.position)),
+    a,
+    b,
+  )
+}
 
-  callers.strongly_connected_components()
+// For each function, the position of one that stands for all those that it recurses with. Most
+// stand for themselves alone.
+pub fn Profile.cycle_roots(self) -> List<Size> {
+  claim result.size == @functions.size
+  claim every position, root in result { root < result.size and @recurse_together(position, root) }
+  claim every a in 0..result.size {
+    every b in 0..result.size { (result[a] == result[b]) == @recurse_together(a, b) }
+  }
+
+  cycles.roots(@functions.map(function => function.callers.map(caller => caller.position)))
 }
 
 // Half a percent of a run, and at least a millisecond.
