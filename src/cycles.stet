@@ -14,14 +14,13 @@ pub fn roots(edges: [List<Size>]) -> List<Size> {
   backward = reversed(edges)
   var found: List<Size?> = List.filled(edges.size, none)
   order = dead_ends_first(edges)
-  for at, root in order {
+  for root in order {
+    // Each cycle is marked as a whole, so a later search is never cut off from part of its own.
     invariant found.size == edges.size and are_whole_cycles(edges, found)
-    invariant every done in order[..at] { found[done] is not none }
 
     if found[root] is none { mark_cycle(edges, backward, root, edit found) }
   }
 
-  prove every node in 0..edges.size { order.has(node) and found[node] is not none }
   root_of = found.map(root => root else panic("every node was visited"))
   prove every a in 0..edges.size {
     every b in 0..edges.size {
@@ -29,7 +28,6 @@ pub fn roots(edges: [List<Size>]) -> List<Size> {
     }
   } by {
     paths.reaches_onward(edges, a, root_of[a], b)
-    paths.reaches_onward(edges, b, root_of[a], a)
   }
 
   root_of
@@ -47,7 +45,6 @@ fn dead_ends_first(edges: [List<Size>]) -> List<Size> {
     })
     .strongly_connected_components().labels
   nodes: List<Size> = List.filled_by(edges.size, node => node)
-  prove every node in 0..edges.size { nodes[node] == node and nodes.has(node) }
   nodes.sorted_by(node => ranks[node])
 }
 
@@ -70,30 +67,15 @@ fn mark_cycle(edges: [List<Size>], backward: [List<Size>], root: Size, edit foun
     if (old found)[node] is not none { found[node] is not none }
   }
 
-  prove every node in 0..edges.size {
-    if share_cycle(edges, root, node) { found[node] is none }
-  }
-
   ahead = search(edges, root, node => node < found.size and found[node] is none)
-  prove every node in 0..edges.size {
-    if share_cycle(backward, root, node) { ahead.has(node) }
-  } by {
-    paths.reaches_back(backward, edges, root, node)
-    paths.reaches_back(backward, edges, node, root)
-  }
 
   cycle = search(backward, root, node => ahead.has(node))
   prove every node in 0..edges.size { cycle.has(node) == share_cycle(edges, root, node) } by {
     paths.reaches_back(backward, edges, root, node)
-    paths.reaches_back(edges, backward, root, node)
-    paths.reaches_back(edges, backward, node, root)
   }
 
   spec before = found
   for node in cycle { found[node] = root }
-  prove every node in 0..edges.size {
-    found[node] == if share_cycle(edges, root, node) { some(root) } else { before[node] }
-  }
 
   proof one_more_cycle(edges, before, found, root)
 }
@@ -113,9 +95,6 @@ proof fn one_more_cycle(edges: [List<Size>], before: [Size?], after: [Size?], ro
     }
   } by {
     paths.reaches_onward(edges, root, a, b)
-    paths.reaches_onward(edges, b, a, root)
-    paths.reaches_onward(edges, root, b, a)
-    paths.reaches_onward(edges, a, b, root)
   }
 }
 
@@ -191,7 +170,6 @@ fn reversed(edges: [List<Size>]) -> List<List<Size>> {
 
   var backward = List.filled(edges.size, List<Size>())
   for from, targets in edges {
-    invariant backward.size == edges.size
     invariant every b, sources in backward {
       every a in sources { a < from and has_edge(edges, a, b) }
     }
@@ -200,20 +178,7 @@ fn reversed(edges: [List<Size>]) -> List<List<Size>> {
       every b in edges[a] { backward[b].has(a) }
     }
 
-    for at, to in targets {
-      invariant backward.size == edges.size
-      invariant every b, sources in backward {
-        every a in sources { a <= from and has_edge(edges, a, b) }
-      }
-
-      invariant every a in 0..from {
-        every b in edges[a] { backward[b].has(a) }
-      }
-
-      invariant every b in targets[..at] { backward[b].has(from) }
-
-      backward[to].push(from)
-    }
+    for to in targets { backward[to].push(from) }
   }
 
   backward

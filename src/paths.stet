@@ -30,11 +30,7 @@ pub spec fn share_cycle(edges: [List<Size>], a: Int, b: Int) -> Bool {
   reaches(edges, a, b) and reaches(edges, b, a)
 }
 
-pub proof fn reaches_itself(edges: [List<Size>], node: Int) {
-  claim reaches(edges, node, node)
-
-  reaches_in_steps(edges, node, node, Steps { count: 0 })
-}
+pub proof fn reaches_itself(edges: [List<Size>], node: Int) { claim reaches(edges, node, node) }
 
 proof fn reaches_in_steps(edges: [List<Size>], from: Int, to: Int, steps: Steps) {
   require reaches_within(edges, from, to, steps.count)
@@ -87,7 +83,6 @@ proof fn along_steps(edges: [List<Size>], from: Int, to: Int, steps: Int, rule: 
       if reaches_within(edges, from, last, steps - 1) { rule(last) and reaches(edges, from, last) }
     } by {
       along_steps(edges, from, last, steps - 1, rule)
-      reaches_in_steps(edges, from, last, Steps { count: steps - 1 })
     }
   }
 }
@@ -112,7 +107,6 @@ pub proof fn edge_reaches(edges: [List<Size>], from: Int, to: Int, beyond: Int) 
   claim if has_edge(edges, from, to) and reaches(edges, to, beyond) { reaches(edges, from, beyond) }
 
   if has_edge(edges, from, to) {
-    reaches_itself(edges, from)
     reaches_by_edge(edges, from, from, to)
     reaches_onward(edges, from, to, beyond)
   }
@@ -125,7 +119,6 @@ pub proof fn reaches_back(edges: [List<Size>], backward: [List<Size>], from: Int
 
   claim if reaches(edges, from, to) { reaches(backward, to, from) }
 
-  reaches_itself(backward, from)
   prove every a in 0..edges.size {
     every b in edges[a] {
       if reaches(backward, a, from) { reaches(backward, b, from) }
