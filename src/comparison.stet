@@ -1,13 +1,13 @@
 // Lines up two runs as groups. A group is one matched function, or all those of a recursion.
-import graph
 import ./change { Change, Usage }
+import ./grouping { Grouping, splits_no_recursion }
 import ./matching { Match }
 import ./profile { Function, Profile }
 
 pub data Member { found: Match, change: Change }
 
-// `group_of` has the number of each function's group.
-pub data Run { profile: Profile, group_of: List<Size> }
+// These lists have the number of each function's match, and of its group.
+pub data Run { profile: Profile, match_of: List<Size>, group_of: List<Size> }
 
 pub type Comparison {
   pub readonly before: Run,
@@ -33,21 +33,57 @@ spec fn own_time_in(bucket: Int, functions: [Function], bucket_of: [Size]) -> In
   })
 }
 
+spec fn groups_recursions(run: Run) -> Bool {
+  run.group_of.size == run.profile.functions.size
+    and run.match_of.size == run.group_of.size
+    and every a, a_group in run.group_of {
+      every b, b_group in run.group_of {
+        if run.profile.recurse_together(a, b) { a_group == b_group }
+      }
+    }
+}
+
+spec fn groups_matches(one: Run, other: Run) -> Bool {
+  every a, a_match in one.match_of {
+    every b, b_match in other.match_of {
+      if a_match == b_match { one.group_of.get(a) == other.group_of.get(b) }
+    }
+  }
+}
+
+spec fn splits_no_group(chosen: Set<Size>, one: Run, other: Run) -> Bool {
+  every a, a_match in one.match_of {
+    every b, b_match in other.match_of {
+      if one.group_of.get(a) == other.group_of.get(b) { chosen.has(a_match) == chosen.has(b_match) }
+    }
+  }
+}
+
 pub fn Comparison.new(take before: Profile, take after: Profile) -> Comparison {
   claim result.before.profile.total == (old before).total
   claim result.after.profile.total == (old after).total
+
+  // Mutually recursive functions are one group, and so are those that were matched with each other.
+  claim groups_recursions(result.before) and groups_recursions(result.after)
+  claim groups_matches(result.before, result.before) and groups_matches(result.after, result.after)
+  claim groups_matches(result.before, result.after)
+
+  // Nothing else shares a group: a set of matches that splits a group has to split a recursion.
+  claim every chosen: Set<Size> {
+    if splits_no_recursion(chosen, result.before.profile, result.before.match_of)
+        and splits_no_recursion(chosen, result.after.profile, result.after.match_of) {
+      splits_no_group(chosen, result.before, result.before)
+        and splits_no_group(chosen, result.after, result.after)
+        and splits_no_group(chosen, result.before, result.after)
+    }
+  }
 
   matches = matching.match_runs(before, after)
   before_match = match_numbers(before, matches.map(found => copy found.before))
   after_match = match_numbers(after, matches.map(found => copy found.after))
 
-  // Cycles are found in each run by itself. If f calls g in one and g calls f in the other, neither
-  // recursed.
-  var recursions = graph.UnionFind.new()
-  join_cycles(edit recursions, before, before_match)
-  join_cycles(edit recursions, after, after_match)
-  (group_of, group_count) = numbered(recursions.labels(matches.size))
-
+  Grouping { group_of, count: group_count } =
+    Grouping(before, before_match, after, after_match, matches.size)
   var members = List.filled(group_count, List<Member>())
   for number, change in tally_both(before, before_match, after, after_match, matches.size) {
     members[group_of[number]].push(Member { found: matches[number], change })
@@ -57,8 +93,8 @@ pub fn Comparison.new(take before: Profile, take after: Profile) -> Comparison {
   after_group = after_match.map(number => group_of[number])
   changes = tally_both(before, before_group, after, after_group, group_count)
   Comparison {
-    before: Run { profile: before, group_of: before_group },
-    after: Run { profile: after, group_of: after_group },
+    before: Run { profile: before, match_of: before_match, group_of: before_group },
+    after: Run { profile: after, match_of: after_match, group_of: after_group },
     members,
     changes,
   }
@@ -72,21 +108,6 @@ fn match_numbers(run: Profile, sides: [List<Size>]) -> List<Size> {
   }
 
   numbers.map(number => number else panic("every function is in a match"))
-}
-
-fn join_cycles(edit recursions: graph.UnionFind, run: Profile, match_of: [Size]) {
-  roots = run.cycle_roots()
-  for position, number in match_of { _ = recursions.union(number, match_of[roots[position]]) }
-}
-
-// Numbers the labels from 0 with no gaps, and says how many there are.
-fn numbered(labels: [Size]) -> (List<Size>, Size) {
-  var numbers = Map<Size, Size>()
-  for label in labels {
-    if not numbers.has(label) { numbers[label] = numbers.size }
-  }
-
-  (labels.map(label => numbers.get(label) else panic("it was just numbered")), numbers.size)
 }
 
 fn tally_both(

@@ -65,3 +65,9 @@ test "a function is in the group of every other that's on a stack between two of
     expect compared.members[group].sum(member => member.change.added()) == change.added()
   }
 }
+
+test "two recursions are one group only if they share a function" {
+  expect groups(["main a b a 1 10", "main c 1 0"], ["main a 1 10", "main b c b 1 0"])
+    == ["a+b+c 0", "main 0"]
+  expect groups(["main a b a 1 10"], ["main a b a c d c 1 10"]) == ["a+b -10", "c+d 10", "main 0"]
+}

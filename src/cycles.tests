@@ -15,3 +15,29 @@ test "a long chain is quick, whichever way it runs" {
 
   expect roots(edges) == List.filled_by(count, node => node)
 }
+
+// This checks the definitions in paths.stet, which the proof takes as given.
+test "nodes share a root if a table of who reaches whom says so" (arrows: List<(u8, u8)>) {
+  count = 7
+  var edges = List.filled(count, List<Size>())
+  var leads = List.filled_by(count, from => List.filled_by(count, to => from == to))
+  for (from, to) in arrows.first_items(12) {
+    edges[from % 7].push(to % 7)
+    leads[from % 7][to % 7] = true
+  }
+
+  for via in 0..count {
+    for from in 0..count {
+      for to in 0..count {
+        if leads[from][via] and leads[via][to] { leads[from][to] = true }
+      }
+    }
+  }
+
+  found = roots(edges)
+  for a in 0..count {
+    for b in 0..count {
+      expect (found[a] == found[b]) == (leads[a][b] and leads[b][a])
+    }
+  }
+}
