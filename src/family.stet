@@ -1,0 +1,129 @@
+// Matches up one family: the functions of each run that have one name in one file.
+part of matching
+
+fn match_family(name: Str, family: Family) -> List<Match> {
+  // A function that's alone with its name is matched, wherever in the file it is.
+  claim if family.before.size == 1 and family.after.size == 1 {
+    result.size == 1
+      and result[0].before == [family.before[0].position]
+      and result[0].after == [family.after[0].position]
+  }
+
+  // Nothing is flatly called new if the earlier run had that name in that file.
+  claim if family.before.size > 0 {
+    every found in result { found.before.size > 0 or found.doubt is not none }
+  }
+
+  if family.before.is_empty() or family.after.is_empty() { return each_alone(family, none) }
+  if family.before.size == 1 and family.after.size == 1 {
+    before = family.before[0]
+    after = family.after[0]
+    return [Pair { before, after }.matched(doubt_about_move(name, before, after))]
+  }
+
+  match_namesakes(family)
+}
+
+fn doubt_about_move(name: Str, before: Candidate, after: Candidate) -> Doubt? {
+  // A module's line is where its first statement is, in some versions of Python.
+  if before.line == after.line or name == "<module>" { return none }
+  if name.starts_with("<") { return :unnamed }
+
+  // It could be a method of another class, which only ran this time.
+  callers = Set.of(before.neighbors.callers)
+  is_called_alike = before.neighbors.callers == after.neighbors.callers
+    or after.neighbors.callers.any(caller => callers.has(caller))
+  if is_called_alike { none } else { :other_callers }
+}
+
+// Pairs off those that have the same neighbors, and then the rest. If the rest aren't as many on
+// each side, any pairing could leave out one that only moved and blame it as new, so they're
+// pooled.
+fn match_namesakes(family: Family) -> List<Match> {
+  claim every found in result { found.before.size > 0 or found.doubt is not none }
+
+  var pairing = Pairing {}, rest = Family {}
+  for _, alike in family.split_by(member => member.neighbors) {
+    if alike.before.size == alike.after.size {
+      pairing.add(pair_off(alike))
+    } else {
+      rest.before.extend(alike.before)
+      rest.after.extend(alike.after)
+    }
+  }
+
+  if rest.before.size == rest.after.size {
+    pairing.add(pair_off(rest))
+    rest = Family {}
+  }
+
+  // Built-ins all have the line 0, so there a line that stayed the same shows nothing.
+  is_settled = not pairing.is_contested
+    and pairing.pairs.all(pair => pair.before.line == pair.after.line and pair.before.line != 0)
+  doubt: Doubt? = if is_settled { none } else { :namesakes }
+  paired = pairing.pairs.map(pair => pair.matched(doubt))
+  if rest.before.is_empty() or rest.after.is_empty() { return paired + each_alone(rest, :unpaired) }
+  paired + [Match { before: positions(rest.before), after: positions(rest.after), doubt: :pooled }]
+}
+
+data Pair { before: Candidate, after: Candidate }
+
+// It's contested if the evidence points both ways, so that it's a guess even if no line changed.
+data Pairing { pairs: List<Pair> = [], is_contested: Bool = false }
+
+fn Pairing.add(edit self, take other: Pairing) {
+  @is_contested = @is_contested or other.is_contested
+  @pairs.append(other.pairs)
+}
+
+// Edits mostly keep a file's functions in order. But if that would have them trading time with each
+// other, they may have traded places, and they're paired from the quickest to the slowest. A change
+// in how often each is called can turn their times around too, so the trade also has to fit their
+// counts and their costs per call.
+fn pair_off(family: Family) -> Pairing {
+  require family.before.size == family.after.size
+
+  in_order = pair_by(family, member => (member.line, member.usage.own, member.usage.calls))
+  by_time = pair_by(family, member => (member.usage.own, member.usage.calls, member.line))
+  if 2 * time_apart(by_time) >= time_apart(in_order) { return Pairing { pairs: in_order } }
+  if misfit(by_time) <= misfit(in_order) { return Pairing { pairs: by_time } }
+  is_contested = in_order.any(pair => pair.change().drift() == :large)
+  Pairing { pairs: in_order, is_contested }
+}
+
+fn pair_by(family: Family, key: fn(Candidate) -> (Int, Int, Int)) -> List<Pair> {
+  before = family.before.sorted_by(key)
+  after = family.after.sorted_by(key)
+  List.filled_by(before.size, rank => Pair { before: before[rank], after: after[rank] })
+}
+
+fn time_apart(pairs: [Pair]) -> Int { pairs.sum(pair => pair.change().added().abs()) }
+
+// How much would have changed, if these were the pairs. A cost per call says more about which code
+// ran than a count does. Pairs are weighed by their time, since a quick one's is mostly noise.
+fn misfit(pairs: [Pair]) -> i128 {
+  var total: i128 = 0
+  for pair in pairs {
+    change = pair.change()
+    points =
+      2 * Int(change.drift()) + (if change.before.calls == change.after.calls { 0 } else { 1 })
+    total += i128(change.before.own + change.after.own) * points
+  }
+
+  total
+}
+
+fn Pair.change(self) -> Change { Change { before: @before.usage, after: @after.usage } }
+
+fn Pair.matched(self, doubt: Doubt?) -> Match {
+  Match { before: [@before.position], after: [@after.position], doubt }
+}
+
+fn each_alone(family: Family, doubt: Doubt?) -> List<Match> {
+  family.before.map(member => Match { before: [member.position], after: [], doubt })
+    + family.after.map(member => Match { before: [], after: [member.position], doubt })
+}
+
+fn positions(members: [Candidate]) -> List<Size> {
+  members.sorted_by(member => member.line).map(member => member.position)
+}
