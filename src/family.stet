@@ -1,7 +1,17 @@
 // Matches up one family: the functions of each run that have one name in one file.
 part of matching
 
+// Whether the matches have each of the family's functions as often as it does.
+spec fn places_all(matches: [Match], family: Family) -> Bool {
+  every position: Size {
+    times_before(matches, position) == times_in(family.before, position)
+      and times_after(matches, position) == times_in(family.after, position)
+  }
+}
+
 fn match_family(name: Str, family: Family) -> List<Match> {
+  claim places_all(result, family)
+
   // A function that's alone with its name is matched, wherever in the file it is.
   claim if family.before.size == 1 and family.after.size == 1 {
     result.size == 1
@@ -40,22 +50,10 @@ fn doubt_about_move(name: Str, before: Candidate, after: Candidate) -> Doubt? {
 // each side, any pairing could leave out one that only moved and blame it as new, so they're
 // pooled.
 fn match_namesakes(family: Family) -> List<Match> {
+  claim places_all(result, family)
   claim every found in result { found.before.size > 0 or found.doubt is not none }
 
-  var pairing = Pairing {}, rest = Family {}
-  for _, alike in family.split_by(member => member.neighbors) {
-    if alike.before.size == alike.after.size {
-      pairing.add(pair_off(alike))
-    } else {
-      rest.before.extend(alike.before)
-      rest.after.extend(alike.after)
-    }
-  }
-
-  if rest.before.size == rest.after.size {
-    pairing.add(pair_off(rest))
-    rest = Family {}
-  }
+  (pairing, rest) = pair_up(family)
 
   // Built-ins all have the line 0, so there a line that stayed the same shows nothing.
   is_settled = not pairing.is_contested
@@ -66,7 +64,55 @@ fn match_namesakes(family: Family) -> List<Match> {
   paired + [Match { before: positions(rest.before), after: positions(rest.after), doubt: :pooled }]
 }
 
+// Returns the pairs, and the functions that are left over.
+fn pair_up(family: Family) -> (Pairing, Family) {
+  claim every position: Size {
+    paired_before(result.0.pairs, position) + times_in(result.1.before, position)
+        == times_in(family.before, position)
+      and paired_after(result.0.pairs, position) + times_in(result.1.after, position)
+        == times_in(family.after, position)
+  }
+
+  parts = family.split_by(member => member.neighbors).entry_list()
+  var pairing = Pairing {}, rest = Family {}
+  for at, part in parts {
+    invariant every position: Size {
+      paired_before(pairing.pairs, position) + times_in(rest.before, position)
+          == parts[..at].sum(done => times_in(done.value.before, position))
+        and paired_after(pairing.pairs, position) + times_in(rest.after, position)
+          == parts[..at].sum(done => times_in(done.value.after, position))
+    }
+
+    alike = part.value
+    if alike.before.size == alike.after.size {
+      pairing.add(pair_off(alike))
+    } else {
+      rest.before.extend(alike.before)
+      rest.after.extend(alike.after)
+    }
+  }
+
+  if rest.before.size != rest.after.size { return (pairing, rest) }
+  pairing.add(pair_off(rest))
+  (pairing, Family {})
+}
+
 data Pair { before: Candidate, after: Candidate }
+
+spec fn paired_before(pairs: [Pair], position: Int) -> Int {
+  pairs.count(pair => pair.before.position == position)
+}
+
+spec fn paired_after(pairs: [Pair], position: Int) -> Int {
+  pairs.count(pair => pair.after.position == position)
+}
+
+spec fn pairs_all(pairs: [Pair], family: Family) -> Bool {
+  every position: Size {
+    paired_before(pairs, position) == times_in(family.before, position)
+      and paired_after(pairs, position) == times_in(family.after, position)
+  }
+}
 
 // It's contested if the evidence points both ways, so that it's a guess even if no line changed.
 data Pairing { pairs: List<Pair> = [], is_contested: Bool = false }
@@ -82,6 +128,7 @@ fn Pairing.add(edit self, take other: Pairing) {
 // counts and their costs per call.
 fn pair_off(family: Family) -> Pairing {
   require family.before.size == family.after.size
+  claim pairs_all(result.pairs, family)
 
   in_order = pair_by(family, member => (member.line, member.usage.own, member.usage.calls))
   by_time = pair_by(family, member => (member.usage.own, member.usage.calls, member.line))
@@ -92,9 +139,24 @@ fn pair_off(family: Family) -> Pairing {
 }
 
 fn pair_by(family: Family, key: fn(Candidate) -> (Int, Int, Int)) -> List<Pair> {
+  require family.before.size == family.after.size
+  claim pairs_all(result, family)
+
   before = family.before.sorted_by(key)
   after = family.after.sorted_by(key)
-  List.filled_by(before.size, rank => Pair { before: before[rank], after: after[rank] })
+  pairs = List.filled_by(before.size, rank => Pair { before: before[rank], after: after[rank] })
+  prove pairs.map(pair => pair.before) == before and pairs.map(pair => pair.after) == after
+  prove every position: Size {
+    times_in(before, position) == times_in(family.before, position)
+  }
+
+  prove every position: Size {
+    times_in(after, position) == times_in(family.after, position)
+  }
+
+  prove every position: Size { times_in(before, position) == paired_before(pairs, position) }
+  prove every position: Size { times_in(after, position) == paired_after(pairs, position) }
+  pairs
 }
 
 fn time_apart(pairs: [Pair]) -> Int { pairs.sum(pair => pair.change().added().abs()) }
@@ -120,10 +182,16 @@ fn Pair.matched(self, doubt: Doubt?) -> Match {
 }
 
 fn each_alone(family: Family, doubt: Doubt?) -> List<Match> {
+  claim places_all(result, family)
+
   family.before.map(member => Match { before: [member.position], after: [], doubt })
     + family.after.map(member => Match { before: [], after: [member.position], doubt })
 }
 
 fn positions(members: [Candidate]) -> List<Size> {
+  claim every position: Size {
+    result.count(other => other == position) == times_in(members, position)
+  }
+
   members.sorted_by(member => member.line).map(member => member.position)
 }

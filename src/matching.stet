@@ -32,8 +32,26 @@ data Candidate { position: Size, identity: Identity, line: Int, usage: Usage, ne
 // Functions that might be each other.
 data Family { before: List<Candidate> = [], after: List<Candidate> = [] }
 
-// Every function of either run is in exactly one of the matches.
+// How many times some functions or matches have a position, on each side.
+spec fn times_in(members: [Candidate], position: Int) -> Int {
+  members.count(member => member.position == position)
+}
+
+pub spec fn times_before(matches: [Match], position: Int) -> Int {
+  matches.sum(found => found.before.count(other => other == position))
+}
+
+pub spec fn times_after(matches: [Match], position: Int) -> Int {
+  matches.sum(found => found.after.count(other => other == position))
+}
+
 pub fn match_runs(before: Profile, after: Profile) -> List<Match> {
+  // Every function of either run is in exactly one of the matches, and nothing else is in any.
+  claim every position: Size {
+    times_before(result, position) == (if position < before.functions.size { 1 } else { 0 })
+      and times_after(result, position) == (if position < after.functions.size { 1 } else { 0 })
+  }
+
   earlier_paths = moved_files.earlier_paths(files(before), files(after))
   everyone = Family {
     before: candidates(before.functions, Map()),
@@ -41,32 +59,63 @@ pub fn match_runs(before: Profile, after: Profile) -> List<Match> {
   }
 
   moved = Set.of(earlier_paths.values())
+  families = everyone.split_by(member => member.identity).entry_list()
   var matches = List<Match>()
-  for identity, family in everyone.split_by(member => member.identity) {
-    for found in match_family(identity.name, family) {
-      doubt: Doubt? = if moved.has(identity.file) {
-        found.doubt else :other_path
-      } else {
-        found.doubt
-      }
-
-      matches.push(Match { ..found, doubt })
+  for at, family in families {
+    invariant every position: Size {
+      times_before(matches, position)
+          == families[..at].sum(done => times_in(done.value.before, position))
+        and times_after(matches, position)
+          == families[..at].sum(done => times_in(done.value.after, position))
     }
+
+    found = match_family(family.key.name, family.value)
+    matches.append(if moved.has(family.key.file) { in_other_path(found) } else { found })
   }
 
   matches
+}
+
+fn in_other_path(matches: [Match]) -> List<Match> {
+  claim every position: Size {
+    times_before(result, position) == times_before(matches, position)
+      and times_after(result, position) == times_after(matches, position)
+  }
+
+  matches.map(found => Match { ..found, doubt: found.doubt else :other_path })
 }
 
 fn Family.split_by<K: Key + Copy + Owned>(
   take self,
   key: pure fn(Candidate) -> K,
 ) -> Map<K, Family> {
+  claim every position: Size {
+    result.entry_list().sum(part => times_in(part.value.before, position))
+        == times_in((old self).before, position)
+      and result.entry_list().sum(part => times_in(part.value.after, position))
+        == times_in((old self).after, position)
+  }
+
   var parts = Map<K, Family>()
-  for member in take @before {
+  spec whole = self
+  for at, member in take @before {
+    invariant every position: Size {
+      parts.values().sum(part => times_in(part.before, position))
+          == times_in(whole.before[..at], position)
+        and parts.values().sum(part => times_in(part.after, position)) == 0
+    }
+
     parts.get_or_insert(key(member), Family {}).before.push(member)
   }
 
-  for member in take @after {
+  for at, member in take @after {
+    invariant every position: Size {
+      parts.values().sum(part => times_in(part.before, position))
+          == times_in(whole.before, position)
+        and parts.values().sum(part => times_in(part.after, position))
+          == times_in(whole.after[..at], position)
+    }
+
     parts.get_or_insert(key(member), Family {}).after.push(member)
   }
 
@@ -85,6 +134,11 @@ pub fn stable_name(name: Str) -> Text {
 }
 
 fn candidates(functions: [Function], earlier_paths: Map<Text, Text>) -> List<Candidate> {
+  claim result.size == functions.size and every at, member in result { member.position == at }
+  claim every position: Size {
+    times_in(result, position) == if position < functions.size { 1 } else { 0 }
+  }
+
   names = functions.map(function => stable_name(function.site.name))
   var callees = List.filled(functions.size, List<Text>())
   for position, function in functions {
