@@ -9,8 +9,31 @@ spec fn places_all(matches: [Match], family: Family) -> Bool {
   }
 }
 
+// With as many on each side, every function gets a partner.
+spec fn is_complete(found: Match, family: Family) -> Bool {
+  (family.before.size == 0 or found.before.size > 0 or found.doubt is not none)
+    and if family.before.size == family.after.size {
+      found.before.size == 1 and found.after.size == 1
+    }
+}
+
+spec fn is_from(found: Match, family: Family) -> Bool {
+  (every position in found.before {
+    any member in family.before { member.position == position }
+  })
+    and every position in found.after {
+      any member in family.after { member.position == position }
+    }
+}
+
+spec fn fits(found: Match, family: Family) -> Bool {
+  is_from(found, family) and is_complete(found, family)
+}
+
 fn match_family(name: Str, family: Family) -> List<Match> {
   claim places_all(result, family)
+
+  claim every found in result { is_complete(found, family) }
 
   // A function that's alone with its name is matched, wherever in the file it is.
   claim if family.before.size == 1 and family.after.size == 1 {
@@ -52,6 +75,7 @@ fn doubt_about_move(name: Str, before: Candidate, after: Candidate) -> Doubt? {
 fn match_namesakes(family: Family) -> List<Match> {
   claim places_all(result, family)
   claim every found in result { found.before.size > 0 or found.doubt is not none }
+  claim every found in result { is_complete(found, family) }
 
   (pairing, rest) = pair_up(family)
 
@@ -73,6 +97,10 @@ fn pair_up(family: Family) -> (Pairing, Family) {
         == times_in(family.after, position)
   }
 
+  claim if family.before.size == family.after.size {
+    result.1.before.is_empty() and result.1.after.is_empty()
+  }
+
   parts = family.split_by(member => member.neighbors).entry_list()
   var pairing = Pairing {}, rest = Family {}
   for at, part in parts {
@@ -82,6 +110,9 @@ fn pair_up(family: Family) -> (Pairing, Family) {
         and paired_after(pairing.pairs, position) + times_in(rest.after, position)
           == parts[..at].sum(done => times_in(done.value.after, position))
     }
+
+    invariant rest.before.size - rest.after.size
+      == parts[..at].sum(done => done.value.before.size - done.value.after.size)
 
     alike = part.value
     if alike.before.size == alike.after.size {

@@ -1,9 +1,10 @@
 // Decides which function in one run is which in the other. A profile only knows a function by its
 // file, line and bare name. Lines shift whenever a file is edited, so functions are matched by file
 // and name, and it takes more evidence to tell apart namesakes, such as two classes' `__init__`.
-part family
+part family, proofs/matching
 
 import ./change { Change, Usage }
+import ./loader { Site }
 import ./moved_files
 import ./profile { Function, Profile }
 
@@ -45,6 +46,37 @@ pub spec fn times_after(matches: [Match], position: Int) -> Int {
   matches.sum(found => found.after.count(other => other == position))
 }
 
+spec fn without_address(name: Str) -> [u8] {
+  if name.find_bytes(" at 0x") is some(at) { name.bytes[..at] + ">".bytes } else { name.bytes }
+}
+
+// Lines play no part in this.
+pub spec fn are_namesakes(a: Site, b: Site) -> Bool {
+  a.file == b.file and without_address(a.name) == without_address(b.name)
+}
+
+pub spec fn namesakes_in(run: Profile, site: Site) -> Int {
+  run.functions.count(function => are_namesakes(function.site, site))
+}
+
+// If the earlier run had a function's name in its file, it's never flatly new. If that run had just
+// as many of them, as when code only moved, it's paired with one of those.
+pub spec fn follows_moves(found: Match, before: Profile, after: Profile) -> Bool {
+  every position in found.after {
+    position < after.functions.size and {
+      site = after.functions[position].site
+      earlier = namesakes_in(before, site)
+      (earlier == 0 or found.before.size > 0 or found.doubt is not none)
+        and if earlier == namesakes_in(after, site) {
+          found.after.size == 1
+            and found.before.size == 1
+            and found.before[0] < before.functions.size
+            and are_namesakes(before.functions[found.before[0]].site, site)
+        }
+    }
+  }
+}
+
 pub fn match_runs(before: Profile, after: Profile) -> List<Match> {
   // Every function of either run is in exactly one of the matches, and nothing else is in any.
   claim every position: Size {
@@ -52,12 +84,15 @@ pub fn match_runs(before: Profile, after: Profile) -> List<Match> {
       and times_after(result, position) == (if position < after.functions.size { 1 } else { 0 })
   }
 
+  claim every found in result { follows_moves(found, before, after) }
+
   earlier_paths = moved_files.earlier_paths(files(before), files(after))
   everyone = Family {
     before: candidates(before.functions, Map()),
     after: candidates(after.functions, earlier_paths),
   }
 
+  spec whole = everyone
   moved = Set.of(earlier_paths.values())
   families = everyone.split_by(member => member.identity).entry_list()
   var matches = List<Match>()
@@ -69,8 +104,17 @@ pub fn match_runs(before: Profile, after: Profile) -> List<Match> {
           == families[..at].sum(done => times_in(done.value.after, position))
     }
 
-    found = match_family(family.key.name, family.value)
-    matches.append(if moved.has(family.key.file) { in_other_path(found) } else { found })
+    invariant every found in matches { follows_moves(found, before, after) }
+
+    plain = match_family(family.key.name, family.value)
+    proof placed_from_family(plain, family.value)
+    marked = if moved.has(family.key.file) { in_other_path(plain) } else { plain }
+    prove every found in marked { fits(found, family.value) }
+    prove every found in marked { follows_moves(found, before, after) } by {
+      fit_follows_moves(found, family.key, family.value, whole, before, after, earlier_paths)
+    }
+
+    matches.append(marked)
   }
 
   matches
@@ -80,6 +124,12 @@ fn in_other_path(matches: [Match]) -> List<Match> {
   claim every position: Size {
     times_before(result, position) == times_before(matches, position)
       and times_after(result, position) == times_after(matches, position)
+  }
+
+  claim result.size == matches.size and every at, found in result {
+    found.before == matches[at].before
+      and found.after == matches[at].after
+      and found.doubt is not none
   }
 
   matches.map(found => Match { ..found, doubt: found.doubt else :other_path })
@@ -96,6 +146,14 @@ fn Family.split_by<K: Key + Copy + Owned>(
         == times_in((old self).after, position)
   }
 
+  claim every value, part in result {
+    part.before == (old self).before.filter(member => key(member) == value)
+      and part.after == (old self).after.filter(member => key(member) == value)
+  }
+
+  claim result.entry_list().sum(part => part.value.before.size - part.value.after.size)
+    == (old self).before.size - (old self).after.size
+
   var parts = Map<K, Family>()
   spec whole = self
   for at, member in take @before {
@@ -103,6 +161,12 @@ fn Family.split_by<K: Key + Copy + Owned>(
       parts.values().sum(part => times_in(part.before, position))
           == times_in(whole.before[..at], position)
         and parts.values().sum(part => times_in(part.after, position)) == 0
+    }
+
+    invariant parts.values().sum(part => part.before.size - part.after.size) == at
+    invariant every done in whole.before[..at] { parts.has(key(done)) }
+    invariant every value, part in parts {
+      part.after.is_empty() and part.before == whole.before[..at].filter(done => key(done) == value)
     }
 
     parts.get_or_insert(key(member), Family {}).before.push(member)
@@ -116,6 +180,15 @@ fn Family.split_by<K: Key + Copy + Owned>(
           == times_in(whole.after[..at], position)
     }
 
+    invariant parts.values().sum(part => part.before.size - part.after.size)
+      == whole.before.size - at
+    invariant every done in whole.before { parts.has(key(done)) }
+    invariant every done in whole.after[..at] { parts.has(key(done)) }
+    invariant every value, part in parts {
+      part.before == whole.before.filter(done => key(done) == value)
+        and part.after == whole.after[..at].filter(done => key(done) == value)
+    }
+
     parts.get_or_insert(key(member), Family {}).after.push(member)
   }
 
@@ -123,18 +196,22 @@ fn Family.split_by<K: Key + Copy + Owned>(
 }
 
 fn files(run: Profile) -> Set<Text> {
+  claim every function in run.functions { result.has(function.site.file) }
+
   Set.of(run.functions.map(function => copy function.site.file))
 }
 
 // Some built-ins are named with an address that's different in each run, as in
 // `<built-in method __new__ of type object at 0x7f3a5c>`.
 pub fn stable_name(name: Str) -> Text {
+  claim result.bytes == without_address(name)
+
   (start, some(_)) = name.cut_text(" at 0x") else return name
   "{start}>"
 }
 
 fn candidates(functions: [Function], earlier_paths: Map<Text, Text>) -> List<Candidate> {
-  claim result.size == functions.size and every at, member in result { member.position == at }
+  claim stand_for(result, functions, earlier_paths)
   claim every position: Size {
     times_in(result, position) == if position < functions.size { 1 } else { 0 }
   }
