@@ -30,10 +30,31 @@ spec fn fits(found: Match, family: Family) -> Bool {
   is_from(found, family) and is_complete(found, family)
 }
 
+spec fn kept_line(found: Match, family: Family) -> Bool {
+  found.before.size == 1 and found.after.size == 1 and any before in family.before {
+    before.position == found.before[0] and before.line != 0 and any after in family.after {
+      after.position == found.after[0] and after.line == before.line
+    }
+  }
+}
+
+spec fn may_be_certain(found: Match, name: Str, family: Family) -> Bool {
+  if family.before.is_empty() or family.after.is_empty() {
+    return found.before.is_empty() or found.after.is_empty()
+  }
+
+  if family.before.size > 1 or family.after.size > 1 { return kept_line(found, family) }
+  family.before[0].line == family.after[0].line or has_own_name(name.bytes)
+}
+
 fn match_family(name: Str, family: Family) -> List<Match> {
   claim places_all(result, family)
 
   claim every found in result { is_complete(found, family) }
+
+  claim every found in result {
+    found.doubt is not none or may_be_certain(found, name, family)
+  }
 
   // A function that's alone with its name is matched, wherever in the file it is.
   claim if family.before.size == 1 and family.after.size == 1 {
@@ -75,6 +96,7 @@ fn doubt_about_move(name: Str, before: Candidate, after: Candidate) -> Doubt? {
 fn match_namesakes(family: Family) -> List<Match> {
   claim places_all(result, family)
   claim every found in result { found.before.size > 0 or found.doubt is not none }
+  claim every found in result { found.doubt is not none or kept_line(found, family) }
   claim every found in result { is_complete(found, family) }
 
   (pairing, rest) = pair_up(family)
@@ -101,6 +123,8 @@ fn pair_up(family: Family) -> (Pairing, Family) {
     result.1.before.is_empty() and result.1.after.is_empty()
   }
 
+  claim are_from(result.0.pairs, family)
+
   parts = family.split_by(member => member.neighbors).entry_list()
   var pairing = Pairing {}, rest = Family {}
   for at, part in parts {
@@ -113,6 +137,10 @@ fn pair_up(family: Family) -> (Pairing, Family) {
 
     invariant rest.before.size - rest.after.size
       == parts[..at].sum(done => done.value.before.size - done.value.after.size)
+
+    invariant are_from(pairing.pairs, family)
+    invariant every member in rest.before { family.before.has(member) }
+    invariant every member in rest.after { family.after.has(member) }
 
     alike = part.value
     if alike.before.size == alike.after.size {
@@ -138,6 +166,12 @@ spec fn paired_after(pairs: [Pair], position: Int) -> Int {
   pairs.count(pair => pair.after.position == position)
 }
 
+spec fn are_from(pairs: [Pair], family: Family) -> Bool {
+  every pair in pairs {
+    family.before.has(pair.before) and family.after.has(pair.after)
+  }
+}
+
 spec fn pairs_all(pairs: [Pair], family: Family) -> Bool {
   every position: Size {
     paired_before(pairs, position) == times_in(family.before, position)
@@ -159,7 +193,7 @@ fn Pairing.add(edit self, take other: Pairing) {
 // counts and their costs per call.
 fn pair_off(family: Family) -> Pairing {
   require family.before.size == family.after.size
-  claim pairs_all(result.pairs, family)
+  claim pairs_all(result.pairs, family) and are_from(result.pairs, family)
 
   in_order = pair_by(family, member => (member.line, member.usage.own, member.usage.calls))
   by_time = pair_by(family, member => (member.usage.own, member.usage.calls, member.line))
@@ -171,7 +205,7 @@ fn pair_off(family: Family) -> Pairing {
 
 fn pair_by(family: Family, key: fn(Candidate) -> (Int, Int, Int)) -> List<Pair> {
   require family.before.size == family.after.size
-  claim pairs_all(result, family)
+  claim pairs_all(result, family) and are_from(result, family)
 
   before = family.before.sorted_by(key)
   after = family.after.sorted_by(key)

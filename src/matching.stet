@@ -77,6 +77,28 @@ pub spec fn follows_moves(found: Match, before: Profile, after: Profile) -> Bool
   }
 }
 
+// A pair is only certain if it has one name in one file, and either kept its line or has no
+// namesake in either run. A built-in has no line to keep, and a lambda has no name of its own.
+pub spec fn marks_guess(found: Match, before: Profile, after: Profile) -> Bool {
+  if found.doubt is not none or found.before.is_empty() or found.after.is_empty() { return true }
+  if found.before.size > 1 or found.after.size > 1 { return false }
+  if found.before[0] >= before.functions.size or found.after[0] >= after.functions.size {
+    return false
+  }
+
+  earlier = before.functions[found.before[0]].site
+  later = after.functions[found.after[0]].site
+  is_alone = namesakes_in(before, later) == 1 and namesakes_in(after, later) == 1
+  are_namesakes(earlier, later)
+    and if earlier.line == later.line {
+      is_alone or later.line != 0
+    } else {
+      is_alone and has_own_name(without_address(later.name))
+    }
+}
+
+spec fn has_own_name(name: [u8]) -> Bool { not name.starts_with("<") or name == "<module>".bytes }
+
 pub fn match_runs(before: Profile, after: Profile) -> List<Match> {
   // Every function of either run is in exactly one of the matches, and nothing else is in any.
   claim every position: Size {
@@ -85,6 +107,7 @@ pub fn match_runs(before: Profile, after: Profile) -> List<Match> {
   }
 
   claim every found in result { follows_moves(found, before, after) }
+  claim every found in result { marks_guess(found, before, after) }
 
   earlier_paths = moved_files.earlier_paths(files(before), files(after))
   everyone = Family {
@@ -105,6 +128,7 @@ pub fn match_runs(before: Profile, after: Profile) -> List<Match> {
     }
 
     invariant every found in matches { follows_moves(found, before, after) }
+    invariant every found in matches { marks_guess(found, before, after) }
 
     plain = match_family(family.key.name, family.value)
     proof placed_from_family(plain, family.value)
@@ -112,6 +136,14 @@ pub fn match_runs(before: Profile, after: Profile) -> List<Match> {
     prove every found in marked { fits(found, family.value) }
     prove every found in marked { follows_moves(found, before, after) } by {
       fit_follows_moves(found, family.key, family.value, whole, before, after, earlier_paths)
+    }
+
+    prove every found in marked { marks_guess(found, before, after) } by {
+      if found.doubt is none {
+        prove not moved.has(family.key.file)
+        prove every _, path in earlier_paths { path != family.key.file }
+        guess_is_marked(found, family.key, family.value, whole, before, after, earlier_paths)
+      }
     }
 
     matches.append(marked)

@@ -130,3 +130,29 @@ proof fn fit_follows_moves(
     family_is_namesakes(position, identity, family, everyone, before, after, earlier_paths)
   }
 }
+
+proof fn guess_is_marked(
+  found: Match,
+  identity: Identity,
+  family: Family,
+  everyone: Family,
+  before: Profile,
+  after: Profile,
+  earlier_paths: Map<Text, Text>,
+) {
+  require is_family(identity, family, everyone, before, after, earlier_paths)
+    and fits(found, family)
+  require may_be_certain(found, identity.name, family)
+  require every _, path in earlier_paths { path != identity.file }
+  claim marks_guess(found, before, after)
+
+  if found.before.size > 0 and found.after.size > 0 {
+    position = found.after[0]
+    prove position < after.functions.size and everyone.after[position].identity == identity
+    family_is_namesakes(position, identity, family, everyone, before, after, earlier_paths)
+    prove every member in family.after {
+      member.position < after.functions.size
+        and member.line == after.functions[member.position].site.line
+    }
+  }
+}
