@@ -43,6 +43,6 @@
 - The left column adds up exactly, with a line for rounding if it needs one. Indented figures are
   rounded one by one.
 - A gap in a profile's times is let go up to 0.5% of that run, or 1 ms if that's more, whatever
-  `--noise` says.
+  `--noise` says. The same limit applies to the run as a whole, so small gaps can't pile up.
 - A profile is refused if it's empty, has a negative time or count, names a caller that it has no record
   of, or has times that add up to over 31 years.

@@ -8,7 +8,8 @@ pub type Gap =
   | missing_time(Int)      // It took longer than its own time and its callees' explain.
   | excess_time(Int)       // It took less time than those add up to.
 
-pub data Flaw { position: Size, gap: Gap }
+// `position` is none for a gap in the run as a whole.
+pub data Flaw { position: Size?, gap: Gap }
 
 // Returns the worst first. Most real profiles have tiny gaps, so those are let go.
 pub fn flaws(run: Profile) -> List<Flaw> {
@@ -40,6 +41,10 @@ pub fn flaws(run: Profile) -> List<Flaw> {
         found.push(flaw)
       }
     }
+  }
+
+  if found.is_empty() and gap_in_run(run, tolerance) is some(gap) {
+    found.push(Flaw { position: none, gap })
   }
 
   found.sorted_by(flaw => -flaw.gap.time())
@@ -84,4 +89,22 @@ fn imbalance(functions: [Function], members: [Int], waited: Int, tolerance: Int)
   excess = spent - members.sum(position => functions[position].times.cumulative)
   if excess > tolerance { return Flaw { position: longest, gap: :excess_time(excess) } }
   none
+}
+
+// Small gaps can add up to a large one, and `imbalance` can't be asked if callers weren't timed.
+// But no call can outlast all the own times together, and those were all spent in outermost calls.
+fn gap_in_run(run: Profile, tolerance: Int) -> Gap? {
+  longest = run.functions.map(function => function.times.cumulative).max() else 0
+  missing = max(longest, run.total) - run.recorded
+  if missing > tolerance { return :missing_time(missing) }
+
+  var excess: Int = run.recorded
+  for function in run.functions {
+    // The `profile` module has the first call come from an entry that was never called itself.
+    is_outermost = function.top_level_calls() > 0
+      or function.callers.any(caller => run.functions[caller.position].calls == 0)
+    if is_outermost { excess -= function.times.cumulative }
+  }
+
+  if excess > tolerance { :excess_time(excess) } else { none }
 }

@@ -1,4 +1,4 @@
-import ./recording { Sample, ms, run_of, sampled }
+import ./recording { Sample, ms, run_of, sampled, without_caller_times }
 
 // Audits a sound profile after one function's record was changed.
 fn gaps_in(sound: Profile, name: Str, damage: fn(edit Function)) -> List<(Text, Gap)> {
@@ -8,7 +8,9 @@ fn gaps_in(sound: Profile, name: Str, damage: fn(edit Function)) -> List<(Text, 
   }
 
   run = Profile.of(functions)
-  flaws(run).map(flaw => (copy run.functions[flaw.position].site.name, flaw.gap))
+  flaws(run).map(
+    flaw => (flaw.position.map(at => copy run.functions[at].site.name) else "the run", flaw.gap)
+  )
 }
 
 fn gaps_after(name: Str, damage: fn(edit Function)) -> List<(Text, Gap)> {
@@ -17,6 +19,7 @@ fn gaps_after(name: Str, damage: fn(edit Function)) -> List<(Text, Gap)> {
 
 test "what cProfile would record has no flaws" (samples: List<Sample>) {
   expect flaws(sampled(samples)) == []
+  expect flaws(without_caller_times(sampled(samples))) == []
 }
 
 test "a cumulative time that's too long or too short is found" {
@@ -59,5 +62,25 @@ test "a gap is let go up to half a percent of the run, or a millisecond, and no 
 test "the worst gap comes first" {
   var functions = copy run_of(["main a 1 100", "main b 1 100", "main c 1 100"]).functions
   for position, gap in [0, 20, 30, 10] { functions[position].times.cumulative -= gap * ms }
-  expect flaws(Profile.of(functions)).map(flaw => flaw.position) == [2, 1, 3]
+  expect flaws(Profile.of(functions)).filter_map(flaw => flaw.position) == [2, 1, 3]
+}
+
+test "time that's missing or extra is found even if callers were only counted" {
+  run = without_caller_times(run_of(["main 1 10", "main a 1 40", "main a leaf 2 50"]))
+  (gap, count) = each((ms, 0), (ms + 1, 1))
+  expect gaps_in(run, "main", main => { main.times.cumulative += gap })
+    == List.filled(count, ("the run", Gap.missing_time(gap)))
+  expect gaps_in(run, "leaf", leaf => { leaf.times.cumulative = 100 * ms + gap })
+    == List.filled(count, ("the run", Gap.missing_time(gap)))
+  expect gaps_in(run, "leaf", leaf => {
+    leaf.times = profile.Times { own: 50 * ms + gap, cumulative: 50 * ms + gap }
+  }) == List.filled(count, ("the run", Gap.excess_time(gap)))
+}
+
+test "gaps that are each too small to report can't add up unnoticed" {
+  lines = List.filled_by(50, n => "main f{n} 1 20")
+  var functions = copy run_of(lines.map(line => line[..])).functions
+  (change, gap) = each((-4 * ms, Gap.missing_time(200 * ms)), (4 * ms, Gap.excess_time(200 * ms)))
+  for edit function in functions[1..] { function.times.own += change }
+  expect flaws(Profile.of(functions)) == [Flaw { position: none, gap }]
 }

@@ -102,3 +102,13 @@ pub fn stack_of(sample: Sample) -> Stack {
 }
 
 pub fn sampled(samples: [Sample]) -> Profile { record(samples.map(stack_of)) }
+
+// The older `profile` module only counts each caller's calls.
+pub fn without_caller_times(run: Profile) -> Profile {
+  Profile.of(run.functions.map(function => {
+    Function {
+      ..function,
+      callers: function.callers.map(caller => Caller { ..caller, times: none }),
+    }
+  }))
+}

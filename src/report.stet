@@ -237,7 +237,8 @@ fn Page.add_checks(edit self, title: Str, run: Profile) {
   @add("", "{title}: {verdict}")
   shown = flaws.first_items(@detail.top)
   for flaw in shown {
-    @note("{labels.of_site(run.functions[flaw.position].site)}: {gap_text(flaw.gap)}")
+    place = flaw.position.map(at => labels.of_site(run.functions[at].site)) else "the whole run"
+    @note("{place}: {gap_text(flaw.gap)}")
   }
 
   if flaws.size > shown.size {

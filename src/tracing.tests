@@ -1,5 +1,5 @@
 import ./profile { Profile }
-import ./recording { Sample, ms, run_of, sampled, stack_of }
+import ./recording { Sample, ms, run_of, sampled, stack_of, without_caller_times }
 
 fn group_named(compared: Comparison, name: Str) -> Size {
   position = compared.after.profile.functions.find_where(function => function.site.name == name)
@@ -45,15 +45,6 @@ test "a recursion's shares are measured unless it also waits for others" {
   expect direct("f", run_of(before), run_of(["a f g f 1 40", "b g f 1 20"])) == ["a 30", "b 10"]
   expect direct("f", run_of(before), run_of(["a f g f 1 40", "b g f 1 20", "b g log 1 20"]))
     == ["a ~20", "b ~20"]
-}
-
-fn without_caller_times(run: Profile) -> Profile {
-  Profile.of(run.functions.map(function => {
-    Function {
-      ..function,
-      callers: function.callers.map(caller => Caller { ..caller, times: none }),
-    }
-  }))
 }
 
 test "if callers were only counted, their shares are estimated" {

@@ -18,7 +18,16 @@ with open("job.py", "w") as file:
     file.write("import json\njson.dumps([1])\n")
 for module in ["cProfile", "profile"]:
     subprocess.run([sys.executable, "-m", module, "-o", "script.prof", "job.py"], check=True)
-    expect_in(report("script.prof", "script.prof"), "difference (+0.0%)", "0 slowdowns")
+    expect_in(report("script.prof", "script.prof"), "difference (+0.0%)", "0 slowdowns", "after: its times add up")
+
+# The older module doesn't time callers, but time that's missing from its profile still shows.
+MAIN, HELPER = ("job.py", 1, "main"), ("job.py", 5, "helper")
+save("short.prof", {MAIN: (1, 1, 1.0, 10.0, {}), HELPER: (1, 1, 1.0, 1.0, {MAIN: 1})})
+expect_in(
+    report("older.prof", "short.prof"),
+    "before: its times add up after: WARNING: its times don't add up",
+    "the whole run: 8.000 s of its time is in no function's record",
+)
 
 
 def expect_refused(name, reason):
