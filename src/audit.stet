@@ -11,43 +11,67 @@ pub type Gap =
 // `position` is none for a gap in the run as a whole.
 pub data Flaw { position: Size?, gap: Gap }
 
+// This gives the limit in its own figures, so that a change to `negligible_time` can't loosen it.
+spec fn is_tiny(gap: Int, run: Profile) -> Bool { gap <= 1_000_000 or 200 * gap <= run.total }
+
+spec fn is_sound(function: Function, run: Profile) -> Bool {
+  calls = function.callers.sum(caller => caller.calls)
+  own = function.callers.sum(caller => caller.times?.own else 0)
+  calls <= function.calls
+    and is_tiny(function.times.own - function.times.cumulative, run)
+    and if function.callers.all(caller => caller.times is not none) {
+      is_tiny(own - function.times.own, run)
+        and (calls < function.calls or is_tiny(function.times.own - own, run))
+    }
+}
+
 // Returns the worst first. Most real profiles have tiny gaps, so those are let go.
 pub fn flaws(run: Profile) -> List<Flaw> {
+  claim if result.is_empty() {
+    is_tiny(run.total - run.recorded, run) and every function in run.functions {
+      is_sound(function, run) and is_tiny(function.times.cumulative - run.recorded, run)
+    }
+  }
+
   tolerance = profile.negligible_time(run.total)
-  roots = run.cycle_roots()
-
-  // For each cycle, the time that it spent in calls out of it. Those never overlap.
-  var waited = List.filled(roots.size, 0), is_timed = profile.has_caller_records(run.functions)
-  for position, function in run.functions {
-    for caller in function.callers {
-      cycle = roots[caller.position]
-      if caller.times is some(times) {
-        if cycle != roots[position] { waited[cycle] += times.cumulative }
-      } else {
-        is_timed = false
-      }
-    }
-  }
-
   var found = List<Flaw>()
-  for cycle, members in List.filled_by(roots.size, at => at).group_by(position => roots[position]) {
-    own_flaws = members.filter_map(position => {
-      Flaw { position, gap: try gap_in_record(run.functions[position], tolerance) }
-    })
-
-    found.extend(own_flaws)
-    if is_timed and own_flaws.is_empty() {
-      if imbalance(run.functions, members, waited[cycle], tolerance) is some(flaw) {
-        found.push(flaw)
-      }
+  for position, function in run.functions {
+    invariant if found.is_empty() {
+      every done in run.functions[..position] { is_sound(done, run) }
     }
+
+    if gap_in_record(function, tolerance) is some(gap) { found.push(Flaw { position, gap }) }
   }
 
+  found.append(imbalances(run, found, tolerance))
   if found.is_empty() and gap_in_run(run, tolerance) is some(gap) {
     found.push(Flaw { position: none, gap })
   }
 
   found.sorted_by(flaw => -flaw.gap.time())
+}
+
+// Checks each cycle, or lone function, against what it called. One that has a `known` flaw is left
+// out, so that the same damage isn't reported twice.
+fn imbalances(run: Profile, known: [Flaw], tolerance: Int) -> List<Flaw> {
+  if not profile.has_caller_records(run.functions) { return [] }
+
+  // For each cycle, the time that it spent in calls out of it. Those never overlap.
+  roots = run.cycle_roots()
+  var waited = List.filled(roots.size, 0)
+  for position, function in run.functions {
+    for caller in function.callers {
+      times = caller.times else return []
+      root = roots[caller.position]
+      if root != roots[position] { waited[root] += times.cumulative }
+    }
+  }
+
+  flawed = Set.of(known.filter_map(flaw => roots[try flaw.position]))
+  cycles = List.filled_by(roots.size, position => position).group_by(position => roots[position])
+  cycles.filter_map((root, members) => {
+    if flawed.has(root) { none } else { imbalance(run.functions, members, waited[root], tolerance) }
+  })
 }
 
 fn Gap.time(self) -> Int {

@@ -32,6 +32,9 @@ pub type Profile {
 }
   claim @recorded == @functions.sum(function => function.times.own)
   claim @total >= @recorded
+  claim every function in @functions {
+    every caller in function.callers { caller.position < @functions.size }
+  }
 
 pub table Damage | message: Str {
   bad_time       | "a time in it is negative, too large or not a number"
