@@ -35,6 +35,11 @@ test "a lambda that moved, or a function that also changed callers, is uncertain
   expect matches_of("f", ["a f:3 1 5"], ["b f:4 1 5"]) == ["3 -> 4 other_callers"]
 }
 
+test "a function that moved is certain if it kept any caller, and so is a module" {
+  expect matches_of("f", ["a f:3 1 5"], ["a f:4 1 5", "b f:4 1 5"]) == ["3 -> 4"]
+  expect matches_of("<", ["a <module>:1 1 5"], ["b <module>:4 1 5"]) == ["1 -> 4"]
+}
+
 test "a function in another checkout is matched, but not for certain" {
   expect matches_of("f", ["/41/a.py:f:3 1 5"], ["/42/a.py:f:3 1 5"]) == ["3 -> 3 other_path"]
 }
@@ -76,6 +81,22 @@ test "namesakes that traded places are followed through noise and a change of co
     (["m f:2 1 100", "m f:5 1 2000"], ["m f:5 1 140", "m f:2 1 3000"]),
   )
   expect matches_of("f", before, after) == ["2 -> 5 namesakes", "5 -> 2 namesakes"]
+}
+
+test "a trade is followed past quick namesakes' noise, and past a tie in time" {
+  before = ["m f:2 1 100", "m f:5 1 2000", "m f:7 1 4", "m f:8 30 5"]
+  expect matches_of("f", before, ["m f:5 1 110", "m f:2 1 2100", "m f:7 1 5", "m f:8 30 4"])[..2]
+    == ["2 -> 5 namesakes", "5 -> 2 namesakes"]
+  expect matches_of(
+    "f",
+    ["m f:2 1 900", "m f:5 9 900", "m f:8 1 10"],
+    ["m f:8 1 900", "m f:5 9 900", "m f:2 1 10"],
+  ) == ["2 -> 8 namesakes", "5 -> 5 namesakes", "8 -> 2 namesakes"]
+}
+
+test "a trade that brings the times only a little closer isn't made" {
+  expect matches_of("f", ["m f:2 1 100", "m f:5 1 200"], ["m f:2 1 900", "m f:5 1 110"])
+    == ["2 -> 2", "5 -> 5"]
 }
 
 test "namesakes that kept their lines are a guess if neither their times nor their costs agree" {

@@ -1,4 +1,5 @@
-import ./recording { Sample, ms, run_of, sampled }
+import ./matching { Doubt }
+import ./recording { Sample, ms, run_of, sampled, without_caller_times }
 
 fn report_of(before: [Str], after: [Str], top: Limit = 5) -> Text {
   compared = Comparison(run_of(before), run_of(after))
@@ -119,9 +120,25 @@ test "an uncertain match is marked, and is never called new" {
   expect not report.contains("new")
 }
 
+test "every kind of guess is marked and explained" {
+  (doubt, before, after) = each(
+    (Doubt.unnamed, "m <lambda>:3 1 100", "m <lambda>:4 1 900"),
+    (:other_callers, "a f:3 1 100", "b f:4 1 900"),
+    (:other_path, "/41/a.py:f:3 1 100", "/42/a.py:f:3 1 900"),
+    (:namesakes, "m f:3 1 100, m f:5 1 1", "m f:4 1 900, m f:6 1 1"),
+    (:pooled, "m f:3 1 100", "m f:3 1 100, m f:5 1 900"),
+    (:unpaired, "a f:3 1 100", "a f:3 1 100, b f:5 1 900"),
+  )
+  report = report_of(before.split(',').list(), after.split(',').list())
+  expect report.lines().any(line => line.contains(" 1. ") and line.ends_with(" [uncertain match]"))
+  expect report.contains("uncertain: {doubt.explanation}\n")
+}
+
 test "a recursion is marked if any of its members is uncertain" {
   report = report_of(["f <lambda>:3 f 1 1000"], ["f <lambda>:4 f 1 2000"])
   expect report.contains("and 1 other in a recursion [has uncertain matches]\n")
+  expect report_of(["f g <lambda>:3 f 1 1000"], ["f g <lambda>:4 f 1 2000"])
+    .contains("and 2 others in a recursion [has uncertain matches]\n")
 }
 
 test "an uncertain caller is marked at every level, and a certain one isn't" {
@@ -156,6 +173,29 @@ test "an estimated share is labeled, and a measured one isn't" {
   )
   expect report.contains("  +3.000 s  load (job.py:1), calls 2 -> 5\n")
   expect report.contains("    +3.000 s  b (job.py:1) [estimated] ...\n")
+}
+
+test "small shares that are put together are labeled if they're estimates" {
+  report = report_of(
+    ["a load f 1 0", "b load f 1 0", "c load f 1 0"],
+    ["a load f 1 2000", "b load f 1 20", "c load f 1 10"],
+  )
+  expect report.contains("    +0.030 s  2 other callers [estimated]\n")
+  expect report_of(["a f 1 0", "b f 1 0", "c f 1 0"], ["a f 1 2000", "b f 1 20", "c f 1 10"])
+    .contains("  +0.030 s  2 other callers\n")
+}
+
+test "a direct caller's share is labeled if either profile only counted callers" {
+  before = run_of(["a f 1 1000", "b f 1 1000"])
+  after = run_of(["a f 1 1000", "b f 1 3000"])
+  compared = if each(true, false) {
+    Comparison(without_caller_times(before), after)
+  } else {
+    Comparison(before, without_caller_times(after))
+  }
+
+  report = render(compared, Account(compared, 0), Detail { top: 5, depth: 2 })
+  expect line_after("called from:", report).ends_with(" (job.py:1) [estimated]")
 }
 
 // Returns the lines under CHECKS, without their indents.

@@ -66,6 +66,10 @@ test "several callers share by how much longer they waited, or else by how long"
     == ["a ~60", "b ~30", "c ~30"]
 }
 
+test "a caller isn't given a share for what its callee did itself" {
+  expect above("f", ["a f g 1 10", "b f 1 10"], ["a f g 1 130", "b f 1 900"]) == ["a ~120", "b ~0"]
+}
+
 // The own time in a group, on the stacks that last entered it from this source.
 fn time_from(
   source: Source,
