@@ -84,3 +84,19 @@ test "gaps that are each too small to report can't add up unnoticed" {
   for edit function in functions[1..] { function.times.own += change }
   expect flaws(Profile.of(functions)) == [Flaw { position: none, gap }]
 }
+
+test "a recursion that took less than its parts is found" {
+  var functions = copy run_of(["main a b a 1 40", "main a b leaf 1 500"]).functions
+  for edit function in functions[1..3] { function.times.cumulative = 100 * ms }
+  expect flaws(Profile.of(functions)).map(flaw => flaw.gap) == [:excess_time(340 * ms)]
+}
+
+test "a flaw in one function's record doesn't hide another's imbalance" {
+  var functions = copy run_of(["main a 2 100", "main b 1 100"]).functions
+  functions[1].calls = 1
+  functions[2].times.cumulative += 30 * ms
+  expect flaws(Profile.of(functions)) == [
+    Flaw { position: 2, gap: :missing_time(30 * ms) },
+    Flaw { position: 1, gap: :extra_calls(1) },
+  ]
+}

@@ -50,3 +50,19 @@ test "any records are refused or accepted, without a panic" (records: List<Funct
   profile = Profile.from_records(records) catch _ { return }
   expect profile.functions.size == records.size
 }
+
+test "a caller's impossible numbers are refused too" {
+  var record = function_record(1.0, 1.0, caller: 0)
+  record.callers[0].seconds =
+    each(Seconds { own: -1.0, cumulative: 1.0 }, Seconds { own: 1.0, cumulative: -1.0 })
+  expect Profile.from_records([record]) fails :bad_time
+
+  record.callers[0] = CallerRecord { caller: 0, calls: -1, seconds: none }
+  expect Profile.from_records([record]) fails :bad_count
+}
+
+test "an outermost call counts in the total even if its function also recursed" {
+  var record = function_record(1.0, 5.0, caller: 0)
+  record.calls = 2
+  expect Profile.from_records([record]).total == 5000 * ms
+}

@@ -71,6 +71,16 @@ test "a recursion is one finding, which is named after its culprit" {
   expect report.contains("+0.020 s  1 more\n")
 }
 
+test "a recursion that got faster is named after the member that saved most, which comes first" {
+  report = report_of(
+    ["main even odd even 9 1000", "main even odd 9 3000"],
+    ["main even odd even 9 1500", "main even odd 9 1000"],
+  )
+  expect report.contains("-1.500 s  difference (-37.5%)\n")
+  expect report.contains("-1.500 s  1. odd (job.py:1) and 1 other in a recursion\n")
+  expect line_after("in the recursion:", report) == "-2.000 s  odd (job.py:1): costs less per call"
+}
+
 test "more calls to a recursion's costly member aren't taken for costlier calls" {
   report = report_of(
     ["main cheap costly cheap 999 1", "main cheap costly 1 1000"],

@@ -29,6 +29,19 @@ expect_in(
     "the whole run: 8.000 s of its time is in no function's record",
 )
 
+# Its counts of each caller's calls are all that there is to estimate their shares by.
+OTHER = ("job.py", 9, "other")
+for name, own in [("quick.prof", 4.0), ("slow.prof", 8.0)]:
+    save(name, {
+        MAIN: (1, 1, 0.0, own, {}),
+        OTHER: (1, 1, 0.0, own / 4, {MAIN: 1}),
+        HELPER: (4, 4, own, own, {MAIN: 3, OTHER: 1}),
+    })
+expect_in(
+    report("quick.prof", "slow.prof"),
+    "called from: +3.000 s main (job.py:1) [estimated] +1.000 s other (job.py:9) [estimated]",
+)
+
 
 def expect_refused(name, reason):
     result = run(".", name, name)

@@ -37,6 +37,11 @@ expect_in(
     "+0.500 s unexplained: changes within the noise threshold of 500.000 ms each",
 )
 
+# The options reach the report, and without one the noise is half a percent of the longer run.
+BOTH = JOB.replace("+= 10", "+= 30").replace("+= 500", "+= 1000")
+expect_in(compare(JOB, BOTH, "--top", "1"), "load (job.py:4) +2.000 s main (job.py:8) +0.500 s 1 more (see --top)")
+expect_in(compare(JOB, BOTH, "--depth", "1"), "load (job.py:4) ... +0.500 s 2. load", "threshold of 20.000 ms each")
+
 # Code that only moved isn't blamed, even when one method lands on its namesake's line.
 QUICK = "class Quick:\n    def run(self):\n        clock[0] += 100\n"
 SLOW = "class Slow:\n    def run(self):\n        clock[0] += 2000\n"
@@ -52,6 +57,8 @@ expect_in(
 for name, address in [("before.prof", "0x7f3a5c"), ("after.prof", "0x55d2e0")]:
     save(name, {("~", 0, f"<built-in method __new__ of type object at {address}>"): (1, 1, 2.0, 2.0, {})})
 expect_in(report("before.prof", "after.prof"), "0 slowdowns +0.000 s 0 speedups")
+save("after.prof", {("~", 0, "<built-in method __new__ of type object at 0x55d2e0>"): (1, 1, 3.0, 3.0, {})})
+expect_in(report("before.prof", "after.prof"), "+1.000 s 1. <built-in method __new__ of type object> costs more")
 
 # Namesakes in a file that wasn't edited keep their places, though their counts turn their times around.
 COUNTED = QUICK + SLOW + "def main():\n    for _ in range(%d): Quick().run()\n    for _ in range(%d): Slow().run()\n"
@@ -98,7 +105,12 @@ expect_in(
 
 # The warning goes with the profile that lost the time, and not with the other.
 record("sound.prof", JOB)
-expect_in(report("after.prof", "sound.prof"), "before: WARNING: its times don't add up", "after: its times add up")
+expect_in(
+    report("after.prof", "sound.prof"),
+    "-4.000 s unexplained: time that the profiles give to no function -6.500 s in all",
+    "before: WARNING: its times don't add up",
+    "after: its times add up",
+)
 expect_in(report("sound.prof", "after.prof"), "before: its times add up after: WARNING: its times don't add up")
 
 # The samples run by the real clock, so only their counts are sure.
