@@ -156,7 +156,6 @@ fn match_numbers(run: Profile, sides: [List<Size>]) -> List<Size> {
 
   var numbers: List<Size?> = List.filled(run.functions.size, none)
   for number, side in sides {
-    invariant numbers.size == run.functions.size
     invariant every position, mark in numbers {
       if mark is some(done) { done < number and sides[done].has(position) }
     }
@@ -169,8 +168,6 @@ fn match_numbers(run: Profile, sides: [List<Size>]) -> List<Size> {
       every position in sides[done] {
         if side.has(position) { times_in(sides, position) >= 2 }
       }
-    } by {
-      in_one_side(sides, position, done, number)
     }
 
     for position in side { numbers[position] = number }

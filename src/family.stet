@@ -210,7 +210,6 @@ fn pair_by(family: Family, key: fn(Candidate) -> (Int, Int, Int)) -> List<Pair> 
   before = family.before.sorted_by(key)
   after = family.after.sorted_by(key)
   pairs = List.filled_by(before.size, rank => Pair { before: before[rank], after: after[rank] })
-  prove pairs.map(pair => pair.before) == before and pairs.map(pair => pair.after) == after
   prove every position: Size {
     times_in(before, position) == times_in(family.before, position)
   }
@@ -219,8 +218,6 @@ fn pair_by(family: Family, key: fn(Candidate) -> (Int, Int, Int)) -> List<Pair> 
     times_in(after, position) == times_in(family.after, position)
   }
 
-  prove every position: Size { times_in(before, position) == paired_before(pairs, position) }
-  prove every position: Size { times_in(after, position) == paired_after(pairs, position) }
   pairs
 }
 

@@ -93,7 +93,6 @@ fn connected(ties: [(Size, Size)], count: Size) -> List<Size> {
 
   var edges = List.filled(count, List<Size>())
   for at, (a, b) in ties {
-    invariant edges.size == count
     invariant every tie in ties[..at] {
       has_edge(edges, tie.0, tie.1) and has_edge(edges, tie.1, tie.0)
     }
@@ -112,10 +111,7 @@ fn connected(ties: [(Size, Size)], count: Size) -> List<Size> {
 
   labels = cycles.roots(edges)
   prove every tie in ties { share_cycle(edges, tie.0, tie.1) } by {
-    paths.reaches_itself(edges, tie.0)
-    paths.reaches_itself(edges, tie.1)
     paths.edge_reaches(edges, tie.0, tie.1, tie.1)
-    paths.edge_reaches(edges, tie.1, tie.0, tie.0)
   }
 
   prove every chosen: Set<Size> {

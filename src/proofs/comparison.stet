@@ -49,11 +49,3 @@ spec fn is_numbered(side: [Size], number: Int, match_of: [Size]) -> Bool {
       if other == number { side.has(position) }
     }
 }
-
-proof fn in_one_side(sides: [List<Size>], position: Size, a: Int, b: Int) {
-  require 0 <= a < b < sides.size and sides[a].has(position) and sides[b].has(position)
-  claim times_in(sides, position) >= 2
-
-  prove times_in(sides[..b], position) >= 1
-  prove times_in(sides[b..], position) >= 1
-}

@@ -18,18 +18,6 @@ spec fn stand_for(
 proof fn placed_from_family(matches: [Match], family: Family) {
   require places_all(matches, family)
   claim every found in matches { is_from(found, family) }
-
-  prove every found in matches {
-    every position in found.before {
-      times_before(matches, position) > 0 and times_in(family.before, position) > 0
-    }
-  }
-
-  prove every found in matches {
-    every position in found.after {
-      times_after(matches, position) > 0 and times_in(family.after, position) > 0
-    }
-  }
 }
 
 proof fn same_count(members: [Candidate], functions: [Function], identity: Identity, site: Site) {
@@ -107,13 +95,6 @@ proof fn fit_follows_moves(
     position < after.functions.size and everyone.after[position].identity == identity
   }
 
-  prove every position in found.after { namesakes_in(after, after.functions[position].site) > 0 }
-  prove every position in found.after {
-    if earlier_paths.has(after.functions[position].site.file) {
-      namesakes_in(before, after.functions[position].site) == 0
-    }
-  }
-
   prove every position in found.after {
     if not earlier_paths.has(after.functions[position].site.file) {
       family.before.size == namesakes_in(before, after.functions[position].site)
@@ -148,11 +129,6 @@ proof fn guess_is_marked(
 
   if found.before.size > 0 and found.after.size > 0 {
     position = found.after[0]
-    prove position < after.functions.size and everyone.after[position].identity == identity
     family_is_namesakes(position, identity, family, everyone, before, after, earlier_paths)
-    prove every member in family.after {
-      member.position < after.functions.size
-        and member.line == after.functions[member.position].site.line
-    }
   }
 }
