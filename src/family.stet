@@ -125,24 +125,25 @@ fn pair_up(family: Family) -> (Pairing, Family) {
 
   claim are_from(result.0.pairs, family)
 
-  parts = family.split_by(member => member.neighbors).entry_list()
+  parts = family.split_by(member => member.neighbors)
+  spec entries = parts.entry_list()
   var pairing = Pairing {}, rest = Family {}
-  for at, part in parts {
+  for at in 0..parts.size {
     invariant every position: Size {
       paired_before(pairing.pairs, position) + times_in(rest.before, position)
-          == parts[..at].sum(done => times_in(done.value.before, position))
+          == entries[..at].sum(done => times_in(done.value.before, position))
         and paired_after(pairing.pairs, position) + times_in(rest.after, position)
-          == parts[..at].sum(done => times_in(done.value.after, position))
+          == entries[..at].sum(done => times_in(done.value.after, position))
     }
 
     invariant rest.before.size - rest.after.size
-      == parts[..at].sum(done => done.value.before.size - done.value.after.size)
+      == entries[..at].sum(done => done.value.before.size - done.value.after.size)
 
     invariant are_from(pairing.pairs, family)
     invariant every member in rest.before { family.before.has(member) }
     invariant every member in rest.after { family.after.has(member) }
 
-    alike = part.value
+    alike = parts.value_at(at)
     if alike.before.size == alike.after.size {
       pairing.add(pair_off(alike))
     } else {

@@ -117,32 +117,35 @@ pub fn match_runs(before: Profile, after: Profile) -> List<Match> {
 
   spec whole = everyone
   moved = Set.of(earlier_paths.values())
-  families = everyone.split_by(member => member.identity).entry_list()
+  families = everyone.split_by(member => member.identity)
+  spec entries = families.entry_list()
   var matches = List<Match>()
-  for at, family in families {
+  for at in 0..families.size {
     invariant every position: Size {
       times_before(matches, position)
-          == families[..at].sum(done => times_in(done.value.before, position))
+          == entries[..at].sum(done => times_in(done.value.before, position))
         and times_after(matches, position)
-          == families[..at].sum(done => times_in(done.value.after, position))
+          == entries[..at].sum(done => times_in(done.value.after, position))
     }
 
     invariant every found in matches { follows_moves(found, before, after) }
     invariant every found in matches { marks_guess(found, before, after) }
 
-    plain = match_family(family.key.name, family.value)
-    proof placed_from_family(plain, family.value)
-    marked = if moved.has(family.key.file) { in_other_path(plain) } else { plain }
-    prove every found in marked { fits(found, family.value) }
+    identity = families.key_at(at)
+    family = families.value_at(at)
+    plain = match_family(identity.name, family)
+    proof placed_from_family(plain, family)
+    marked = if moved.has(identity.file) { in_other_path(plain) } else { plain }
+    prove every found in marked { fits(found, family) }
     prove every found in marked { follows_moves(found, before, after) } by {
-      fit_follows_moves(found, family.key, family.value, whole, before, after, earlier_paths)
+      fit_follows_moves(found, identity, family, whole, before, after, earlier_paths)
     }
 
     prove every found in marked { marks_guess(found, before, after) } by {
       if found.doubt is none {
-        prove not moved.has(family.key.file)
-        prove every _, path in earlier_paths { path != family.key.file }
-        guess_is_marked(found, family.key, family.value, whole, before, after, earlier_paths)
+        prove not moved.has(identity.file)
+        prove every _, path in earlier_paths { path != identity.file }
+        guess_is_marked(found, identity, family, whole, before, after, earlier_paths)
       }
     }
 
