@@ -3,7 +3,9 @@
 ## Open questions about the spec
 - **What is "the real difference"?** A profile has no wall clock. We take a run's time to be the sum
   of its functions' own times, as pstats prints it, unless its outermost calls took longer than
-  that. Then the longer time counts, and the gap is unexplained.
+  that. Then the longer time counts, and the gap is unexplained. A function that has callers only
+  counts as outermost if it was entered once, apart from recursion, since threads can make its calls'
+  times overlap.
 - **What if the times don't add up?** Real profiles often don't, since cProfile keeps only one of
   two functions that share a file, a line and a name. So that's a warning in the report. A profile is
   only refused if it can't be read as one (see the last rule below).

@@ -26,10 +26,11 @@ def function_record(key, entry, positions) -> FunctionRecord:
     file, line, name = key
     if isinstance(name, types.CodeType):
         name = name.co_name  # `python -m profile` names its outermost entry by the script's code.
-    _primitive_calls, calls, own, cumulative, callers = entry
+    primitive_calls, calls, own, cumulative, callers = entry
     return FunctionRecord(
         Site(text(file), integer(line), text(name)),
         integer(calls),
+        integer(primitive_calls),
         Seconds(real(own), real(cumulative)),
         [caller_record(caller, record, positions) for caller, record in callers.items()],
     )

@@ -12,7 +12,13 @@ pub data Seconds { own: F64, cumulative: F64 }
 // older `profile` module only counts them.
 pub data CallerRecord { caller: Int, calls: Int, seconds: Seconds? }
 
-pub data FunctionRecord { site: Site, calls: Int, seconds: Seconds, callers: List<CallerRecord> }
+pub data FunctionRecord {
+  site: Site,
+  calls: Int,
+  primitive_calls: Int,  // The calls that weren't inside another call of this function.
+  seconds: Seconds,
+  callers: List<CallerRecord>,
+}
 
 pub data Unreadable { reason: Text }
 

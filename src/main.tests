@@ -16,6 +16,7 @@ test "a profile with impossible numbers is refused" {
     loader.FunctionRecord {
       site: loader.Site { file: "job.py", line: 1, name: "main" },
       calls: -1,
+      primitive_calls: 1,
       seconds: loader.Seconds { own: 1.0, cumulative: 1.0 },
       callers: [],
     },

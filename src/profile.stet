@@ -16,7 +16,13 @@ pub data Times { own: Amount, cumulative: Amount }
 // The calls that a function got from the one at `position` in its profile.
 pub data Caller { position: Size, calls: Amount, times: Times? }
 
-pub data Function { site: Site, calls: Amount, times: Times, callers: List<Caller> }
+pub data Function {
+  site: Site,
+  calls: Amount,
+  primitive_calls: Amount,  // Its cumulative time is the sum of these calls' times.
+  times: Times,
+  callers: List<Caller>,
+}
 
 // The calls that were made from outside the profile, as the first one always is.
 pub fn Function.top_level_calls(self) -> Int { @calls - @callers.sum(caller => caller.calls) }
@@ -47,6 +53,7 @@ pub fn Profile.from_records(records: [FunctionRecord]) -> Profile {
   Profile.of(records.map(record => Function {
     site: record.site,
     calls: checked_calls(record.calls),
+    primitive_calls: checked_calls(record.primitive_calls),
     times: checked_times(record.seconds),
     callers: record.callers.map(checked_caller),
   }))
@@ -102,7 +109,13 @@ fn add_up(edit sum: Amount, amount: Amount) {
 fn outermost_time(functions: [Function]) -> Int {
   var longest = 0, uncalled = 0
   for function in functions {
-    if function.top_level_calls() > 0 { longest = max(longest, function.times.cumulative) }
+    // From Python 3.12, threads share one stack. That loses callers' records, so that a function
+    // seems to have been called from outside, and its calls' times can overlap.
+    may_overlap = function.primitive_calls > 1 and not function.callers.is_empty()
+    if function.top_level_calls() > 0 and not may_overlap {
+      longest = max(longest, function.times.cumulative)
+    }
+
     if function.callers.is_empty() { uncalled += function.times.cumulative }
   }
 

@@ -11,7 +11,8 @@ fn function_record(
     callers.push(CallerRecord { caller: position, calls, seconds: none })
   }
 
-  FunctionRecord { site: site("f"), calls, seconds: Seconds { own, cumulative }, callers }
+  seconds = Seconds { own, cumulative }
+  FunctionRecord { site: site("f"), calls, primitive_calls: 1, seconds, callers }
 }
 
 test "recursive time counts once in the total" {

@@ -56,7 +56,11 @@ pub fn record(stacks: [Stack]) -> Profile {
       }
     }
 
-    Function { site: callee, calls, times, callers }
+    primitive_calls = all.sum(stack => {
+      if stack.sites.find(callee) == stack.sites.size - 1 { stack.calls } else { 0 }
+    })
+
+    Function { site: callee, calls, primitive_calls, times, callers }
   })) catch _ {
     panic("a test's profile is too large")
   }

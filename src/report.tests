@@ -303,6 +303,7 @@ test "the figures add up as they're printed" (
 data Scribble {
   frame: recording.Frame,
   calls: u8,
+  primitive_calls: u8,
   own: u8,
   cumulative: u8,
   callers: List<(u8, u8, (u8, u8)?)>,
@@ -312,6 +313,7 @@ fn scribbled(scribbles: [Scribble], scale: Int) -> Profile {
   Profile.of(scribbles.map(scribble => profile.Function {
     site: recording.frame_site(scribble.frame),
     calls: scribble.calls * scale,
+    primitive_calls: scribble.primitive_calls,
     times: profile.Times { own: scribble.own * scale, cumulative: scribble.cumulative * scale },
     callers: scribble.callers.map(((position, calls, times)) => profile.Caller {
       position: position % scribbles.size,
