@@ -113,6 +113,13 @@ expect_in(
 )
 expect_in(report("sound.prof", "after.prof"), "before: its times add up after: WARNING: its times don't add up")
 
+# Every dataclass's __init__ is at <string>:2, and which one cProfile keeps can change from run to run.
+MAIN_KEY, INIT_KEY = ("job.py", 6, "main"), ("<string>", 2, "__init__")
+for name, calls in [("before.prof", 30_000), ("after.prof", 300_000)]:
+    record_of_init = (calls, calls, calls / 100_000, calls / 100_000)
+    save(name, {MAIN_KEY: (1, 1, 1.0, 4.3, {}), INIT_KEY: (*record_of_init, {MAIN_KEY: record_of_init})})
+expect_in(report("before.prof", "after.prof"), "+0.000 s difference", "1. __init__ (<string>:2) [uncertain match]")
+
 # The samples run by the real clock, so only their counts are sure.
 samples = os.path.join(os.path.dirname(os.path.abspath(__file__)), "..", "samples", "record.py")
 subprocess.run([sys.executable, samples, "."], check=True)
