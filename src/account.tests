@@ -1,6 +1,7 @@
 import random
 import ./loader { Site }
-import ./recording { Sample, Stack, ms, record, run_of, sampled, stack_of }
+import ./profile { Profile }
+import ./recording { Sample, Stack, ms, record, run_of, sampled, site, stack_of }
 
 fn blamed(compared: Comparison, findings: [Finding]) -> List<Text> {
   findings.map(finding => {
@@ -68,4 +69,27 @@ test "when one function gets slower, its group is the only one blamed" (
   compared = Comparison(record(stacks), after)
   expect Account(compared, 0).slowdowns
     == [Finding { group: compared.after.group_of[position], added }]
+}
+
+// What cProfile saves of a job whose main calls functions that share a site: just one of them.
+fn keeping(kept: u8, twins: [(u16, u32)], shared: Site) -> Profile {
+  (calls, own) = twins[kept % twins.size]
+  run = record([Stack { sites: [site("main"), shared], calls: 1 + Int(calls), own }])
+  var functions = copy run.functions
+  functions[0].times.cumulative = twins.sum(twin => Int(twin.1))
+  Profile.of(functions)
+}
+
+test "a job that didn't change has no certain finding, whichever records cProfile kept" (
+  first: (u16, u32),
+  others: List<(u16, u32)>,
+  kept: (u8, u8),
+) {
+  shared = site(each("<string>:__init__:2", "<string>:<module>:1", "<listcomp>:7", "<lambda>:7"))
+  twins = [first] + others
+  compared = Comparison(keeping(kept.0, twins, shared), keeping(kept.1, twins, shared))
+  account = Account(compared, default_noise(compared))
+  for finding in account.slowdowns + account.speedups {
+    expect compared.members[finding.group].any(member => member.found.doubt is not none)
+  }
 }
