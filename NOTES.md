@@ -36,6 +36,8 @@
   a trade, and a cost per call moved by over a quarter.
 - A lambda or a comprehension whose line changed is uncertain, and so is a function whose line and
   callers all changed.
+- Generated code in `<string>`, such as a dataclass's `__init__`, is uncertain, since several functions
+  may share its record. If either profile lost time, so is every lambda and comprehension.
 - Functions that recurse in either run are a group in both. A group is ranked by its net change, so one
   member's speedup can cancel another's slowdown.
 - A finding gives the larger reason for its change, or both if each is over a quarter higher in the

@@ -1,7 +1,7 @@
 // Decides which function in one run is which in the other. A profile only knows a function by its
 // file, line and bare name. Lines shift whenever a file is edited, so functions are matched by file
 // and name, and it takes more evidence to tell apart namesakes, such as two classes' `__init__`.
-part family, proofs/matching
+part evidence, family, proofs/matching
 
 import ./change { Change, Usage }
 import ./loader { Site }
@@ -13,6 +13,7 @@ pub table Doubt | explanation: Str {
   unnamed       | "it has no name of its own, and its line changed"
   other_callers | "its line and all of its callers changed"
   other_path    | "its file has a different path in each run"
+  shared_site   | "others may have this file, line and name, and a profile keeps only one of them"
   namesakes     | "others in its file have this name, so it was paired by its calls, order and time"
   pooled        | "these functions share a name and can't be told apart, so they're compared as one"
   unpaired      | "the other run has functions of this name in this file, and it may be one of them"
@@ -116,7 +117,7 @@ pub fn match_runs(before: Profile, after: Profile) -> List<Match> {
   }
 
   spec whole = everyone
-  moved = Set.of(earlier_paths.values())
+  evidence = Evidence(before, after, earlier_paths)
   families = everyone.split_by(member => member.identity)
   spec entries = families.entry_list()
   var matches = List<Match>()
@@ -135,7 +136,12 @@ pub fn match_runs(before: Profile, after: Profile) -> List<Match> {
     family = families.value_at(at)
     plain = match_family(identity.name, family)
     proof placed_from_family(plain, family)
-    marked = if moved.has(identity.file) { in_other_path(plain) } else { plain }
+    marked = if evidence.doubt(identity, family) is some(doubt) {
+      doubted(plain, doubt)
+    } else {
+      plain
+    }
+
     prove every found in marked { fits(found, family) }
     prove every found in marked { follows_moves(found, before, after) } by {
       fit_follows_moves(found, identity, family, whole, before, after, earlier_paths)
@@ -143,7 +149,7 @@ pub fn match_runs(before: Profile, after: Profile) -> List<Match> {
 
     prove every found in marked { marks_guess(found, before, after) } by {
       if found.doubt is none {
-        prove not moved.has(identity.file)
+        prove not evidence.moved.has(identity.file)
         prove every _, path in earlier_paths { path != identity.file }
         guess_is_marked(found, identity, family, whole, before, after, earlier_paths)
       }
@@ -155,7 +161,7 @@ pub fn match_runs(before: Profile, after: Profile) -> List<Match> {
   matches
 }
 
-fn in_other_path(matches: [Match]) -> List<Match> {
+fn doubted(matches: [Match], doubt: Doubt) -> List<Match> {
   claim every position: Size {
     times_before(result, position) == times_before(matches, position)
       and times_after(result, position) == times_after(matches, position)
@@ -167,7 +173,7 @@ fn in_other_path(matches: [Match]) -> List<Match> {
       and found.doubt is not none
   }
 
-  matches.map(found => Match { ..found, doubt: found.doubt else :other_path })
+  matches.map(found => Match { ..found, doubt: found.doubt else doubt })
 }
 
 fn Family.split_by<K: Key + Copy + Owned>(

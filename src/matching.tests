@@ -44,6 +44,27 @@ test "a function in another checkout is matched, but not for certain" {
   expect matches_of("f", ["/41/a.py:f:3 1 5"], ["/42/a.py:f:3 1 5"]) == ["3 -> 3 other_path"]
 }
 
+fn guesses(before: Profile, after: Profile) -> List<Size> {
+  match_runs(before, after).filter(found => found.doubt is not none).map(found => found.after[0])
+}
+
+test "generated code is a guess, and lost time casts no doubt on a named function or a built-in" {
+  lines = [
+    "m <string>:f:2 1 5",
+    "m g:3 1 5",
+    "m ~:<len>:0 1 5",
+    "m <module>:1 1 5",
+    "m <string>:<module>:1 1 5",
+    "m <lambda>:4 1 5",
+  ]
+  sound = run_of(lines)
+  var functions = copy sound.functions
+  functions[0].times.cumulative += 9 * recording.ms
+  lossy = Profile.of(functions)
+  expect guesses(sound, sound) == [1]
+  expect guesses(lossy, sound) == [1, 5, 6] and guesses(sound, lossy) == [1, 5, 6]
+}
+
 test "namesakes that kept their lines are certain" {
   expect matches_of("f", ["m f:10 1 5", "m f:20 1 7"], ["m f:10 1 50", "m f:20 1 7"])
     == ["10 -> 10", "20 -> 20"]
