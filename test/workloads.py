@@ -68,6 +68,10 @@ expect_in(
     "-9.900 s 1. run (job.py:2) called less often calls 100 -> 1",
 )
 
+# A job that switched classes ran another method, and not one that moved and got slower.
+USING = QUICK + SLOW + "def main():\n    %s().run()\n"
+expect_in(compare(USING % "Quick", USING % "Slow"), "+1.900 s 1. run (job.py:5, was line 2) [uncertain match]")
+
 # A mutual recursion's time counts once.
 RECURSION = """
 def even(n):
