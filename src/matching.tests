@@ -193,3 +193,18 @@ test "every function is in exactly one match" (earlier: List<Sample>, later: Lis
   expect matches.flat_map(found => copy found.after).sorted()
     == List.filled_by(after.functions.size, position => position)
 }
+
+// Any of a file's methods may run in each, and the function at its end runs in both.
+test "in a file that wasn't edited, a certain pair is one function" (
+  earlier: List<Sample>,
+  later: List<Sample>,
+) {
+  last = recording.Stack { sites: [recording.site("last:99")], calls: 1, own: 0 }
+  before = recording.record(earlier.map(recording.stack_of) + [last])
+  after = recording.record(later.map(recording.stack_of) + [last])
+  for found in match_runs(before, after) {
+    if found.doubt is none and found.before is [from] and found.after is [to] {
+      expect before.functions[from].site == after.functions[to].site
+    }
+  }
+}
