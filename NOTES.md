@@ -35,7 +35,7 @@
 - Namesakes are only certain if they all kept their lines. Even then they aren't if their times suggest
   a trade, and a cost per call moved by over a quarter.
 - A lambda or a comprehension whose line changed is uncertain, and so is a function whose line and
-  callers all changed.
+  callers all changed, or whose line changed while a later function in its file kept its own.
 - Generated code in `<string>`, such as a dataclass's `__init__`, is uncertain, since several functions
   may share its record. If either profile lost time, so is every lambda and comprehension.
 - Functions that recurse in either run are a group in both. A group is ranked by its net change, so one

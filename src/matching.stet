@@ -12,6 +12,7 @@ import ./profile { Function, Profile }
 pub table Doubt | explanation: Str {
   unnamed       | "it has no name of its own, and its line changed"
   other_callers | "its line and all of its callers changed"
+  out_of_step   | "its line changed, but a later function's didn't, so it may be another of this name"
   other_path    | "its file has a different path in each run"
   shared_site   | "others may have this file, line and name, and a profile keeps only one of them"
   namesakes     | "others in its file have this name, so it was paired by its calls, order and time"
@@ -117,8 +118,8 @@ pub fn match_runs(before: Profile, after: Profile) -> List<Match> {
   }
 
   spec whole = everyone
-  evidence = Evidence(before, after, earlier_paths)
   families = everyone.split_by(member => member.identity)
+  evidence = Evidence(before, after, earlier_paths, families)
   spec entries = families.entry_list()
   var matches = List<Match>()
   for at in 0..families.size {

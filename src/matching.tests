@@ -40,6 +40,15 @@ test "a function that moved is certain if it kept any caller, and so is a module
   expect matches_of("<", ["a <module>:1 1 5"], ["b <module>:4 1 5"]) == ["1 -> 4"]
 }
 
+test "a function that moved is only out of step with a later one that surely stayed put" {
+  expect matches_of("f", ["m:5 f:3 1 5"], ["m:5 f:7 1 5"]) == ["3 -> 7 out_of_step"]
+  expect matches_of("f", ["m:9 f:3 1 5"], ["m:13 f:7 1 5"]) == ["3 -> 7"]
+  expect matches_of("f", ["lib.py:m:9 f:3 1 5"], ["lib.py:m:9 f:7 1 5"]) == ["3 -> 7"]
+  expect matches_of("f", ["<lambda>:9 f:3 1 5"], ["<lambda>:9 f:7 1 5"]) == ["3 -> 7"]
+  expect matches_of("f", ["m:9 m:13 f:3 1 5"], ["m:13 m:17 f:7 1 5"]) == ["3 -> 7"]
+  expect matches_of("<", ["m:9 <module>:1 1 5"], ["m:9 <module>:4 1 5"]) == ["1 -> 4"]
+}
+
 test "a function in another checkout is matched, but not for certain" {
   expect matches_of("f", ["/41/a.py:f:3 1 5"], ["/42/a.py:f:3 1 5"]) == ["3 -> 3 other_path"]
 }
