@@ -130,6 +130,15 @@ test "an uncertain match is marked, and is never called new" {
   expect not report.contains("new")
 }
 
+test "a function in another checkout isn't new because a new library has a file of that name" {
+  report = report_of(
+    ["/41/utils.py:crunch:3 1 40000"],
+    ["/42/utils.py:crunch:5 1 40000", "/lib/email/utils.py:formatdate:9 1 1000"],
+  )
+  expect report.contains("+1.000 s  1. formatdate (/lib/email/utils.py:9)\n")
+  expect report.contains("0 speedups")
+}
+
 test "every kind of guess is marked and explained" {
   (doubt, before, after) = each(
     (Doubt.unnamed, "m <lambda>:3 1 100", "m <lambda>:4 1 900"),
