@@ -217,3 +217,37 @@ test "in a file that wasn't edited, a certain pair is one function" (
     }
   }
 }
+
+table Place | folder: Str {
+  top       | ""
+  inner     | "inner/"
+  other     | "other/"
+}
+
+// A library that only one run used. It may have a function that's named like one of the job's.
+data Library { place: Place, is_earlier: Bool, lookalike: u8? }
+
+test "a function in another checkout is never flatly new or gone, whatever other files come and go" (
+  places: List<Place>,
+  libraries: List<Library>,
+) {
+  job = places.first_items(4)
+  var earlier = List<Text>(), later = List<Text>()
+  for number, place in job {
+    earlier.push("/41/{place.folder}utils.py:f{number}:{number + 1} 1 5")
+    later.push("/42/{place.folder}utils.py:f{number}:{number + 3} 1 5")
+  }
+
+  for number, library in libraries.first_items(4) {
+    name = if library.lookalike is some(like) { "f{like % 4}" } else { "g" }
+    edit lines = if library.is_earlier { earlier } else { later }
+    lines.push("/lib{number}/{library.place.folder}utils.py:{name}:9 1 5")
+  }
+
+  matches = match_runs(run_of(earlier.map(line => line[..])), run_of(later.map(line => line[..])))
+  for found in matches {
+    if (found.before + found.after).all(position => position >= job.size) { continue }
+    expect found.doubt is not none
+    if libraries.all(library => library.lookalike is none) { expect found.before == found.after }
+  }
+}
