@@ -27,7 +27,8 @@
 ## Other rules
 - A function that was renamed, or moved to another file, shows as one that's gone and one that's new.
 - A file that only one run has is matched with the other's whose path ends most like it, and all its
-  matches are uncertain. A tie matches nothing.
+  matches are uncertain. A tie is settled by a function that only two of the files have. If there's none,
+  nothing is matched, and the functions whose names they share are uncertain.
 - Namesakes in a file are paired by their callers and callees, and then in order. They're taken to have
   traded places if that brings their times over twice as close, and fits their counts and costs per
   call at least as well. If they can't be paired one for one, they're compared as one, and no reason

@@ -2,7 +2,8 @@
 part of matching
 
 data Evidence {
-  moved: Set<Text>,              // The files that have another path in the later run.
+  moved: Set<Text>,  // The files that have another path in the later run.
+  lookalikes: Set<(Text, Text)>,
   last_unmoved: Map<Text, Int>,  // For each file, the last line where a function stayed put.
   has_lost_time: Bool,
 }
@@ -11,10 +12,12 @@ fn Evidence.new(
   before: Profile,
   after: Profile,
   earlier_paths: Map<Text, Text>,
+  take lookalikes: Set<(Text, Text)>,
   families: Map<Identity, Family>,
 ) -> Evidence {
   Evidence {
     moved: Set.of(earlier_paths.values()),
+    lookalikes,
     last_unmoved: last_unmoved(families),
     has_lost_time: has_lost_time(before) or has_lost_time(after),
   }
@@ -42,7 +45,10 @@ fn Evidence.doubt(self, identity: Identity, family: Family) -> Doubt? {
   claim if @moved.has(identity.file) { result is not none }
 
   if @moved.has(identity.file) { return :other_path }
-  if family.before.is_empty() or family.after.is_empty() { return none }
+  if family.before.is_empty() or family.after.is_empty() {
+    return if @lookalikes.has((identity.file, identity.name)) { :other_file } else { none }
+  }
+
   if @may_share_site(identity) { return :shared_site }
   if @is_out_of_step(identity, family) { :out_of_step } else { none }
 }

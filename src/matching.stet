@@ -5,7 +5,7 @@ part evidence, family, proofs/matching
 
 import ./change { Change, Usage }
 import ./loader { Site }
-import ./moved_files
+import ./moved_files { Moves }
 import ./profile { Function, Profile }
 
 // Why a match may be wrong.
@@ -14,6 +14,7 @@ pub table Doubt | explanation: Str {
   other_callers | "its line and all of its callers changed"
   out_of_step   | "its line changed, but a later function's didn't, so it may be another of this name"
   other_path    | "its file has a different path in each run"
+  other_file    | "the other run has a function of this name in a file of this name, and it may be that one"
   shared_site   | "others may have this file, line and name, and a profile keeps only one of them"
   namesakes     | "others in its file have this name, so it was paired by its calls, order and time"
   pooled        | "these functions share a name and can't be told apart, so they're compared as one"
@@ -111,7 +112,7 @@ pub fn match_runs(before: Profile, after: Profile) -> List<Match> {
   claim every found in result { follows_moves(found, before, after) }
   claim every found in result { marks_guess(found, before, after) }
 
-  earlier_paths = moved_files.earlier_paths(files(before), files(after))
+  Moves { earlier_paths, lookalikes } = Moves(before, after)
   everyone = Family {
     before: candidates(before.functions, Map()),
     after: candidates(after.functions, earlier_paths),
@@ -119,7 +120,7 @@ pub fn match_runs(before: Profile, after: Profile) -> List<Match> {
 
   spec whole = everyone
   families = everyone.split_by(member => member.identity)
-  evidence = Evidence(before, after, earlier_paths, families)
+  evidence = Evidence(before, after, earlier_paths, lookalikes, families)
   spec entries = families.entry_list()
   var matches = List<Match>()
   for at in 0..families.size {
@@ -235,12 +236,6 @@ fn Family.split_by<K: Key + Copy + Owned>(
   }
 
   parts
-}
-
-fn files(run: Profile) -> Set<Text> {
-  claim every function in run.functions { result.has(function.site.file) }
-
-  Set.of(run.functions.map(function => copy function.site.file))
 }
 
 // Some built-ins are named with an address that's different in each run, as in

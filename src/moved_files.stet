@@ -1,12 +1,76 @@
 // Two runs are often made in different checkouts or environments, so that /builds/41/job.py in one
 // is /builds/42/job.py in the other.
+import ./profile { Profile }
+
+pub data Moves {
+  // For each file that moved, its later path and its earlier one.
+  earlier_paths: Map<Text, Text>,
+
+  // The path and name of each function whose file's path tied, if one of the rivals has that name.
+  lookalikes: Set<(Text, Text)>,
+}
 
 data Namesakes { before: List<Text> = [], after: List<Text> = [] }
 
+// Pairs files by their paths, and where those tie, by a function that only two of them have.
+pub fn Moves.new(before: Profile, after: Profile) -> Moves {
+  // A file that both runs have is never taken for another.
+  claim every function in before.functions { not result.earlier_paths.has(function.site.file) }
+  claim every function in after.functions {
+    every _, path in result.earlier_paths { path != function.site.file }
+  }
+
+  before_files = files(before)
+  after_files = files(after)
+  var earlier = earlier_paths(before_files, after_files), taken = Set.of(earlier.values())
+  gone = by_names(before, path => not after_files.has(path) and not taken.has(path))
+  added = by_names(after, path => not before_files.has(path) and not earlier.has(path))
+  var lookalikes = Set<(Text, Text)>()
+  for names, old_paths in gone {
+    invariant every new_path, old_path in earlier {
+      not before_files.has(new_path) and not after_files.has(old_path)
+    }
+
+    new_paths = added.get(names) else continue
+    for path in old_paths.union(new_paths) { lookalikes.add((path, names.function)) }
+    if old_paths.keys() is [old_path] and new_paths.keys() is [new_path] {
+      if taken.has(old_path) or earlier.has(new_path) { continue }
+      earlier[new_path] = old_path
+      taken.add(old_path)
+    }
+  }
+
+  Moves { earlier_paths: earlier, lookalikes }
+}
+
+data Names { file: Text, function: Text }
+
+// Lists the wanted paths under their file's name and that of each function in it.
+fn by_names(run: Profile, is_wanted: pure fn(Text) -> Bool) -> Map<Names, Set<Text>> {
+  claim every _, paths in result {
+    every path in paths { is_wanted(path) }
+  }
+
+  var found = Map<Names, Set<Text>>()
+  for function in run.functions {
+    site = function.site
+    if not is_wanted(site.file) { continue }
+    names = Names { file: ending(site.file, 1).join(""), function: site.name }
+    found.get_or_insert(names, Set()).add(site.file)
+  }
+
+  found
+}
+
+fn files(run: Profile) -> Set<Text> {
+  claim every function in run.functions { result.has(function.site.file) }
+
+  Set.of(run.functions.map(function => copy function.site.file))
+}
+
 // For a path that only the later run has, gives the path that only the earlier run has and that
 // ends most like it. They need the same file name at least, and a tie pairs nothing.
-pub fn earlier_paths(before: Set<Text>, after: Set<Text>) -> Map<Text, Text> {
-  // A file that both runs have is never taken for another.
+fn earlier_paths(before: Set<Text>, after: Set<Text>) -> Map<Text, Text> {
   claim every new_path, old_path in result { not before.has(new_path) and not after.has(old_path) }
 
   var gone = before.difference(after).keys(), added = after.difference(before).keys()

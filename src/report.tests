@@ -145,6 +145,7 @@ test "every kind of guess is marked and explained" {
     (:other_callers, "a f:3 1 100", "b f:4 1 900"),
     (:out_of_step, "m:9 f:3 1 100", "m:9 f:6 1 900"),
     (:other_path, "/41/a.py:f:3 1 100", "/42/a.py:f:3 1 900"),
+    (:other_file, "/41/a.py:f:3 1 100", "/42/a.py:f:3 1 100, /lib/a.py:f:3 1 900"),
     (:shared_site, "m <string>:f:2 1 100", "m <string>:f:2 1 900"),
     (:namesakes, "m f:3 1 100, m f:5 1 1", "m f:4 1 900, m f:6 1 1"),
     (:pooled, "m f:3 1 100", "m f:3 1 100, m f:5 1 900"),
