@@ -188,6 +188,21 @@ test "an uncertain member of a recursion is marked on its own line" {
   expect report.contains("uncertain: it has no name of its own, and its line changed\n")
 }
 
+test "a guess that namesakes traded places is marked, though it leaves nothing to rank" {
+  report = report_of(["m f:2 1 1000", "m f:5 1 20000"], ["m f:2 1 20000", "m f:5 1 1000"])
+  expect report.contains("0 slowdowns")
+  expect report.contains("f (job.py:2, was line 5) [uncertain match]\n")
+}
+
+test "a slowdown in a recursion is shown, though another member's speedup cancels it" {
+  report = report_of(
+    ["wrap parse wrap 1 0", "wrap save wrap 1 0", "wrap parse 1 1000", "wrap save 1 20000"],
+    ["wrap parse wrap 1 0", "wrap save wrap 1 0", "wrap parse 1 20000", "wrap save 1 1000"],
+  )
+  expect report.contains("0 slowdowns")
+  expect report.contains("+19.000 s  parse (job.py:1): costs more per call\n")
+}
+
 test "an estimated share is labeled, and a measured one isn't" {
   report = report_of(
     ["main a load f 1 1000", "main b load f 1 1000"],
