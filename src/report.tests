@@ -366,3 +366,23 @@ test "profiles that make no sense still get a report that adds up" (
   summary = figures(render(compared, Account(compared, 0), Detail { top: 9, depth: 9 }), "ACCOUNT")
   expect summary[..summary.size - 1].sum() == summary[summary.size - 1]
 }
+
+// Each stack takes 0, 1 or 2 seconds in each run, so that changes often cancel.
+test "a function whose own time changed is named, or is in a group that's ranked" (
+  timed: List<(Sample, u8, u8)>,
+) {
+  before =
+    sampled(timed.map(((sample, own, _)) => Sample { ..sample, own: u32(own % 3) * 1_000_000_000 }))
+  after =
+    sampled(timed.map(((sample, _, own)) => Sample { ..sample, own: u32(own % 3) * 1_000_000_000 }))
+  compared = Comparison(before, after)
+  account = Account(compared, 10 * ms)
+  report = render(compared, account, Detail { top: 9, depth: 1 })
+  for position, function in after.functions {
+    if function.times.own == before.functions[position].times.own { continue }
+    group = compared.after.group_of[position]
+    is_ranked = (account.slowdowns + account.speedups).any(finding => finding.group == group)
+    is_named = report.contains("{function.site.name} (job.py:{function.site.line}")
+    expect is_ranked or is_named or report.contains("was line {function.site.line})")
+  }
+}
