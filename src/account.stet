@@ -1,5 +1,5 @@
 // Divides the difference between two runs into ranked slowdowns, ranked speedups and a remainder.
-import ./comparison { Comparison }
+import ./comparison { Comparison, Member }
 import ./profile { Amount }
 
 // `added` is negative for a speedup.
@@ -87,3 +87,26 @@ pub fn Account.new(compared: Comparison, noise: Amount) -> Account {
   unrecorded = (after.total - after.recorded) - (before.total - before.recorded)
   Account { noise, slowdowns, speedups, within_noise, unrecorded }
 }
+
+// Lists what a net change within the noise may hide: first the members of a recursion that changed
+// by more and cancel out, and then the namesakes whose change would be larger if they were paired
+// another way.
+pub fn Account.unranked(self, compared: Comparison) -> List<Member> {
+  var canceled = List<Member>(), guessed = List<Member>()
+  for group, change in compared.changes {
+    if change.added().abs() > @noise { continue }
+    for member in compared.members[group] {
+      if member.change.added().abs() > @noise {
+        canceled.push(member)
+      } else if member.found.doubt is some(:namesakes | :pooled) and longer_time(member) > @noise {
+        guessed.push(member)
+      }
+    }
+  }
+
+  canceled.sort_by(member => -member.change.added().abs())
+  guessed.sort_by(member => -longer_time(member))
+  canceled + guessed
+}
+
+fn longer_time(member: Member) -> Int { max(member.change.before.own, member.change.after.own) }

@@ -40,6 +40,7 @@ pub fn render(compared: Comparison, account: Account, detail: Detail) -> Text {
   slowdowns = page.add_findings("Slowdowns", account.slowdowns)
   speedups = page.add_findings("Speedups", account.speedups)
   page.add_summary(account, difference, slowdowns, speedups)
+  page.add_unranked(account)
   page.add_heading("Checks")
   page.add_checks("before", compared.before.profile)
   page.add_checks("after", compared.after.profile)
@@ -229,6 +230,31 @@ fn Page.add_summary(edit self, account: Account, difference: Int, slowdowns: Int
 
   if printed != difference { @add(@unit.signed(difference - printed), "rounding") }
   @add(@unit.signed(difference), "in all")
+}
+
+fn Page.add_unranked(edit self, account: Account) {
+  members = account.unranked(@compared)
+  if members.is_empty() { return }
+
+  @add_heading("Not ranked")
+  shown = members.first_items(@detail.top)
+  for member in shown {
+    added = member.change.added()
+    label = labels.of_member(@compared, member)
+    if added.abs() > account.noise {
+      @add("", "{@unit.difference(added)}  {label}: {reason(member)}")
+      @note("the rest of its recursion cancels this")
+    } else {
+      @add("", label)
+      before = @unit.time(member.change.before.own)
+      after = @unit.time(member.change.after.own)
+      @note("own time {before} -> {after}, but a namesake could be hiding its change")
+    }
+  }
+
+  if members.size > shown.size {
+    @add("", "{(members.size - shown.size).with_commas()} more (see --top)")
+  }
 }
 
 fn Page.add_checks(edit self, title: Str, run: Profile) {

@@ -203,6 +203,36 @@ test "a slowdown in a recursion is shown, though another member's speedup cancel
   expect report.contains("+19.000 s  parse (job.py:1): costs more per call\n")
 }
 
+test "what's not ranked leaves out findings and quick namesakes, and has the largest first" {
+  report = report_of(
+    [
+      "m f:2 1 50", "m f:5 1 900", "m f:8 1 100", "m g:2 1 10", "m g:5 1 1", "m a b a 1 10",
+      "m a b 1 40",
+    ],
+    [
+      "m f:3 1 50", "m f:6 1 900", "m f:9 1 700", "m g:3 1 10", "m g:6 1 1", "m a b a 1 40",
+      "m a b 1 5",
+    ],
+    top: 3,
+  )
+  (_, some(rest)) = report.cut_text("NOT RANKED\n") else panic("it's in the report")
+  expect rest.lines()[..8].map(line => line.trim()) == [
+    "-0.035 s  b (job.py:1): costs less per call",
+    "the rest of its recursion cancels this",
+    "+0.030 s  a (job.py:1): costs more per call",
+    "the rest of its recursion cancels this",
+    "f (job.py:6, was line 5) [uncertain match]",
+    "own time 0.900 s -> 0.900 s, but a namesake could be hiding its change",
+    "1 more (see --top)",
+    "",
+  ]
+}
+
+test "namesakes that are compared as one are marked, though their total didn't change" {
+  report = report_of(["m f:2 1 900"], ["m f:2 1 100", "m f:5 1 800"])
+  expect line_after("NOT RANKED", report) == "f (job.py:2,5, was line 2) [uncertain match]"
+}
+
 test "an estimated share is labeled, and a measured one isn't" {
   report = report_of(
     ["main a load f 1 1000", "main b load f 1 1000"],
