@@ -12,7 +12,14 @@
 - **Did two namesakes trade places, or trade workloads?** The profiles can be the same either way, and
   then rules 3 and 6 pull apart. We pick the likelier, and the reason that's given is true of that
   pairing. A trade is always marked as a guess. Namesakes that seem to have kept their lines mostly
-  aren't, so a trade in which one also changed a lot can be missed.
+  aren't, so a trade in which one also changed a lot can be missed. If namesakes trade callers in a
+  file that wasn't edited, we follow the callers, and mark that guess.
+- **Did a method move, or did the job switch to another class's?** A profile only has the methods that
+  ran. If no later function in the file kept its line, the two look the same, and we call it a certain
+  move. The alternative is to mark every function that moved.
+- **Should a recursion be ranked by its net change?** We take the spec to say so. But a shared
+  decorator or an import inside a function makes a recursion of unrelated code, and a member's slowdown
+  can then be listed under a speedup, or as not ranked. The alternative is to rank the members.
 
 ## Rules that must always hold
 1. The slowdowns, the speedups and the unexplained remainder add up to the real difference.
@@ -41,6 +48,8 @@
   may share its record. If either profile lost time, so is every lambda and comprehension.
 - Functions that recurse in either run are a group in both. A group is ranked by its net change, so one
   member's speedup can cancel another's slowdown.
+- In a group that's within the noise, a member is listed as not ranked if it changed by more than the
+  noise, or is a guess among namesakes and took longer than the noise.
 - A finding gives the larger reason for its change, or both if each is over a quarter higher in the
   slower run. The calls that one run had over the other are priced at that run's average.
 - Only slowdowns are traced. Each fork shows up to three callers, and after the first, only those with
