@@ -416,3 +416,130 @@ test "a function whose own time changed is named, or is in a group that's ranked
     expect is_ranked or is_named or report.contains("was line {function.site.line})")
   }
 }
+
+// `own` is in milliseconds, before and after. Functions with the same decorator are one recursion.
+data Timed { name: Text, own: (Int, Int), decorator: Text? = none }
+
+fn decorated(name: Str, before: Int, after: Int) -> Timed {
+  Timed { name, own: (before, after), decorator: "wrapper" }
+}
+
+fn plain(name: Str, before: Int, after: Int) -> Timed { Timed { name, own: (before, after) } }
+
+fn job_run(job: [Timed], own: fn(Timed) -> Int) -> Profile {
+  var stacks: List<Text> = ["main 1 0"]
+  for function in job {
+    if function.decorator is some(wrapper) {
+      stacks.push("main {wrapper} {function.name} 1 {own(function)}")
+      stacks.push("main {wrapper} {function.name} {wrapper} 1 0")
+    } else {
+      stacks.push("main {function.name} 1 {own(function)}")
+    }
+  }
+
+  run_of(stacks.map(stack => stack[..]))
+}
+
+fn job_report(job: [Timed], top: Limit = 5, noise: profile.Amount = 10 * ms) -> Text {
+  compared =
+    Comparison(job_run(job, function => function.own.0), job_run(job, function => function.own.1))
+  render(compared, Account(compared, noise), Detail { top, depth: 1 })
+}
+
+// Returns the lines under NOT RANKED, without their indents.
+fn not_ranked(report: Str) -> List<Text> {
+  (_, some(rest)) = report.cut_text("NOT RANKED\n") else return []
+  rest.cut_text("\n\n").0.lines().map(line => "{line.trim()}")
+}
+
+test "a large slowdown is named, though its recursion is past --top" {
+  report = job_report([
+    decorated("parse:8", 1000, 20000),
+    decorated("save:12", 19500, 1000),
+    plain("fetch:16", 1000, 2400),
+    plain("clean:18", 1000, 2300),
+    plain("merge:20", 1000, 2200),
+    plain("render:22", 1000, 2100),
+    plain("upload:24", 1000, 2000),
+  ])
+  expect figures(report, "SLOWDOWNS") == [1400, 1300, 1200, 1100, 1000, 500]
+  expect figures(report, "ACCOUNT") == [6500, 0, 0, 6500]
+  expect report.contains("""
+    +6.500 s  in all
+
+              NOT RANKED
+              +19.000 s  parse (job.py:8): costs more per call
+                 its recursion as a whole changed by +0.500 s
+
+              CHECKS
+    """)
+}
+
+fn with_faster_save(parse: Int, fetch: Int) -> List<Timed> {
+  [
+    decorated("parse:8", 1000, parse),
+    decorated("save:12", 25000, 1000),
+    plain("fetch:16", 1000, fetch),
+  ]
+}
+
+test "a slowdown is listed, though its recursion is a speedup" {
+  report = job_report(with_faster_save(20000, 8000))
+  expect figures(report, "ACCOUNT") == [7000, -5000, 0, 2000]
+  expect not_ranked(report) == [
+    "+19.000 s  parse (job.py:8): costs more per call",
+    "its recursion as a whole changed by -5.000 s",
+  ]
+}
+
+test "a member that slowed less than those shown is listed if there'd have been room for it" {
+  expect not_ranked(job_report(with_faster_save(3000, 8000))) == [
+    "+2.000 s  parse (job.py:8): costs more per call",
+    "its recursion as a whole changed by -22.000 s",
+  ]
+}
+
+test "a member that slowed by just the noise isn't listed" {
+  expect not_ranked(job_report(with_faster_save(3000, 8000), noise: 2000 * ms)) == []
+}
+
+test "a member that only ties with the last slowdown shown isn't listed" {
+  expect not_ranked(job_report(with_faster_save(20000, 20000), top: 1)) == []
+}
+
+test "a member isn't listed if its recursion has an entry under the slowdowns" {
+  report = job_report([
+    decorated("parse:8", 1000, 20000),
+    decorated("save:12", 19500, 1000),
+    plain("fetch:16", 1000, 2000),
+  ])
+  expect report.contains("+0.500 s  2. parse (job.py:8) and 2 others in a recursion\n")
+  expect not_ranked(report) == []
+}
+
+test "a speedup can't crowd a slowdown out of what's not ranked" {
+  job = [
+    decorated("parse:8", 1000, 20000),
+    decorated("save:12", 21000, 1000),
+    decorated("load:16", 1000, 2000),
+    plain("fetch:20", 1000, 4000),
+  ]
+  expect not_ranked(job_report(job, top: 2)) == [
+    "+19.000 s  parse (job.py:8): costs more per call",
+    "the rest of its recursion cancels this",
+    "+1.000 s  load (job.py:16): costs more per call",
+    "the rest of its recursion cancels this",
+    "1 more (see --top)",
+  ]
+}
+
+test "an uncertain member of a recursion that's a speedup is marked where it's not ranked" {
+  report = report_of(
+    ["f <lambda>:3 f 1 9000", "f <lambda>:3 1 1000"],
+    ["f <lambda>:4 f 1 1000", "f <lambda>:4 1 3000"],
+  )
+  expect not_ranked(report) == [
+    "+2.000 s  <lambda> (job.py:4, was line 3) [uncertain match]: costs more per call",
+    "its recursion as a whole changed by -6.000 s",
+  ]
+}
