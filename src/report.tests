@@ -543,3 +543,104 @@ test "an uncertain member of a recursion that's a speedup is marked where it's n
     "its recursion as a whole changed by -6.000 s",
   ]
 }
+
+// Times are a few whole seconds, so that changes often tie, cancel or equal the noise.
+type Seconds = Int where 0 <= it <= 9
+type Decorator = timed | cached | logged
+data Drawn { before: Seconds, after: Seconds, decorator: Decorator? }
+type SmallTop = Int where 1 <= it <= 4
+type SmallNoise = Int where 0 <= it <= 2
+
+fn drawn_job(drawn: [Drawn]) -> List<Timed> {
+  var job: List<Timed> = [plain("steady", 1000, 1000)]  // This keeps the report's unit to seconds.
+  for number, function in drawn.first_items(12) {
+    job.push(Timed {
+      name: "f{number}",
+      own: (function.before * 1000, function.after * 1000),
+      decorator: function.decorator.map(decorator => "{decorator.name}"),
+    })
+  }
+
+  job
+}
+
+fn Timed.added(self) -> Int { @own.1 - @own.0 }
+
+fn Timed.is_named_in(self, text: Str) -> Bool { text.contains(" {@name} (job.py:1)") }
+
+// The entries under SLOWDOWNS: each one's figure in milliseconds, and its first line.
+fn slowdowns_shown(report: Str) -> List<(Int, Text)> {
+  report.lines().filter_map(line => {
+    [figure, "s", rank, ..] = line.words().list() else return none
+    if not figure.starts_with("+") or not rank.ends_with(".") { return none }
+    (figure.replace(".", "").to_int() else panic("not a figure"), "{line}")
+  })
+}
+
+test "the function that slowed most is named as a slowdown, unless all those shown are as large" (
+  drawn: List<Drawn>,
+  top: SmallTop,
+  noise: SmallNoise,
+) {
+  job = drawn_job(drawn)
+  report = job_report(job, top, noise * 1000 * ms)
+  most = job.map(function => function.added()).max() else never
+  if most <= noise * 1000 { return }
+
+  shown = slowdowns_shown(report)
+  blaming = shown.map(entry => entry.1) + not_ranked(report)
+  is_named = job.any(function => {
+    function.added() == most and blaming.any(line => function.is_named_in(line))
+  })
+
+  expect is_named or (shown.size == top and shown.all(entry => entry.0 >= most))
+}
+
+test "what's not ranked is just the members that their recursions hide, and isn't counted again" (
+  drawn: List<Drawn>,
+  top: SmallTop,
+  noise: SmallNoise,
+) {
+  job = drawn_job(drawn)
+  threshold = noise * 1000
+  report = job_report(job, top, threshold * ms)
+  shown = slowdowns_shown(report)
+
+  // Each function that should be listed, with the note that should be under it.
+  var hidden = List<(Timed, Text)>()
+  for function in job.filter(function => function.decorator is not none) {
+    recursion = job.filter(other => other.decorator == function.decorator)
+    net = recursion.sum(member => member.added())
+    has_entry = shown.any(entry => recursion.any(member => member.is_named_in(entry.1)))
+    would_rank = shown.size < top or shown.any(entry => function.added() > entry.0)
+    if net.abs() <= threshold {
+      if function.added().abs() > threshold {
+        hidden.push((function, "the rest of its recursion cancels this"))
+      }
+    } else if function.added() > threshold and not has_entry and would_rank {
+      hidden.push((function, "its recursion as a whole changed by {Unit.seconds.signed(net)}"))
+    }
+  }
+
+  hidden.sort_by(((function, _)) => (function.added() < 0, -function.added().abs()))
+  lines = not_ranked(report)
+  count = min(hidden.size, top)
+  expect lines.size >= 2 * count
+  for rank in 0..count {
+    // Those that tie may come in any order.
+    line = lines[2 * rank]
+    expect lines.count(other => other == line) == 1
+    expect line.starts_with("{Unit.seconds.signed(hidden[rank].0.added())}  ")
+    expect hidden.any(
+      ((function, note)) => function.is_named_in(line) and note == lines[2 * rank + 1]
+    )
+  }
+
+  more: List<Text> = if hidden.size > top { ["{hidden.size - top} more (see --top)"] } else { [] }
+  expect lines[2 * count..] == more
+
+  difference = job.sum(function => function.added())
+  [slowdowns, speedups, remainder, in_all] =
+    figures(report, "ACCOUNT") else panic("nothing is rounded")
+  expect slowdowns + speedups + remainder == difference and in_all == difference
+}
