@@ -22,7 +22,8 @@
   can then be listed under a speedup, or as not ranked. The alternative is to rank the members.
 
 ## Rules that must always hold
-1. The slowdowns, the speedups and the unexplained remainder add up to the real difference.
+1. The slowdowns, the speedups and the unexplained remainder add up to the real difference. Nothing
+   under NOT RANKED is counted a second time.
 2. No time is counted twice, however functions recurse. Mutually recursive functions are one group.
 3. A function that only moved in its file is never blamed as new work.
 4. A match that's a guess is marked, and so is a share that's an estimate.
@@ -30,6 +31,9 @@
 6. A function that's called just as often as before is never said to be called more, and one whose
    calls cost the same is never said to cost more.
 7. A damaged profile is refused or warned about, and never passed off as sound.
+8. No recursion hides the function that slowed most. If it slowed by more than the noise, the report
+   names it, or else every slowdown shown is at least as large, whatever `--top` is. If several tie for
+   that, one of them is enough.
 
 ## Other rules
 - A function that was renamed, or moved to another file, shows as one that's gone and one that's new.
@@ -50,6 +54,11 @@
   member's speedup can cancel another's slowdown.
 - In a group that's within the noise, a member is listed as not ranked if it changed by more than the
   noise, or is a guess among namesakes and took longer than the noise.
+- In a recursion that's a speedup or is past `--top`, a member is listed as not ranked if it slowed by
+  more than the noise and would have been shown as a slowdown alone: fewer than `--top` are shown, or it
+  grew by more than the last of them. A tie isn't enough.
+- NOT RANKED has the members that slowed, then those that sped up, and then the namesakes, each with the
+  largest first. `--top` limits the whole section, even among members that tie.
 - A finding gives the larger reason for its change, or both if each is over a quarter higher in the
   slower run. The calls that one run had over the other are priced at that run's average.
 - Only slowdowns are traced. Each fork shows up to three callers, and after the first, only those with

@@ -88,25 +88,43 @@ pub fn Account.new(compared: Comparison, noise: Amount) -> Account {
   Account { noise, slowdowns, speedups, within_noise, unrecorded }
 }
 
-// Lists what a net change within the noise may hide: first the members of a recursion that changed
-// by more and cancel out, and then the namesakes whose change would be larger if they were paired
-// another way.
-pub fn Account.unranked(self, compared: Comparison) -> List<Member> {
-  var canceled = List<Member>(), guessed = List<Member>()
+// A member that the ranks may hide, and the net change of its group.
+pub data Unranked { member: Member, net: Int }
+
+// Lists what the groups' net changes may hide, when only the first `top` slowdowns are shown: first
+// the members of recursions that slowed, then those that sped up, and then the namesakes whose
+// change would be larger if they were paired another way.
+pub fn Account.unranked(self, compared: Comparison, top: Int) -> List<Unranked> {
+  require top >= 1
+
+  var slowed = List<Unranked>(), sped_up = List<Unranked>(), guessed = List<Unranked>()
   for group, change in compared.changes {
-    if change.added().abs() > @noise { continue }
+    net = change.added()
+    if net.abs() > @noise { continue }
     for member in compared.members[group] {
-      if member.change.added().abs() > @noise {
-        canceled.push(member)
+      if member.change.added() > @noise {
+        slowed.push(Unranked { member, net })
+      } else if member.change.added() < -@noise {
+        sped_up.push(Unranked { member, net })
       } else if member.found.doubt is some(:namesakes | :pooled) and longer_time(member) > @noise {
-        guessed.push(member)
+        guessed.push(Unranked { member, net })
       }
     }
   }
 
-  canceled.sort_by(member => -member.change.added().abs())
-  guessed.sort_by(member => -longer_time(member))
-  canceled + guessed
+  // A group beyond the noise only hides a member that would have been shown as a slowdown alone.
+  shown = @slowdowns.first_items(top)
+  to_beat = if shown.size < top { @noise } else { shown[top - 1].added }
+  for finding in @slowdowns[shown.size..] + @speedups {
+    for member in compared.members[finding.group] {
+      if member.change.added() > to_beat { slowed.push(Unranked { member, net: finding.added }) }
+    }
+  }
+
+  slowed.sort_by(entry => -entry.member.change.added())
+  sped_up.sort_by(entry => entry.member.change.added())
+  guessed.sort_by(entry => -longer_time(entry.member))
+  slowed + sped_up + guessed
 }
 
 fn longer_time(member: Member) -> Int { max(member.change.before.own, member.change.after.own) }

@@ -233,17 +233,22 @@ fn Page.add_summary(edit self, account: Account, difference: Int, slowdowns: Int
 }
 
 fn Page.add_unranked(edit self, account: Account) {
-  members = account.unranked(@compared)
-  if members.is_empty() { return }
+  entries = account.unranked(@compared, @detail.top)
+  if entries.is_empty() { return }
 
   @add_heading("Not ranked")
-  shown = members.first_items(@detail.top)
-  for member in shown {
+  shown = entries.first_items(@detail.top)
+  for entry in shown {
+    member = entry.member
     added = member.change.added()
     label = labels.of_member(@compared, member)
     if added.abs() > account.noise {
       @add("", "{@unit.difference(added)}  {label}: {reason(member)}")
-      @note("the rest of its recursion cancels this")
+      if entry.net.abs() > account.noise {
+        @note("its recursion as a whole changed by {@unit.difference(entry.net)}")
+      } else {
+        @note("the rest of its recursion cancels this")
+      }
     } else {
       @add("", label)
       before = @unit.time(member.change.before.own)
@@ -252,8 +257,8 @@ fn Page.add_unranked(edit self, account: Account) {
     }
   }
 
-  if members.size > shown.size {
-    @add("", "{(members.size - shown.size).with_commas()} more (see --top)")
+  if entries.size > shown.size {
+    @add("", "{(entries.size - shown.size).with_commas()} more (see --top)")
   }
 }
 

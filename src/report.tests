@@ -203,7 +203,7 @@ test "a slowdown in a recursion is shown, though another member's speedup cancel
   expect report.contains("+19.000 s  parse (job.py:1): costs more per call\n")
 }
 
-test "what's not ranked leaves out findings and quick namesakes, and has the largest first" {
+test "what's not ranked leaves out findings and quick namesakes, and has slowdowns first" {
   report = report_of(
     [
       "m f:2 1 50", "m f:5 1 900", "m f:8 1 100", "m g:2 1 10", "m g:5 1 1", "m a b a 1 10",
@@ -217,9 +217,9 @@ test "what's not ranked leaves out findings and quick namesakes, and has the lar
   )
   (_, some(rest)) = report.cut_text("NOT RANKED\n") else panic("it's in the report")
   expect rest.lines()[..8].map(line => line.trim()) == [
-    "-0.035 s  b (job.py:1): costs less per call",
-    "the rest of its recursion cancels this",
     "+0.030 s  a (job.py:1): costs more per call",
+    "the rest of its recursion cancels this",
+    "-0.035 s  b (job.py:1): costs less per call",
     "the rest of its recursion cancels this",
     "f (job.py:6, was line 5) [uncertain match]",
     "own time 0.900 s -> 0.900 s, but a namesake could be hiding its change",
