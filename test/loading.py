@@ -42,6 +42,24 @@ expect_in(
     "called from: +3.000 s main (job.py:1) [estimated] +1.000 s other (job.py:9) [estimated]",
 )
 
+# Lost time counts though the outermost call was entered again inside itself, as exec is by an import.
+EXEC = ("~", 0, "<built-in method builtins.exec>")
+SCRIPT, LIBRARY, JOB_MAIN = ("job.py", 1, "<module>"), ("lib.py", 1, "<module>"), ("job.py", 5, "main")
+for name, total in [("whole.prof", 40.0), ("lossy.prof", 60.0)]:
+    save(name, {
+        EXEC: (1, 2, 0.0, total, {SCRIPT: (1, 1, 0.0, 1.0)}),
+        SCRIPT: (1, 1, 0.0, total, {EXEC: (1, 1, 0.0, total)}),
+        LIBRARY: (1, 1, 1.0, 1.0, {EXEC: (1, 1, 1.0, 1.0)}),
+        JOB_MAIN: (1, 1, 39.0, total - 1, {SCRIPT: (1, 1, 39.0, total - 1)}),
+    })
+expect_in(
+    report("whole.prof", "lossy.prof"),
+    "40.000 s before 60.000 s after +20.000 s difference (+50.0%) ACCOUNT +0.000 s 0 slowdowns",
+    "+20.000 s unexplained: time that the profiles give to no function +20.000 s in all",
+    "before: its times add up after: WARNING: its times don't add up",
+    "main (job.py:5): 20.000 s of its time is in no function's record",
+)
+
 
 def expect_refused(name, reason):
     result = run(".", name, name)

@@ -117,6 +117,28 @@ expect_in(
 )
 expect_in(report("sound.prof", "after.prof"), "before: its times add up after: WARNING: its times don't add up")
 
+# A run's time is what the clock said, however its outermost function was entered again inside itself.
+REENTERED = """
+def lose():
+    a, b = lambda: clock.__setitem__(0, clock[0] + LOST), lambda: clock.__setitem__(0, LOST + clock[0])
+    a()
+    b()
+def through(depth):
+    main(depth)
+def main(depth=%d):
+    lose()
+    if depth > 0:
+        %s
+"""
+for again in ["main(depth - 1)", "through(depth - 1)", "exec(f'main({depth - 1})')"]:
+    for depth in [1, 2, 5]:
+        job = REENTERED % (depth, again)
+        expect_in(
+            compare(job.replace("LOST", "1000"), job.replace("LOST", "4000")),
+            f"{2 * (depth + 1)}.000 s before {8 * (depth + 1)}.000 s after",
+            f"+{3 * (depth + 1)}.000 s unexplained: time that the profiles give to no function",
+        )
+
 # Every dataclass's __init__ is at <string>:2, and which one cProfile keeps can change from run to run.
 MAIN_KEY, INIT_KEY = ("job.py", 6, "main"), ("<string>", 2, "__init__")
 for name, calls in [("before.prof", 30_000), ("after.prof", 300_000)]:
