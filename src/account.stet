@@ -1,4 +1,6 @@
 // Divides the difference between two runs into ranked slowdowns, ranked speedups and a remainder.
+part proofs/account
+
 import ./comparison { Comparison, Member }
 import ./profile { Amount }
 
@@ -21,6 +23,7 @@ pub fn default_noise(compared: Comparison) -> Amount {
 }
 
 pub fn Account.new(compared: Comparison, noise: Amount) -> Account {
+  claim result.noise == noise
   claim result.slowdowns.sum(finding => finding.added)
       + result.speedups.sum(finding => finding.added)
       + result.within_noise
@@ -96,35 +99,78 @@ pub data Unranked { member: Member, net: Int }
 // change would be larger if they were paired another way.
 pub fn Account.unranked(self, compared: Comparison, top: Int) -> List<Unranked> {
   require top >= 1
+  claim @lists_hidden(result, compared, top)
 
-  var slowed = List<Unranked>(), sped_up = List<Unranked>(), guessed = List<Unranked>()
+  // Nothing can push the one that slowed most off the page.
+  claim every entry in result {
+    if entry.member.change.added() > @noise {
+      result[0].member.change.added() >= entry.member.change.added()
+    }
+  }
+
+  var sped_up = List<Unranked>(), guessed = List<Unranked>()
   for group, change in compared.changes {
     net = change.added()
     if net.abs() > @noise { continue }
     for member in compared.members[group] {
-      if member.change.added() > @noise {
-        slowed.push(Unranked { member, net })
-      } else if member.change.added() < -@noise {
-        sped_up.push(Unranked { member, net })
+      if member.change.added().abs() > @noise {
+        if member.change.added() < 0 { sped_up.push(Unranked { member, net }) }
       } else if member.found.doubt is some(:namesakes | :pooled) and longer_time(member) > @noise {
         guessed.push(Unranked { member, net })
       }
     }
   }
 
-  // A group beyond the noise only hides a member that would have been shown as a slowdown alone.
-  shown = @slowdowns.first_items(top)
-  to_beat = if shown.size < top { @noise } else { shown[top - 1].added }
-  for finding in @slowdowns[shown.size..] + @speedups {
-    for member in compared.members[finding.group] {
-      if member.change.added() > to_beat { slowed.push(Unranked { member, net: finding.added }) }
+  sped_up.sort_by(entry => entry.member.change.added())
+  guessed.sort_by(entry => -longer_time(entry.member))
+  @hidden_slowdowns(compared, top) + sped_up + guessed
+}
+
+// Lists the members that slowed in groups that aren't shown as slowdowns, with the largest first.
+// In a group that's beyond the noise, a member only counts if it would have been shown alone.
+fn Account.hidden_slowdowns(self, compared: Comparison, top: Int) -> List<Unranked> {
+  require top >= 1
+
+  claim @lists_hidden(result, compared, top)
+  claim every entry in result {
+    result[0].member.change.added() >= entry.member.change.added()
+  }
+
+  var slowed = List<Unranked>()
+  for group, change in compared.changes {
+    invariant every done in 0..group {
+      if compared.changes[done].added().abs() <= @noise {
+        lists_over(slowed, compared.members[done], @noise)
+      }
+    }
+
+    net = change.added()
+    if net.abs() <= @noise {
+      slowed.append(slowed_over(compared.members[group], net, @noise))
     }
   }
 
+  shown = @slowdowns.first_items(top)
+  to_beat = if shown.size < top { @noise } else { shown[top - 1].added }
+  passed_over = @slowdowns[shown.size..] + @speedups
+  spec canceled = slowed
+  for at, finding in passed_over {
+    invariant every entry in canceled { slowed.has(entry) }
+    invariant every done in passed_over[..at] {
+      lists_over(slowed, compared.members[done.group], to_beat)
+    }
+
+    slowed.append(slowed_over(compared.members[finding.group], finding.added, to_beat))
+  }
+
   slowed.sort_by(entry => -entry.member.change.added())
-  sped_up.sort_by(entry => entry.member.change.added())
-  guessed.sort_by(entry => -longer_time(entry.member))
-  slowed + sped_up + guessed
+  slowed
+}
+
+fn slowed_over(members: [Member], net: Int, time: Int) -> List<Unranked> {
+  claim lists_over(result, members, time)
+
+  members.filter(member => member.change.added() > time).map(member => Unranked { member, net })
 }
 
 fn longer_time(member: Member) -> Int { max(member.change.before.own, member.change.after.own) }

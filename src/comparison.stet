@@ -19,6 +19,8 @@ pub type Comparison {
   pub readonly members: List<List<Member>>,
   pub readonly changes: List<Change>,
 }
+  claim @members.size == @changes.size
+
   // No recorded time is lost or counted twice.
   claim @changes.sum(change => change.before.own) == @before.profile.recorded
   claim @changes.sum(change => change.after.own) == @after.profile.recorded
