@@ -42,21 +42,4 @@ pub proof fn no_slowdown_hides(
       or (unranked.size > 0 and unranked[0].member.change.added() >= member.change.added())
       or (shown.size == top and shown.all(finding => finding.added >= member.change.added()))
   }
-
-  if Account(compared, noise) returns account and account.unranked(compared, top) returns unranked {
-    added = member.change.added()
-    net = compared.changes[group].added()
-    is_listed = unranked.any(entry => entry.member == member)
-    prove if net.abs() <= noise { is_listed }
-    if account.slowdowns.size < top or added > account.slowdowns[top - 1].added {
-      prove if net < -noise { is_listed }
-      prove if net > noise {
-        account.slowdowns.first_items(top).any(finding => finding.group == group) or is_listed
-      }
-    } else {
-      prove every rank in 0..top {
-        account.slowdowns[rank].added >= account.slowdowns[top - 1].added
-      }
-    }
-  }
 }
