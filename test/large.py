@@ -5,12 +5,12 @@ from harness import expect_in, report, save
 COUNT = 100_000
 
 
-def chain(key, last_ms, is_ring=False):
-    """Each function spends a millisecond and calls the next, apart from the last."""
+def chain(key, last_ms, is_ring=False, other_ms=1):
+    """Each function spends other_ms and calls the next, apart from the last."""
     stats = {}
     for n in range(COUNT):
-        own = (last_ms if n == COUNT - 1 else 1) / 1000
-        cumulative = (COUNT - 1 - n + last_ms) / 1000
+        own = (last_ms if n == COUNT - 1 else other_ms) / 1000
+        cumulative = ((COUNT - 1 - n) * other_ms + last_ms) / 1000
         callers = {key(n - 1): (1, 1, own, cumulative)} if n else {}
         if is_ring and n == 0:
             callers = {key(COUNT - 1): (1, 0, 0.0, 0.0)}
@@ -34,3 +34,13 @@ check(named, named, "f99999 (job.py:100000) costs more")
 check(named, named, "f99999 (job.py:100000) and 99,999 others in a recursion", is_ring=True)
 check(lambda n: ("job.py", n + 1, "f"), lambda n: ("job.py", n + 2, "f"), "f (job.py:100001, was line 100000)")
 check(lambda n: (f"/41/{n}/a.py", 1, "f"), lambda n: (f"/42/{n}/a.py", 1, "f"), "f (/42/99999/a.py:1, was /41/")
+
+# Every member but one slowed, in a recursion that got faster as a whole.
+save("before.prof", chain(named, 200_001, is_ring=True))
+save("after.prof", chain(named, 1, is_ring=True, other_ms=2))
+expect_in(
+    report("before.prof", "after.prof", "--noise", "0s"),
+    "NOT RANKED +0.001 s f",
+    "its recursion as a whole changed by -100.001 s 99,994 more (see --top) CHECKS",
+    "before: its times add up after: its times add up",
+)
