@@ -1,25 +1,7 @@
 # Notes
 
 ## Open questions about the spec
-- **What is "the real difference"?** A profile has no wall clock. We take a run's time to be the sum
-  of its functions' own times, as pstats prints it, unless its outermost calls took longer than
-  that. Then the longer time counts, and the gap is unexplained. A function that has callers only
-  counts as outermost if it was entered once, apart from recursion, since threads can make its calls'
-  times overlap.
-- **What if the times don't add up?** Real profiles often don't, since cProfile keeps only one of
-  two functions that share a file, a line and a name. So that's a warning in the report. A profile is
-  only refused if it can't be read as one (see the last rule below).
-- **Did two namesakes trade places, or trade workloads?** The profiles can be the same either way, and
-  then rules 3 and 6 pull apart. We pick the likelier, and the reason that's given is true of that
-  pairing. A trade is always marked as a guess. Namesakes that seem to have kept their lines mostly
-  aren't, so a trade in which one also changed a lot can be missed. If namesakes trade callers in a
-  file that wasn't edited, we follow the callers, and mark that guess.
-- **Did a method move, or did the job switch to another class's?** A profile only has the methods that
-  ran. If no later function in the file kept its line, the two look the same, and we call it a certain
-  move. The alternative is to mark every function that moved.
-- **Should a recursion be ranked by its net change?** We take the spec to say so. But a shared
-  decorator or an import inside a function makes a recursion of unrelated code, and a member's slowdown
-  can then be listed under a speedup, or as not ranked. The alternative is to rank the members.
+None.
 
 ## Rules that must always hold
 1. The slowdowns, the speedups and the unexplained remainder add up to the real difference. Nothing
@@ -36,6 +18,11 @@
    that, one of them is enough.
 
 ## Other rules
+- The real difference is between the runs' times. A run's time is the sum of its functions' own times, as
+  pstats prints it, unless its outermost calls took longer than that. Then the longer time counts, and
+  the gap is unexplained. A function that has callers only counts as outermost if it was entered once,
+  apart from recursion, since threads can make its calls' times overlap.
+- Times that don't add up get a warning, and not a refusal.
 - A function that was renamed, or moved to another file, shows as one that's gone and one that's new.
 - A file that only one run has is matched with the other's whose path ends most like it, and all its
   matches are uncertain. A tie is settled by a function that only two of the files have. If there's none,
@@ -44,14 +31,17 @@
   traded places if that brings their times over twice as close, and fits their counts and costs per
   call at least as well. If they can't be paired one for one, they're compared as one, and no reason
   is given for their change.
+- Where namesakes may have traded places or workloads, the likelier is picked, and the reason that's given
+  is true of that pairing. A trade that's picked is always marked as a guess.
+- A switch of classes that the profiles can't tell from a move counts as a move.
 - Namesakes are only certain if they all kept their lines. Even then they aren't if their times suggest
   a trade, and a cost per call moved by over a quarter.
 - A lambda or a comprehension whose line changed is uncertain, and so is a function whose line and
   callers all changed, or whose line changed while a later function in its file kept its own.
 - Generated code in `<string>`, such as a dataclass's `__init__`, is uncertain, since several functions
   may share its record. If either profile lost time, so is every lambda and comprehension.
-- Functions that recurse in either run are a group in both. A group is ranked by its net change, so one
-  member's speedup can cancel another's slowdown.
+- Functions that recurse in either run are a group in both. A group is ranked, and counted in ACCOUNT,
+  by its net change, so one member's speedup can cancel another's slowdown.
 - In a group that's within the noise, a member is listed as not ranked if it changed by more than the
   noise, or is a guess among namesakes and took longer than the noise.
 - In a recursion that's a speedup or is past `--top`, a member is listed as not ranked if it slowed by
