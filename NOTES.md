@@ -16,6 +16,11 @@ None.
 8. No recursion hides the function that slowed most. If it slowed by more than the noise, the report
    names it, or else every slowdown shown is at least as large, whatever `--top` is. If several tie for
    that, one of them is enough.
+9. With `--mine`, each moment of a run is charged to the innermost of the user's functions then running,
+   or to none. No time is charged twice or dropped, however their code and outside code call each other.
+   YOUR CODE adds up to the real difference by itself.
+10. With sound profiles, a charge or a part that isn't marked as an estimate or a guess is exactly what
+    happened. So one of the user's functions isn't blamed for waiting on another of theirs.
 
 ## Other rules
 - The real difference is between the runs' times. A run's time is the sum of its functions' own times, as
@@ -59,3 +64,14 @@ None.
   `--noise` says. The same limit applies to the run as a whole, so small gaps can't pile up.
 - A profile is refused if it's empty, has a negative time or count, names a caller that it has no record
   of, or has times that add up to over 31 years.
+- A `--mine` path is compared with a profile's as it's spelled, so `./job.py` isn't `job.py`. Either kind
+  of slash ends a folder's name. An empty path selects nothing, and neither does `~`, which is the file
+  that a profile gives built-ins. Every path that selects nothing is named.
+- In YOUR CODE, `--top` counts a list's increases and decreases together. Labels that tie are ordered
+  byte by byte, and a function's own time has the label "its own time".
+- `[estimated]` goes on everything that could have had a share of some time in either run, even if it got
+  none, and on each line that sums such a figure, apart from "in all". If no time was shared, nothing is
+  marked.
+- A part counts as changed if its time did, whatever its calls did.
+- If a profile records no callers, though one of the user's functions waited for something, its outside
+  time is unexplained. Every figure but a function's own time is then an estimate.
