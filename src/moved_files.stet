@@ -62,7 +62,7 @@ fn by_names(run: Profile, is_wanted: pure fn(Text) -> Bool) -> Map<Names, Set<Te
   found
 }
 
-fn files(run: Profile) -> Set<Text> {
+pub fn files(run: Profile) -> Set<Text> {
   claim every function in run.functions { result.has(function.site.file) }
 
   Set.of(run.functions.map(function => copy function.site.file))
@@ -117,7 +117,7 @@ fn earlier_paths(before: Set<Text>, after: Set<Text>) -> Map<Text, Text> {
 }
 
 // A profile may come from Windows.
-const separators = ascii_set(`/\`)
+pub const separators = ascii_set(`/\`)
 
 fn parts(path: Str) -> List<Text> { path.split_in(separators).map(part => "{part}") }
 
