@@ -1,0 +1,38 @@
+// Generated jobs, in which the user's code and a library call each other in any order, and what
+// really happened in them.
+import ./loader { Site }
+import ./profile { Profile }
+import ./recording { Stack }
+
+// The first three are the user's.
+pub type Routine = load | price | save | sort | wrap | fetch | compare
+pub data Moment { stack: List<Routine>, extra_calls: u8, own: u32 }
+
+pub fn is_mine(site: Site) -> Bool { site.file == "job.py" }
+
+fn site_of(routine: Routine) -> Site {
+  Site { file: if Int(routine) < 3 { "job.py" } else { "lib.py" }, line: 1, name: routine.name }
+}
+
+pub fn stacks_of(job: [Moment]) -> List<Stack> {
+  job.filter(moment => not moment.stack.is_empty()).map(moment => Stack {
+    sites: moment.stack.first_items(6).map(site_of),
+    calls: 1 + Int(moment.extra_calls),
+    own: moment.own,
+  })
+}
+
+pub fn run_of_job(job: [Moment]) -> Profile { recording.record(stacks_of(job)) }
+
+// Names the part that a stack's time belongs to: "load>sort", "load>" for load's own time, or ""
+// if none of the user's functions was running.
+pub fn true_part(sites: [Site]) -> Text {
+  at = sites.find_last_where(is_mine) else return ""
+  "{sites[at].name}>{sites.get(at + 1)?.name else ""}"
+}
+
+pub fn true_times(job: [Moment]) -> Map<Text, Int> {
+  var times = Map<Text, Int>()
+  for stack in stacks_of(job) { times.get_or_insert(true_part(stack.sites), 0) += stack.own }
+  times
+}

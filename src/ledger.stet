@@ -1,0 +1,108 @@
+// Charges the time that one run spent in outside code to the user's functions, or to none.
+import ./comparison { Run }
+import ./profile { Amount, Profile }
+import ./routes { Entrance, Part, Payer, Routes }
+import ./tracing
+
+// `calls` are those that a part's owner made to its callee.
+pub data Charge { calls: Amount = 0, time: Amount = 0, is_estimated: Bool = false }
+
+pub type Ledger {
+  pub readonly parts: Map<Part, Charge> = Map(),
+  pub readonly nobody: Charge = Charge {},
+  pools: List<Charge>,
+}
+
+pub fn Ledger.new(run: Run, my_files: Set<Text>) -> Ledger {
+  routes = Routes(run, my_files)
+  var ledger = Ledger { pools: List.filled(routes.pools.size, Charge {}) }
+  for position in 0..routes.roles.size { ledger.charge_calls(run, routes, position) }
+  ledger.nobody.time += sealed_top_level_time(run.profile, routes)
+  ledger.share_pools(routes.pools, time_left_for_nobody(run.profile, routes, ledger.nobody.time))
+  ledger
+}
+
+// Charges what the profile settles about the calls to one function.
+fn Ledger.charge_calls(edit self, run: Run, found: Routes, position: Size) {
+  role = found.roles[position]
+  if role is :mine { return }
+
+  function = run.profile.functions[position]
+  for caller in function.callers {
+    payer = found.payer_of_call(run, caller.position, position) else continue
+    times = caller.times else continue
+    @add(payer, Charge {
+      calls: if found.roles[caller.position] is :mine { caller.calls } else { 0 },
+      time: if role is :sealed(_) { times.cumulative } else { times.own },
+    })
+  }
+
+  if role is :open(_) { @nobody.time += routes.top_level_own(function) }
+}
+
+// Calls from outside the profile have no caller's record, and cumulative times overlap in a cycle.
+// So their time is what a cycle spent, less what its recorded callers were charged.
+fn sealed_top_level_time(run: Profile, found: Routes) -> Int {
+  var left = List.filled(run.functions.size, 0), outermost = Set<Size>()
+  for position, function in run.functions {
+    :sealed(cycle) = found.roles[position] else continue
+    if function.top_level_calls() > 0 { outermost.add(cycle) }
+    left[cycle] += function.times.own
+    for caller in function.callers {
+      times = caller.times else continue
+      left[cycle] -= times.cumulative
+      if found.roles[caller.position] is :sealed(above) { left[above] += times.cumulative }
+    }
+  }
+
+  // A damaged profile's callers may have more than all of it.
+  outermost.keys().sum(cycle => max(left[cycle], 0))
+}
+
+// The most that could still be charged to nobody. That's nothing if one of the user's functions
+// spans the run, but for the profiler's own work.
+fn time_left_for_nobody(run: Profile, found: Routes, charged: Amount) -> Amount {
+  var longest: Amount = 0
+  for position, function in run.functions {
+    if found.roles[position] is :mine { longest = max(longest, function.times.cumulative) }
+  }
+
+  left = run.total - longest - charged
+  if left > profile.negligible_time(run.total) { left } else { 0 }
+}
+
+// Goes from the last pool to the first, since a share can go to an earlier one.
+fn Ledger.share_pools(edit self, entrances: [List<Entrance>], left_for_nobody: Amount) {
+  while @pools.pop() is some(pool) {
+    if pool.time == 0 and not pool.is_estimated { continue }
+
+    ways = entrances[@pools.size]
+    for at, time in tracing.apportion(pool.time, weights(ways, left_for_nobody)) {
+      @add(ways[at].payer, Charge { time, is_estimated: true })
+    }
+  }
+}
+
+// Goes by how long each call waited. Only a damaged profile has time to share when none did.
+fn weights(entrances: [Entrance], left_for_nobody: Amount) -> List<Amount> {
+  waits: List<Amount> = entrances.map(entrance => {
+    if entrance.payer is :nobody { min(entrance.waited, left_for_nobody) } else { entrance.waited }
+  })
+
+  if waits.sum() > 0 { return waits }
+  entrances.map(entrance => if entrance.payer is :nobody { 0 } else { 1 })
+}
+
+fn Ledger.add(edit self, payer: Payer, extra: Charge) {
+  match payer {
+    :part(part) => @parts.get_or_insert(part, Charge {}).add(extra)
+    :nobody => @nobody.add(extra)
+    :pool(pool) => @pools[pool].add(extra)
+  }
+}
+
+fn Charge.add(edit self, extra: Charge) {
+  @calls += extra.calls
+  @time += extra.time
+  @is_estimated = @is_estimated or extra.is_estimated
+}

@@ -1,0 +1,168 @@
+import ./comparison { Comparison }
+import ./jobs { Moment, is_mine, run_of_job, true_times }
+import ./recording { ms, run_of }
+
+// The user's file is job.py. Parts are named as `jobs.true_part` names them.
+fn charges_of(recorded: Profile) -> Map<Text, Charge> {
+  run = Comparison(recorded, recorded).after
+  ledger = Ledger(run, Set.of(["job.py"]))
+  var charges: Map<Text, Charge> = Map.of_pairs([("", ledger.nobody)])
+  for part, charge in ledger.parts {
+    charges["{name_of(part.owner, run)}>{name_of(part.callee, run)}"] = charge
+  }
+
+  charges
+}
+
+fn name_of(number: Size, run: Run) -> Text {
+  position = run.match_of.find(number) else panic("the runs are the same")
+  run.profile.functions[position].site.name
+}
+
+// In milliseconds, with "~" before an estimate.
+fn summary(run: Profile) -> Text {
+  charges_of(run)
+    .map((name, charge) => "{name} {if charge.is_estimated { "~" } else { "" }}{charge.time / ms}")
+    .sorted()
+    .join(", ")
+    .trim()
+}
+
+test "a part has all the outside work below it, but not my functions that it calls back" {
+  run = run_of([
+    "main lib:sort:1 1 100",
+    "main lib:sort:1 lib:compare:2 9 200",
+    "main lib:sort:1 price 9 400",
+    "main lib:sort:1 price lib:fetch:3 lib:compare:2 9 800",
+  ])
+  expect summary(run) == "0, main>sort 300, price>fetch 800"
+  expect charges_of(run)["main>sort"].calls == 1
+}
+
+test "a decorator's own time is exact, however many of my functions go through it" {
+  run = run_of([
+    "lib:wrap:1 1 1",
+    "lib:wrap:1 main lib:wrap:1 2 20",
+    "lib:wrap:1 main lib:wrap:1 load lib:wrap:1 3 300",
+    "lib:wrap:1 main lib:wrap:1 load lib:wrap:1 parse lib:clock:2 3 4000",
+    "lib:wrap:1 lib:clock:2 1 0",
+  ])
+  expect summary(run) == "1, load>wrap 300, main>wrap 20, parse>clock 4000"
+}
+
+test "an outside recursion that none of my functions called is counted once" {
+  run = run_of([
+    "lib:a:1 lib:b:2 lib:a:1 lib:c:3 1 100",
+    "lib:b:2 lib:b:2 1 20",
+    "main lib:b:2 lib:a:1 1 3",
+  ])
+  expect summary(run) == "120, main>b 3"
+}
+
+test "further time is shared by how long each call waited" {
+  run = run_of([
+    "orders lib:sort:1 1 7",
+    "orders lib:sort:1 price 1 3000",
+    "refunds lib:sort:1 lib:compare:2 9 1000",
+  ])
+  expect summary(run) == "0, orders>sort ~757, refunds>sort ~250"
+}
+
+test "a share of a share is an estimate, and so is a share of nothing" {
+  run = run_of([
+    "a lib:outer:1 lib:inner:2 lib:work:3 1 100",
+    "b lib:outer:1 lib:inner:2 lib:work:3 1 300",
+    "c lib:inner:2 price 1 0",
+    "d lib:work:3 1 50",
+  ])
+  expect summary(run) == "0, a>outer ~100, b>outer ~300, c>inner ~0, d>work 50"
+}
+
+test "no share goes to none if my top level spans the run, whatever started it" {
+  start = each("lib:exec:1", "lib:run:2 lib:exec:1", "lib:exec:1 lib:run:2 lib:exec:1")
+  run = run_of([
+    "{start} 1 100",
+    "{start} <module> 1 3000",
+    "{start} <module> lib:import:3 lib:exec:1 lib:chart:4 1 2000",
+  ])
+  charges = charges_of(run)
+  expect charges["<module>>import"].time >= 2000 * ms and charges[""].time <= 100 * ms
+}
+
+test "none's calls count for no more than the time that my longest function leaves" {
+  run = run_of([
+    "lib:exec:1 lib:setup:2 1 1000",
+    "lib:exec:1 main 1 60000",
+    "lib:exec:1 main lib:exec:1 lib:chart:4 1 2000",
+  ])
+  expect summary(run) == "~1000, main>exec ~2000"
+}
+
+test "no time is charged twice or dropped, and what isn't an estimate is true" (job: List<Moment>) {
+  run = run_of_job(job)
+  charges = charges_of(run)
+  truth = true_times(job)
+  own = run.functions.sum(function => if is_mine(function.site) { function.times.own } else { 0 })
+  expect own + charges.values().sum(charge => charge.time) == truth.values().sum()
+  for name, charge in charges {
+    expect charge.is_estimated or charge.time == (truth.get(name) else 0)
+  }
+
+  for name, _ in truth { expect name.ends_with(">") or charges.has(name) }
+}
+
+// The functions that a call to this outside one can reach without going through the user's code.
+fn below(run: Profile, start: Size) -> Set<Size> {
+  var found = Set.of([start])
+  for _ in run.functions {
+    for position, function in run.functions {
+      for caller in function.callers {
+        if found.has(caller.position) and not is_mine(run.functions[caller.position].site) {
+          found.add(position)
+        }
+      }
+    }
+  }
+
+  found
+}
+
+// The ticket's exception, word for word. It gives the parts that may have a share.
+fn sharers(run: Profile) -> Set<Text> {
+  var ways = List.filled(run.functions.size, Set<Text>())
+  for position, function in run.functions {
+    if is_mine(function.site) { continue }
+    var names = function.callers
+      .filter(caller => is_mine(run.functions[caller.position].site))
+      .map(caller => "{run.functions[caller.position].site.name}>{function.site.name}")
+    if function.top_level_calls() > 0 { names.push("") }
+    for reached in below(run, position) { ways[reached].extend(names) }
+  }
+
+  var found = Set<Text>()
+  for position, function in run.functions {
+    leads_back = below(run, position).any(at => is_mine(run.functions[at].site))
+    calls_further = run.functions.any(callee => {
+      not is_mine(callee.site) and callee.callers.any(caller => caller.position == position)
+    })
+
+    if not is_mine(function.site) and leads_back and calls_further and ways[position].size > 1 {
+      found.add_all(ways[position])
+    }
+  }
+
+  found
+}
+
+test "the estimates are just those that the ticket's exception covers" (job: List<Moment>) {
+  // Nothing is marked for a share of no time, so here every call takes some.
+  var busy = List<Moment>()
+  for moment in job.first_items(6) {
+    for depth in 1..=min(moment.stack.size, 6) {
+      busy.push(Moment { ..moment, stack: moment.stack[..depth], own: max(moment.own, 1) })
+    }
+  }
+
+  run = run_of_job(busy)
+  expect Set.of(charges_of(run).filter((_, charge) => charge.is_estimated).keys()) == sharers(run)
+}
