@@ -36,3 +36,16 @@ pub fn true_times(job: [Moment]) -> Map<Text, Int> {
   for stack in stacks_of(job) { times.get_or_insert(true_part(stack.sites), 0) += stack.own }
   times
 }
+
+// Keeps only the counts of the calls to these functions, as the older `profile` module does for
+// all.
+pub fn with_untimed(run: Profile, untimed: [Routine]) -> Profile {
+  var functions = copy run.functions
+  for edit function in functions {
+    if untimed.any(routine => routine.name == function.site.name) {
+      for edit caller in function.callers { caller.times = none }
+    }
+  }
+
+  Profile.of(functions)
+}

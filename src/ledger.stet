@@ -10,10 +10,16 @@ pub data Charge { calls: Amount = 0, time: Amount = 0, is_estimated: Bool = fals
 pub type Ledger {
   pub readonly parts: Map<Part, Charge> = Map(),
   pub readonly nobody: Charge = Charge {},
-  pools: List<Charge>,
+
+  // The profile doesn't say what the user's functions waited for, so nothing could be charged.
+  pub readonly lacks_callers: Bool = false,
+
+  pools: List<Charge> = [],
 }
 
 pub fn Ledger.new(run: Run, my_files: Set<Text>) -> Ledger {
+  if lacks_callers(run.profile, my_files) { return Ledger { lacks_callers: true } }
+
   routes = Routes(run, my_files)
   var ledger = Ledger { pools: List.filled(routes.pools.size, Charge {}) }
   for position in 0..routes.roles.size { ledger.charge_calls(run, routes, position) }
@@ -22,22 +28,34 @@ pub fn Ledger.new(run: Run, my_files: Set<Text>) -> Ledger {
   ledger
 }
 
+// Without callers' records, all outside code would seem to have run with none of the user's.
+fn lacks_callers(run: Profile, my_files: Set<Text>) -> Bool {
+  not profile.has_caller_records(run.functions) and run.functions.any(function => {
+    my_files.has(function.site.file) and function.times.cumulative > function.times.own
+  })
+}
+
 // Charges what the profile settles about the calls to one function.
 fn Ledger.charge_calls(edit self, run: Run, found: Routes, position: Size) {
   role = found.roles[position]
   if role is :mine { return }
 
   function = run.profile.functions[position]
+  is_timed = function.has_timed_callers()
   for caller in function.callers {
     payer = found.payer_of_call(run, caller.position, position) else continue
-    times = caller.times else continue
-    @add(payer, Charge {
-      calls: if found.roles[caller.position] is :mine { caller.calls } else { 0 },
-      time: if role is :sealed(_) { times.cumulative } else { times.own },
-    })
+    if found.roles[caller.position] is :mine { @add(payer, Charge { calls: caller.calls }) }
+    if is_timed and caller.times is some(times) {
+      @add(payer, Charge { time: if role is :sealed(_) { times.cumulative } else { times.own } })
+    }
   }
 
-  if role is :open(_) { @nobody.time += routes.top_level_own(function) }
+  :open(payer) = role else return
+  if is_timed {
+    @nobody.time += routes.top_level_own(function)
+  } else {
+    @add(payer, Charge { time: function.times.own })
+  }
 }
 
 // Calls from outside the profile have no caller's record, and cumulative times overlap in a cycle.

@@ -1,6 +1,6 @@
 import ./comparison { Comparison }
-import ./jobs { Moment, is_mine, run_of_job, true_times }
-import ./recording { ms, run_of }
+import ./jobs { Moment, Routine, is_mine, run_of_job, true_times, with_untimed }
+import ./recording { ms, run_of, without_caller_times }
 
 // The user's file is job.py. Parts are named as `jobs.true_part` names them.
 fn charges_of(recorded: Profile) -> Map<Text, Charge> {
@@ -98,8 +98,43 @@ test "none's calls count for no more than the time that my longest function leav
   expect summary(run) == "~1000, main>exec ~2000"
 }
 
-test "no time is charged twice or dropped, and what isn't an estimate is true" (job: List<Moment>) {
-  run = run_of_job(job)
+test "callers that weren't timed share by their calls, unless there's only one way" {
+  run = without_caller_times(run_of([
+    "main a lib:fetch:1 3 100",
+    "main b lib:fetch:1 1 300",
+    "main b lib:log:2 lib:emit:3 1 50",
+  ]))
+  expect summary(run) == "0, a>fetch ~300, b>fetch ~100, b>log 50"
+  expect charges_of(run)["a>fetch"].calls == 3
+}
+
+test "where callers weren't timed, no share goes to none if my top level spans the run" {
+  run = without_caller_times(run_of([
+    "lib:exec:1 <module> 1 3000",
+    "lib:exec:1 <module> lib:import:3 lib:exec:1 lib:chart:4 1 2000",
+  ]))
+  expect summary(run) == "~0, <module>>import ~2000"
+}
+
+fn without_callers(run: Profile) -> Run {
+  bare = Profile.of(run.functions.map(function => profile.Function { ..function, callers: [] }))
+  Comparison(bare, bare).after
+}
+
+test "without callers' records, outside time only goes to none if my functions never waited" {
+  mine: Set<Text> = Set.of(["job.py"])
+  waited = Ledger(without_callers(run_of(["main lib:a:1 1 100"])), mine)
+  expect waited.lacks_callers and waited.nobody.time == 0
+
+  alone = Ledger(without_callers(run_of(["main 1 5", "lib:a:1 lib:b:2 1 100"])), mine)
+  expect not alone.lacks_callers and alone.nobody == Charge { time: 100 * ms }
+}
+
+test "no time is charged twice or dropped, and what isn't an estimate is true" (
+  job: List<Moment>,
+  untimed: List<Routine>,
+) {
+  run = with_untimed(run_of_job(job), each(List<Routine>(), copy untimed, copy Routine.all))
   charges = charges_of(run)
   truth = true_times(job)
   own = run.functions.sum(function => if is_mine(function.site) { function.times.own } else { 0 })

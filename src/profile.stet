@@ -27,6 +27,8 @@ pub data Function {
 // The calls that were made from outside the profile, as the first one always is.
 pub fn Function.top_level_calls(self) -> Int { @calls - @callers.sum(caller => caller.calls) }
 
+pub fn Function.has_timed_callers(self) -> Bool { @callers.all(caller => caller.times is not none) }
+
 pub type Profile {
   pub readonly functions: List<Function>,
 

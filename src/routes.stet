@@ -1,7 +1,8 @@
 // Works out whom each outside function worked for, from the ways that it was reached in one run.
 import graph
 import ./comparison { Run }
-import ./profile { Amount, Function }
+import ./profile { Amount, Function, Times }
+import ./tracing { part_of }
 
 // The calls that one of the user's functions made to an outside one. Both are numbers of matches,
 // so a part is the same in both runs, and namesakes that are compared as one share theirs.
@@ -13,8 +14,8 @@ pub type Payer = part(Part) | nobody | pool(Size)
 
 pub type Role =
   | mine
-  // It never leads back to the user's code, so a call's cumulative time can be charged whole. This
-  // holds the number of its cycle.
+  // It never leads back to the user's code, and all its calls were timed, so a call's cumulative
+  // time can be charged whole. This holds the number of its cycle.
   | sealed(Size)
   // Only its own time can be charged by caller. This payer gets the time of the calls that it
   // makes.
@@ -35,7 +36,9 @@ pub fn Routes.new(run: Run, my_files: Set<Text>) -> Routes {
     }
   })
 
-  is_open = outside_callers.descendants(is_mine)
+  is_open = outside_callers.descendants(
+    List.filled_by(functions.size, at => is_mine[at] or not functions[at].has_timed_callers())
+  )
   cycles = outside_callers.strongly_connected_components()
   var routes = Routes {
     roles: List.filled_by(functions.size, at => {
@@ -66,15 +69,25 @@ pub fn Routes.payer_of_call(self, run: Run, caller: Size, callee: Size) -> Payer
 // Lists the calls to a function from outside its cycle, whose members are all still sealed.
 fn Routes.entrances(self, run: Run, position: Size) -> List<Entrance> {
   function = run.profile.functions[position]
+  top_level_calls = function.top_level_calls()
+  all_calls = function.calls - min(top_level_calls, 0)
+  is_timed = function.has_timed_callers()
   var found = List<Entrance>(), left = function.times.cumulative - top_level_own(function)
   for caller in function.callers {
     payer = @payer_of_call(run, caller.position, position) else continue
-    times = caller.times else continue
+
+    // Calls that weren't timed are taken to be equally long, and none of their time is settled.
+    times = if is_timed and caller.times is some(timed) {
+      timed
+    } else {
+      Times { own: 0, cumulative: part_of(function.times.cumulative, caller.calls, all_calls) }
+    }
+
     found.push(Entrance { payer, waited: max(times.cumulative - times.own, 0) })
     left -= times.cumulative
   }
 
-  if function.top_level_calls() > 0 {
+  if top_level_calls > 0 {
     found.push(Entrance { payer: :nobody, waited: max(left, 0) })
   }
 
@@ -89,9 +102,9 @@ fn Routes.payer_through(edit self, take entrances: List<Entrance>) -> Payer {
   :pool(@pools.size - 1)
 }
 
-// The own time of the calls from outside the profile, which have no caller's record.
+// The own time of the calls from outside the profile, if the other callers' records settle it.
 pub fn top_level_own(function: Function) -> Amount {
-  if function.top_level_calls() <= 0 { return 0 }
+  if function.top_level_calls() <= 0 or not function.has_timed_callers() { return 0 }
 
   // A damaged profile's callers may have more than all of it.
   max(function.times.own - function.callers.sum(caller => caller.times?.own else 0), 0)

@@ -38,7 +38,7 @@ fn add_links(edit links: [Map<Source, Link>], members: [List<Member>], run: Run,
 
   for position, function in run.profile.functions {
     group = run.group_of[position]
-    is_timed = function.callers.all(caller => caller.times is not none)
+    is_timed = function.has_timed_callers()
     for (source, flow) in flows_into(function, group, run.group_of, index_of) {
       edit link = links[group].get_or_insert(source, Link { source })
       link.is_timed = link.is_timed and is_timed
@@ -85,7 +85,7 @@ fn flows_into(
   flows
 }
 
-fn part_of(time: Amount, calls: Amount, all_calls: Int) -> Amount {
+pub fn part_of(time: Amount, calls: Amount, all_calls: Int) -> Amount {
   if calls == 0 { return 0 }
   time.mul_div(calls, all_calls, :floor) else panic("a caller's calls are among all of them")
 }
