@@ -150,6 +150,17 @@ pub fn Comparison.new(take before: Profile, take after: Profile) -> Comparison {
   Comparison { before: earlier, after: later, members, changes }
 }
 
+// Lists all the groups' members, so that a match's number is its member's position.
+pub fn Comparison.members_by_match(self) -> List<Member> {
+  @members.flat_map(members => copy members).sorted_by(member => {
+    if member.found.after.first() is some(position) {
+      @after.match_of[position]
+    } else {
+      @before.match_of[member.found.before[0]]
+    }
+  })
+}
+
 // Given each match's functions, returns each function's match.
 fn match_numbers(run: Profile, sides: [List<Size>]) -> List<Size> {
   proved require every position: Size { times_in(sides, position) <= 1 }

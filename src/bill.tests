@@ -1,0 +1,109 @@
+import ./jobs { Moment, Routine, run_of_job, stacks_of, true_times, with_untimed }
+import ./profile { Function, Profile }
+import ./recording { ms, run_of }
+
+// The user's file is job.py.
+fn bill_of(compared: Comparison, noise: Amount = 0) -> Bill {
+  Bill(compared, Set.of(["job.py"]), noise)
+}
+
+fn name_of(member: Member, compared: Comparison) -> Text {
+  if member.found.after.first() is some(at) {
+    return compared.after.profile.functions[at].site.name
+  }
+
+  compared.before.profile.functions[member.found.before[0]].site.name
+}
+
+// Adds up the times of the parts whose names pass the test.
+fn true_time(job: [Moment], is_wanted: fn(Str) -> Bool) -> Int {
+  true_times(job).map((part, time) => if is_wanted(part) { time } else { 0 }).sum()
+}
+
+fn true_change(before: [Moment], after: [Moment], is_wanted: fn(Str) -> Bool) -> Int {
+  true_time(after, is_wanted) - true_time(before, is_wanted)
+}
+
+test "a bill adds up with nothing left over, and what isn't an estimate is true" (
+  before: List<Moment>,
+  after: List<Moment>,
+  untimed: List<Routine>,
+  noise: u32,
+) {
+  earlier = with_untimed(run_of_job(before), each(List<Routine>(), copy untimed))
+  compared = Comparison(earlier, run_of_job(after))
+  bill = bill_of(compared, noise)
+  expect bill.uncharged == 0
+  expect bill.entries.sum(entry => entry.added()) + bill.nobody.added + bill.within_noise.added
+    == true_change(before, after, _ => true)
+  expect bill.nobody.is_estimated
+    or bill.nobody.added == true_change(before, after, part => part.is_empty())
+
+  owners = bill.entries.map(entry => "{name_of(entry.member, compared)}>")
+  expect bill.within_noise.is_estimated
+    or bill.within_noise.added == true_change(
+      before,
+      after,
+      part => not part.is_empty() and not owners.any(owner => part.starts_with(owner)),
+    )
+
+  for at, entry in bill.entries {
+    owner = owners[at]
+    expect entry.is_estimated
+      or entry.added() == true_change(before, after, part => part.starts_with(owner))
+    for item in entry.items {
+      name = owner + (item.callee.map(callee => name_of(bill.members[callee], compared)) else "")
+      expect item.is_estimated or item.change.before.own == true_time(before, part => part == name)
+      expect item.is_estimated or item.change.after.own == true_time(after, part => part == name)
+    }
+  }
+}
+
+test "if only one of my functions got slower, no other is blamed without a mark" (
+  job: List<Moment>,
+  extra: u16,
+) {
+  slower = job.map(moment => {
+    if moment.stack.first_items(6).last() != :price { return moment }
+    Moment { ..moment, own: moment.own.saturating_add(extra) }
+  })
+
+  compared = Comparison(run_of_job(job), run_of_job(slower))
+  for entry in bill_of(compared).entries {
+    expect entry.is_estimated or name_of(entry.member, compared) == "price"
+  }
+}
+
+test "namesakes that are compared as one have one part, so nothing is shared between them" {
+  before = run_of(["main f:2 lib:sort:1 price 1 10", "main f:2 lib:sort:1 lib:compare:2 1 100"])
+  after = run_of([
+    "main f:2 lib:sort:1 price 1 10",
+    "main f:2 lib:sort:1 lib:compare:2 1 100",
+    "main f:5 lib:sort:1 lib:compare:2 1 700",
+  ])
+  [entry] = bill_of(Comparison(before, after)).entries else panic("only f changed")
+  expect entry.member.found.doubt == :pooled and not entry.is_estimated
+  expect entry.items.map(item => (item.change.after.calls, item.change.added()))
+    == [(2, 0), (2, 700 * ms)]
+}
+
+test "time that a profile lost or overstated is charged to no function" {
+  sound = run_of(["main lib:fetch:1 1 900"])
+  var functions = copy sound.functions
+  functions[0].times.cumulative += 50 * ms
+  lossy = bill_of(Comparison(sound, Profile.of(functions)))
+  expect lossy.entries.is_empty() and lossy.nobody.added == 0 and lossy.uncharged == 50 * ms
+
+  functions[1].callers[0].times = profile.Times { own: 900 * ms, cumulative: 1000 * ms }
+  expect bill_of(Comparison(sound, Profile.of(functions))).uncharged == -50 * ms
+}
+
+test "if a profile has no callers, all but own times are estimates" {
+  whole = run_of(["main 1 100", "main lib:fetch:1 1 900"])
+  bare = Profile.of(whole.functions.map(function => Function { ..function, callers: [] }))
+  bill = bill_of(if each(true, false) { Comparison(whole, bare) } else { Comparison(bare, whole) })
+  [entry] = bill.entries else panic("only main is mine")
+  expect entry.is_estimated and entry.items.map(item => item.is_estimated) == [false, true]
+  expect bill.nobody == Figure { added: 0, is_estimated: true }
+  expect bill.uncharged.abs() == 900 * ms
+}
