@@ -6,8 +6,10 @@ import grants
 import io
 import system
 import ./account { Account }
+import ./bill { Bill }
 import ./comparison { Comparison }
 import ./loader { Pstats }
+import ./ownership
 import ./profile { Profile }
 import ./report
 
@@ -20,12 +22,18 @@ data Options {
   noise: Noise?,
   top: report.Limit = 5,    // how many entries to show in each list
   depth: report.Limit = 5,  // how many levels of callers to show
+  // charge the time to your own code, which is this file or folder as the profiles have it
+  mine: List<Text> = [],
 }
 
 type Noise = Duration where 0 <= it.micros() <= profile.max_amount / 1000, "is negative or too long"
 
 Options is cli.Cli {
-  folder as "FOLDER", before as "BEFORE", after as "AFTER", noise as "--noise TIME"
+  folder as "FOLDER",
+  before as "BEFORE",
+  after as "AFTER",
+  noise as "--noise TIME",
+  mine as "--mine PATH"
 }
 
 type Failure { exit_code: u8, message: Text }
@@ -41,6 +49,17 @@ fn load(folder: grants.Readable, folder_name: Str, name: Str) -> Profile {
   }
 }
 
+fn bill_for(compared: Comparison, paths: [Text], noise: profile.Amount) -> Bill? {
+  if paths.is_empty() { return none }
+
+  my_files = ownership.my_files(compared.before.profile, compared.after.profile, paths) catch e {
+    unused = e.paths.map(path => "--mine {path}").join(" or ")
+    fail Failure { exit_code: 2, message: "no file in either profile is selected by {unused}" }
+  }
+
+  Bill(compared, my_files, noise)
+}
+
 fn run(options: Options) {
   folder = grants.readable(options.folder.path())
   before = load(folder, options.folder.text(), options.before)
@@ -52,11 +71,9 @@ fn run(options: Options) {
     account.default_noise(compared)
   }
 
-  text = report.render(compared, Account(compared, noise), report.Detail {
-    top: options.top,
-    depth: options.depth,
-  })
-
+  bill = bill_for(compared, options.mine, noise)
+  detail = report.Detail { top: options.top, depth: options.depth }
+  text = report.render(compared, Account(compared, noise), detail, bill)
   io.write_stdout(text) catch e {
     fail Failure { exit_code: 3, message: "the report is incomplete: {e}" }
   }

@@ -1,5 +1,6 @@
 // These run the real main. The scripts in test/ give it real profiles.
 import system { FakeEnv, FakeLog, FakeStdout }
+import ./recording { run_of }
 
 with Env = FakeEnv.new(), Log = FakeLog.new(), Stdout, Console = FakeStdout.new()
 
@@ -31,4 +32,325 @@ test "a wrong command line is refused" {
   arguments = each("dir a", "dir a b --top 0", "dir a b --noise=-1ms", "dir a b --noise 5")
   Env.arguments = arguments.words().map(word => "{word}")
   expect main() == 2
+}
+
+// Has the loader answer with these two runs, and returns the exit code.
+fn run_main(before: [Str], after: [Str], options: Str) -> u8 {
+  Env.arguments = ". before.prof after.prof {options}".words().map(word => "{word}")
+  Pstats.load.answer_next(records_of(run_of(before)))
+  Pstats.load.answer_next(records_of(run_of(after)))
+  main()
+}
+
+fn records_of(run: Profile) -> List<loader.FunctionRecord> {
+  run.functions.map(function => loader.FunctionRecord {
+    site: function.site,
+    calls: function.calls,
+    primitive_calls: function.primitive_calls,
+    seconds: in_seconds(function.times),
+    callers: function.callers.map(caller => loader.CallerRecord {
+      caller: caller.position,
+      calls: caller.calls,
+      seconds: caller.times.map(in_seconds),
+    }),
+  })
+}
+
+fn in_seconds(times: profile.Times) -> loader.Seconds {
+  loader.Seconds { own: F64(times.own) / 1e9, cumulative: F64(times.cumulative) / 1e9 }
+}
+
+// Returns the lines under YOUR CODE. It has to follow the difference, and change nothing else.
+fn your_code(before: [Str], after: [Str], mine: Str, options: Str = "") -> Text {
+  expect run_main(before, after, options) == 0
+  plain = Stdout.out.utf8_lossy()
+  expect run_main(before, after, "{mine} {options}") == 0
+  output = Stdout.out.utf8_lossy()
+  lines = output[plain.size..].lines()
+  last = lines.find_where(line => line.ends_with("  in all")) else panic("it ends with a total")
+  expect lines[3] == "" and lines[4].trim() == "YOUR CODE"
+  expect lines[..3] + lines[last + 1..] == plain.lines()
+  lines[5..last + 1].join("\n")
+}
+
+test "a library's slowdown is charged to the call that I changed" {
+  section = your_code(
+    [
+      "main summarize:3 1 1000",
+      "main summarize:3 lib/log.py:debug:1 60 60",
+      "main export:6 1 500",
+      "main export:6 lib/log.py:dump:10 40 200",
+      "main export:6 lib/log.py:dump:10 lib/log.py:render:6 40 600",
+    ],
+    [
+      "main summarize:3 1 1010",
+      "main summarize:3 lib/log.py:info:3 60 600",
+      "main summarize:3 lib/log.py:info:3 lib/log.py:render:6 60 900",
+      "main summarize:3 lib/log.py:info:3 lib/log.py:emit:8 60 1200",
+      "main export:6 1 500",
+      "main export:6 lib/log.py:dump:10 50 250",
+      "main export:6 lib/log.py:dump:10 lib/log.py:render:6 50 750",
+    ],
+    "--mine job.py",
+  )
+  expect section == """
+    +2.650 s  1. summarize (job.py:3)
+                 costs more per call
+                 calls 1 -> 1, charged per call 1.060 s -> 3.710 s
+                 made up of:
+                   +2.700 s  info (lib/log.py:3), calls 0 -> 60
+                   -0.060 s  debug (lib/log.py:1), calls 60 -> 0
+                   +0.010 s  1 more
+
+    +0.200 s  2. export (job.py:6)
+                 costs more per call
+                 calls 1 -> 1, charged per call 1.300 s -> 1.500 s
+                 made up of:
+                   +0.200 s  dump (lib/log.py:10), calls 40 -> 50
+
+    +0.000 s  charged to none of your functions
+    +0.000 s  unexplained
+    +2.850 s  in all
+    """
+}
+
+test "a function that outside code calls back has its own charge" {
+  order = "main report:3 lib/sorting.py:order:1"
+  section = your_code(
+    [
+      "main report:3 1 200",
+      "{order} 1 100",
+      "{order} lib/sorting.py:compare:4 10 200",
+      "{order} price:6 10 100",
+      "{order} price:6 lib/db.py:fetch:1 10 500",
+    ],
+    [
+      "main report:3 1 200",
+      "{order} 1 100",
+      "{order} lib/sorting.py:compare:4 10 700",
+      "{order} price:6 10 300",
+      "{order} price:6 lib/db.py:fetch:1 10 3500",
+    ],
+    "--mine job.py",
+  )
+  expect section == """
+    +3.200 s  1. price (job.py:6)
+                 costs more per call
+                 calls 10 -> 10, charged per call 60.000 ms -> 380.000 ms
+                 made up of:
+                   +3.000 s  fetch (lib/db.py:1), calls 10 -> 10
+                   +0.200 s  its own time
+
+    +0.500 s  2. report (job.py:3)
+                 costs more per call
+                 calls 1 -> 1, charged per call 500.000 ms -> 1.000 s
+                 made up of:
+                   +0.500 s  order (lib/sorting.py:1), calls 1 -> 1
+
+    +0.000 s  charged to none of your functions
+    +0.000 s  unexplained
+    +3.700 s  in all
+    """
+}
+
+test "functions that recurse through a decorator each rank alone" {
+  outer = "main lib/timer.py:wrapper:1"
+  inner = "{outer} load:3 lib/timer.py:wrapper:1"
+  section = your_code(
+    [
+      "{outer} 1 10",
+      "{outer} load:3 1 4000",
+      "{inner} 4 40",
+      "{inner} parse:6 4 1000",
+      "{inner} parse:6 lib/codec.py:decode:1 4 400",
+    ],
+    [
+      "{outer} 1 110",
+      "{outer} load:3 1 1000",
+      "{inner} 4 440",
+      "{inner} parse:6 4 1000",
+      "{inner} parse:6 lib/codec.py:decode:1 4 3400",
+    ],
+    "--mine job.py",
+  )
+  expect section == """
+    +3.000 s  1. parse (job.py:6)
+                 costs more per call
+                 calls 4 -> 4, charged per call 350.000 ms -> 1.100 s
+                 made up of:
+                   +3.000 s  decode (lib/codec.py:1), calls 4 -> 4
+
+    +0.100 s  2. main (job.py:1)
+                 costs more per call
+                 calls 1 -> 1, charged per call 10.000 ms -> 110.000 ms
+                 made up of:
+                   +0.100 s  wrapper (lib/timer.py:1), calls 1 -> 1
+
+    -2.600 s  3. load (job.py:3)
+                 costs less per call
+                 calls 1 -> 1, charged per call 4.040 s -> 1.440 s
+                 made up of:
+                   +0.400 s  wrapper (lib/timer.py:1), calls 4 -> 4
+                   -3.000 s  its own time
+
+    +0.000 s  charged to none of your functions
+    +0.000 s  unexplained
+    +0.500 s  in all
+    """
+}
+
+test "time that a profile doesn't settle is shared, and marked" {
+  orders = "main orders:3 lib/sorting.py:order:1"
+  refunds = "main refunds:6 lib/sorting.py:order:1"
+  section = your_code(
+    [
+      "main orders:3 1 200",
+      "main refunds:6 1 200",
+      "{orders} 1 100",
+      "{orders} price:9 10 100",
+      "{orders} lib/sorting.py:compare:4 10 200",
+      "{refunds} 1 100",
+      "{refunds} price:9 10 100",
+      "{refunds} lib/sorting.py:compare:4 10 200",
+    ],
+    [
+      "main orders:3 1 500",
+      "main refunds:6 1 200",
+      "{orders} 1 100",
+      "{orders} price:9 10 300",
+      "{orders} lib/sorting.py:compare:4 10 1200",
+      "{refunds} 1 100",
+      "{refunds} price:9 10 300",
+      "{refunds} lib/sorting.py:compare:4 10 1200",
+    ],
+    "--mine job.py",
+  )
+  expect section == """
+    +1.300 s  1. orders (job.py:3) [estimated]
+                 costs more per call
+                 calls 1 -> 1, charged per call 500.000 ms -> 1.800 s
+                 made up of:
+                   +1.000 s  order (lib/sorting.py:1), calls 1 -> 1 [estimated]
+                   +0.300 s  its own time
+
+    +1.000 s  2. refunds (job.py:6) [estimated]
+                 costs more per call
+                 calls 1 -> 1, charged per call 500.000 ms -> 1.500 s
+                 made up of:
+                   +1.000 s  order (lib/sorting.py:1), calls 1 -> 1 [estimated]
+
+    +0.400 s  3. price (job.py:9)
+                 costs more per call
+                 calls 20 -> 20, charged per call 10.000 ms -> 30.000 ms
+                 made up of:
+                   +0.400 s  its own time
+
+    +0.000 s  charged to none of your functions
+    +0.000 s  unexplained
+    +2.700 s  in all
+    """
+}
+
+test "a slow import is charged to the importer" {
+  load = "~:exec:0 <module> <importlib>:_find_and_load:1"
+  section = your_code(
+    ["~:exec:0 <module> 1 3000"],
+    [
+      "~:exec:0 <module> 1 3000",
+      "{load} 1 100",
+      "{load} ~:globals:0 1 0",
+      "{load} ~:exec:0 lib/chart.py:<module>:1 1 2000",
+    ],
+    "--mine job.py",
+  )
+  expect section == """
+    +2.100 s  1. <module> (job.py:1) [estimated]
+                 costs more per call
+                 calls 1 -> 1, charged per call 3.000 s -> 5.100 s
+                 made up of:
+                   +2.100 s  _find_and_load (<importlib>:1), calls 0 -> 1 [estimated]
+
+    +0.000 s  charged to none of your functions [estimated]
+    +0.000 s  unexplained
+    +2.100 s  in all
+    """
+}
+
+test "my code is followed into another checkout" {
+  earlier = "/builds/41/app/job.py"
+  later = "/builds/42/app/job.py"
+  section = your_code(
+    [
+      "{earlier}:main:1 1 1000",
+      "{earlier}:main:1 {earlier}:lookup:4 10 100",
+      "{earlier}:main:1 {earlier}:lookup:4 lib/db.py:fetch:1 10 900",
+    ],
+    [
+      "{later}:main:1 1 1000",
+      "{later}:main:1 {later}:lookup:6 40 400",
+      "{later}:main:1 {later}:lookup:6 lib/db.py:fetch:1 40 3600",
+    ],
+    "--mine /builds/42/app",
+  )
+  expect section == """
+    +3.000 s  1. lookup (/builds/42/app/job.py:6, was /builds/41/app/job.py:4) [uncertain match]
+                 called more often
+                 calls 10 -> 40, charged per call 100.000 ms -> 100.000 ms
+                 estimated: +3.000 s from the number of calls, +0.000 s from their cost
+                 uncertain: its file has a different path in each run
+                 made up of:
+                   +2.700 s  fetch (lib/db.py:1), calls 10 -> 40
+                   +0.300 s  its own time
+
+    +0.000 s  charged to none of your functions
+    +0.000 s  unexplained
+    +3.000 s  in all
+    """
+}
+
+test "several paths, --top and --noise all reach the section" {
+  web = "/srv/shop/.venv/site-packages/web.py"
+  checkout = "{web}:main:1 /srv/shop/views.py:checkout:1"
+  section = your_code(
+    [
+      "{web}:main:1 1 1000",
+      "{checkout} 1 300",
+      "{checkout} {web}:query:4 1 500",
+      "{checkout} /srv/shopkit/tax.py:tax:1 1 100",
+      "{web}:main:1 /srv/shop/views.py:ping:4 1 100",
+      "{web}:main:1 tasks.py:ship:1 1 400",
+    ],
+    [
+      "{web}:main:1 1 1700",
+      "{checkout} 1 150",
+      "{checkout} {web}:query:4 1 2500",
+      "{checkout} /srv/shopkit/tax.py:tax:1 1 1000",
+      "{web}:main:1 /srv/shop/views.py:ping:4 1 200",
+      "{web}:main:1 tasks.py:ship:1 1 1000",
+    ],
+    "--mine /srv/shop/ --mine tasks.py",
+    "--top 1 --noise 100ms",
+  )
+  expect section == """
+    +2.750 s  1. checkout (/srv/shop/views.py:1)
+                 costs more per call
+                 calls 1 -> 1, charged per call 900.000 ms -> 3.650 s
+                 made up of:
+                   +2.000 s  query (/srv/shop/.venv/site-packages/web.py:4), calls 1 -> 1
+                   +0.750 s  2 more
+
+    +0.600 s  1 more (see --top)
+
+    +0.700 s  charged to none of your functions
+    +0.100 s  unexplained
+    +4.150 s  in all
+    """
+}
+
+test "a path that selects no file is named, and there's no report" {
+  job = ["main lib/log.py:debug:1 60 60"]
+  expect run_main(job, job, "--mine job.py --mine lib/lo --mine jo") == 2
+  expect Log.lines
+    == ["where-time-went: no file in either profile is selected by --mine lib/lo or --mine jo"]
+  expect Stdout.out == ""
 }

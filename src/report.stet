@@ -1,7 +1,10 @@
 // Lays out an account as text: a column of times, with what each is for beside it.
+part your_code
+
 import printf
 import ./account { Account, Finding }
 import ./audit { Gap }
+import ./bill { Bill, Entry, Item }
 import ./change { Change, Usage, cause }
 import ./comparison { Comparison, Member }
 import ./labels
@@ -27,7 +30,12 @@ type Page {
   rows: List<Row> = [],
 }
 
-pub fn render(compared: Comparison, account: Account, detail: Detail) -> Text {
+pub fn render(
+  compared: Comparison,
+  account: Account,
+  detail: Detail,
+  bill: read Bill? = none,
+) -> Text {
   before = compared.before.profile.total
   after = compared.after.profile.total
   unit = Unit.suiting(max(before, after))
@@ -37,6 +45,7 @@ pub fn render(compared: Comparison, account: Account, detail: Detail) -> Text {
   difference = unit.ticks(after) - unit.ticks(before)
   page.add(unit.signed(difference), "difference{percentage(before, after)}")
 
+  if bill is some(charges) { page.add_bill(charges, account.noise, difference) }
   slowdowns = page.add_findings("Slowdowns", account.slowdowns)
   speedups = page.add_findings("Speedups", account.speedups)
   page.add_summary(account, difference, slowdowns, speedups)
@@ -85,7 +94,7 @@ fn Page.describe(edit self, finding: Finding) {
   members = @compared.members[finding.group]
   if members is [member] {
     @note(reason(member))
-    @describe_member(member, "")
+    @describe_member(member, "own time", "")
     return
   }
 
@@ -96,7 +105,7 @@ fn Page.describe(edit self, finding: Finding) {
   for member in shown {
     label = labels.of_member(@compared, member)
     @note("  {@unit.difference(member.change.added())}  {label}: {reason(member)}")
-    @describe_member(member, "    ")
+    @describe_member(member, "own time", "    ")
   }
 
   rest = ranked[shown.size..]
@@ -106,10 +115,10 @@ fn Page.describe(edit self, finding: Finding) {
   }
 }
 
-fn Page.describe_member(edit self, member: Member, indent: Str) {
+fn Page.describe_member(edit self, member: Member, measure: Str, indent: Str) {
   before = member.change.before
   after = member.change.after
-  @note("{indent}{calls(member.change)}, own time per call {cost(before)} -> {cost(after)}")
+  @note("{indent}{calls(member.change)}, {measure} per call {cost(before)} -> {cost(after)}")
   is_split = before.calls > 0 and after.calls > 0 and before.calls != after.calls
   if is_split and member.found.doubt != :pooled {
     parts = member.change.split()
@@ -134,10 +143,14 @@ fn Page.describe_callers(edit self, culprit: Size) {
   for step in steps {
     if step.callers is :others(_) and @unit.ticks(step.added) == 0 { continue }
     figure = @unit.difference(step.added)
-    estimate = if step.is_estimated { " [estimated]" } else { "" }
+    label = marked(@callers_label(step.callers), step.is_estimated)
     more = if step.is_cut_off { " ..." } else { "" }
-    @note("{"  ".repeat(step.depth + 1)}{figure}  {@callers_label(step.callers)}{estimate}{more}")
+    @note("{"  ".repeat(step.depth + 1)}{figure}  {label}{more}")
   }
+}
+
+fn marked(text: Str, is_estimated: Bool) -> Text {
+  if is_estimated { "{text} [estimated]" } else { text }
 }
 
 // A caller's own count of calls shows how far up the extra calls began.
@@ -228,6 +241,10 @@ fn Page.add_summary(edit self, account: Account, difference: Int, slowdowns: Int
     )
   }
 
+  @add_total(difference, printed)
+}
+
+fn Page.add_total(edit self, difference: Int, printed: Int) {
   if printed != difference { @add(@unit.signed(difference - printed), "rounding") }
   @add(@unit.signed(difference), "in all")
 }
