@@ -1,21 +1,6 @@
 #!/usr/bin/env python3
 """Profiles of 100,000 functions, in the shapes that would make a careless algorithm slow or deep."""
-from harness import expect_in, report, save
-
-COUNT = 100_000
-
-
-def chain(key, last_ms, is_ring=False, other_ms=1):
-    """Each function spends other_ms and calls the next, apart from the last."""
-    stats = {}
-    for n in range(COUNT):
-        own = (last_ms if n == COUNT - 1 else other_ms) / 1000
-        cumulative = ((COUNT - 1 - n) * other_ms + last_ms) / 1000
-        callers = {key(n - 1): (1, 1, own, cumulative)} if n else {}
-        if is_ring and n == 0:
-            callers = {key(COUNT - 1): (1, 0, 0.0, 0.0)}
-        stats[key(n)] = (1, 2 if is_ring and n == 0 else 1, own, cumulative, callers)
-    return stats
+from harness import chain, expect_in, report, save
 
 
 def check(before_key, after_key, culprit, is_ring=False):

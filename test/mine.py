@@ -1,0 +1,136 @@
+#!/usr/bin/env python3
+"""Tries --mine on what the real profilers record: callbacks, generators, imports and drawn jobs."""
+import cProfile
+import os
+import profile
+import random
+import re
+import sys
+from collections import Counter
+
+from harness import expect_in, report, run
+
+
+def record(name, library, job, profiler=cProfile.Profile):
+    """Profiles job.py's main, which can use all that lib.py defines. Time passes as in harness.record."""
+    clock = [0]
+    scope = {"clock": clock}
+    exec(compile(library, "lib.py", "exec"), scope)
+    exec(compile(job, "job.py", "exec"), scope)
+    recording = profiler(lambda: clock[0] / 1000)
+    recording.runcall(scope["main"])
+    recording.dump_stats(name)
+
+
+def your_code(*options):
+    output = report("before.prof", "after.prof", *options)
+    return output[output.index("YOUR CODE"):output.index("in all\n")]
+
+
+# A built-in calls my key function back, and a library drains my generator.
+LIBRARY = """
+def fetch():
+    clock[0] += 100
+def write(rows):
+    for row in rows:
+        flush()
+def flush():
+    clock[0] += 10
+"""
+JOB = """
+def price(order):
+    fetch()
+    return order
+def rows():
+    for order in sorted(range(10), key=price):
+        yield order
+def main():
+    write(rows())
+"""
+for profiler in [cProfile.Profile, profile.Profile]:
+    record("before.prof", LIBRARY, JOB, profiler)
+    record("after.prof", LIBRARY.replace("+= 10", "+= 30"), JOB, profiler)
+    section = your_code("--mine", "job.py")
+    expect_in(
+        section,
+        "+2.000 s 1. price (job.py:2) costs more per call",
+        "made up of: +2.000 s fetch (lib.py:2), calls 10 -> 10 +0.200 s 2. main (job.py:8)",
+        "made up of: +0.200 s write (lib.py:4), calls 1 -> 1 +0.000 s charged to none of your functions",
+        "+0.000 s unexplained +2.200 s",
+    )
+    assert "[estimated]" not in section, section
+
+refused = run(".", "before.prof", "after.prof", "--mine", "job.py", "--mine", "/no/such/folder")
+assert (refused.returncode, refused.stdout) == (2, "") and "/no/such/folder" in refused.stderr, refused
+
+# A script's slow import is charged to it, though the profiler ran the script by the same exec.
+with open("chart.py", "w") as file:
+    file.write("import sys\nsys.clock[0] += 2000\n")
+sys.path.insert(0, os.getcwd())
+for profiler in [cProfile.Profile, profile.Profile]:
+    for name, imports in [("before.prof", "sys"), ("after.prof", "sys, chart")]:
+        sys.clock = [0]
+        sys.modules.pop("chart", None)
+        script = compile(f"import {imports}\nsys.clock[0] += 3000\n", "job.py", "exec")
+        profiler(lambda: sys.clock[0] / 1000).runctx(script, {}, {}).dump_stats(name)
+    expect_in(
+        your_code("--mine", "job.py"),
+        "+2.000 s 1. <module> (job.py:1) [estimated]",
+        "made up of: +2.000 s _find_and_load (<frozen importlib._bootstrap>:",
+        "calls 0 -> 1 [estimated] +0.000 s charged to none of your functions [estimated] +0.000 s unexplained",
+    )
+
+# Drawn jobs, in which any function can call any other. Each one's argument says what it's to do.
+MINE, OUTSIDE = ["load", "price", "save"], ["order", "wrap", "fetch", "compare"]
+BODY = "def %s(plan):\n    clock[0] += plan[0]\n    for name, inner in plan[1]:\n        table[name](inner)\n"
+
+
+def draw(rng, depth):
+    width = rng.randrange(3) if depth < 5 else 0
+    return rng.randrange(1000, 9000), [(rng.choice(MINE + OUTSIDE), draw(rng, depth + 1)) for _ in range(width)]
+
+
+def charge(name, plan, payer, truth):
+    """Adds a call's milliseconds to the true parts. A payer is (my function, its part), or None."""
+    if name in MINE:
+        payer = (name, "its")
+    elif payer and payer[1] == "its":
+        payer = (payer[0], name)
+    truth[payer] += plan[0]
+    for callee, inner in plan[1]:
+        charge(callee, inner, payer, truth)
+
+
+def record_drawn(name, rng, profiler):
+    calls = [(callee, draw(rng, 0)) for callee in ["load", "order", rng.choice(OUTSIDE)]]
+    start = f"def main():\n    for name, inner in {calls}:\n        table[name](inner)\n"
+    table = "table = {%s}\n" % ", ".join(f"{callee!r}: {callee}" for callee in MINE + OUTSIDE)
+    record(name, "".join(BODY % f for f in OUTSIDE) + start, "".join(BODY % f for f in MINE) + table, profiler)
+    truth = Counter()
+    for callee, plan in calls:
+        charge(callee, plan, None, truth)
+    return truth
+
+
+exact_parts = 0
+for seed in range(40):
+    rng, profiler = random.Random(seed), profile.Profile if seed % 4 == 0 else cProfile.Profile
+    before, after = record_drawn("before.prof", rng, profiler), record_drawn("after.prof", rng, profiler)
+    after.subtract(before)
+    section = your_code("--mine", "job.py", "--noise", "1us", "--top", "9")
+    for figure, text in re.findall(r"^ *([-+][\d.,]+) s  (.+)$", section, re.M):
+        words = text.split()
+        if words[0].endswith("."):
+            owner = words[1]
+            expected = sum(time for payer, time in after.items() if payer and payer[0] == owner)
+        elif words[0] in ["its"] + OUTSIDE:
+            expected = after[(owner, words[0])]
+            exact_parts += words[0] != "its" and "[estimated]" not in text
+        elif words[0] == "charged":
+            expected = after[None]
+        elif words[0] == "unexplained":
+            expected, text = 0, ""
+        else:
+            continue
+        assert "[estimated]" in text or int(re.sub("[.,]", "", figure)) == expected, (seed, text, section)
+assert exact_parts > 10, exact_parts
