@@ -24,7 +24,21 @@ pub data Bill {
   uncharged: Int,
 }
 
+// A charge is the sum of its parts in each run, and is an estimate if any of them is.
+spec fn is_made_of_items(entry: Entry) -> Bool {
+  entry.member.change.before.own == entry.items.sum(item => item.change.before.own)
+    and entry.member.change.after.own == entry.items.sum(item => item.change.after.own)
+    and every item in entry.items { entry.is_estimated or not item.is_estimated }
+}
+
 pub fn Bill.new(compared: Comparison, my_files: Set<Text>, noise: Amount) -> Bill {
+  claim result.entries.sum(entry => entry.added())
+      + result.nobody.added
+      + result.within_noise.added
+      + result.uncharged
+    == compared.after.profile.total - compared.before.profile.total
+  claim every entry in result.entries { entry.added().abs() > noise and is_made_of_items(entry) }
+
   before = Ledger(compared.before, my_files)
   after = Ledger(compared.after, my_files)
   members = compared.members_by_match()
@@ -64,6 +78,8 @@ fn is_mine(member: Member, compared: Comparison, my_files: Set<Text>) -> Bool {
 
 // Makes an entry for each of the user's functions.
 fn entries_of(members: [Member], are_mine: [Bool], before: Ledger, after: Ledger) -> List<Entry> {
+  claim every entry in result { is_made_of_items(entry) }
+
   lacks_callers = before.lacks_callers or after.lacks_callers
   var outside = List.filled(members.size, List<Item>())
   for part in Set.of(before.parts.keys() + after.parts.keys()) {

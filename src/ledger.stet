@@ -17,6 +17,10 @@ pub type Ledger {
   pools: List<Charge> = [],
 }
 
+spec fn Ledger.total(self) -> Int {
+  @parts.values().sum(charge => charge.time) + @nobody.time + @pools.sum(charge => charge.time)
+}
+
 pub fn Ledger.new(run: Run, my_files: Set<Text>) -> Ledger {
   if lacks_callers(run.profile, my_files) { return Ledger { lacks_callers: true } }
 
@@ -80,6 +84,10 @@ fn sealed_top_level_time(run: Profile, found: Routes) -> Int {
 // The most that could still be charged to nobody. That's nothing if one of the user's functions
 // spans the run, but for the profiler's own work.
 fn time_left_for_nobody(run: Profile, found: Routes, charged: Amount) -> Amount {
+  claim every position, function in run.functions {
+    if found.roles.get(position) == :mine and function.times.cumulative == run.total { result == 0 }
+  }
+
   var longest: Amount = 0
   for position, function in run.functions {
     if found.roles[position] is :mine { longest = max(longest, function.times.cumulative) }
@@ -91,11 +99,31 @@ fn time_left_for_nobody(run: Profile, found: Routes, charged: Amount) -> Amount 
 
 // Goes from the last pool to the first, since a share can go to an earlier one.
 fn Ledger.share_pools(edit self, entrances: [List<Entrance>], left_for_nobody: Amount) {
+  // All the pools' time ends up charged, and only once.
+  claim @pools.is_empty() and @total() == (old self).total()
+
+  // Whatever got a share is marked.
+  claim @nobody.is_estimated or @nobody == old @nobody
+  claim every part, charge in @parts { charge.is_estimated or (old @parts).get(part) == charge }
+
+  claim if left_for_nobody == 0 { @nobody.time == old @nobody.time }
+
   while @pools.pop() is some(pool) {
+    invariant @total() == (old self).total()
+    invariant every part, charge in @parts {
+      charge.is_estimated or (old @parts).get(part) == charge
+    }
+
     if pool.time == 0 and not pool.is_estimated { continue }
 
     ways = entrances[@pools.size]
-    for at, time in tracing.apportion(pool.time, weights(ways, left_for_nobody)) {
+    shares = tracing.apportion(pool.time, weights(ways, left_for_nobody))
+    for at, time in shares {
+      invariant @total() + pool.time == (old self).total() + shares[..at].sum()
+      invariant every part, charge in @parts {
+        charge.is_estimated or (old @parts).get(part) == charge
+      }
+
       @add(ways[at].payer, Charge { time, is_estimated: true })
     }
   }
@@ -103,6 +131,11 @@ fn Ledger.share_pools(edit self, entrances: [List<Entrance>], left_for_nobody: A
 
 // Goes by how long each call waited. Only a damaged profile has time to share when none did.
 fn weights(entrances: [Entrance], left_for_nobody: Amount) -> List<Amount> {
+  claim result.size == entrances.size
+  claim every at, entrance in entrances {
+    if entrance.payer is :nobody and left_for_nobody == 0 { result[at] == 0 }
+  }
+
   waits: List<Amount> = entrances.map(entrance => {
     if entrance.payer is :nobody { min(entrance.waited, left_for_nobody) } else { entrance.waited }
   })
@@ -112,6 +145,8 @@ fn weights(entrances: [Entrance], left_for_nobody: Amount) -> List<Amount> {
 }
 
 fn Ledger.add(edit self, payer: Payer, extra: Charge) {
+  claim @total() == (old self).total() + extra.time
+
   match payer {
     :part(part) => @parts.get_or_insert(part, Charge {}).add(extra)
     :nobody => @nobody.add(extra)
