@@ -117,7 +117,7 @@ fn Ledger.share_pools(edit self, entrances: [List<Entrance>], left_for_nobody: A
     if pool.time == 0 and not pool.is_estimated { continue }
 
     ways = entrances[@pools.size]
-    shares = tracing.apportion(pool.time, weights(ways, left_for_nobody))
+    shares = tracing.apportion(pool.time, weights(pool.time, ways, left_for_nobody))
     for at, time in shares {
       invariant @total() + pool.time == (old self).total() + shares[..at].sum()
       invariant every part, charge in @parts {
@@ -129,19 +129,38 @@ fn Ledger.share_pools(edit self, entrances: [List<Entrance>], left_for_nobody: A
   }
 }
 
-// Goes by how long each call waited. Only a damaged profile has time to share when none did.
-fn weights(entrances: [Entrance], left_for_nobody: Amount) -> List<Amount> {
+// Shares a pool's time by the number of calls, but gives none more than it waited. Waiting includes
+// the user's functions that were called back, so it's only a limit.
+fn weights(time: Amount, entrances: [Entrance], left_for_nobody: Amount) -> List<Amount> {
   claim result.size == entrances.size
   claim every at, entrance in entrances {
     if entrance.payer is :nobody and left_for_nobody == 0 { result[at] == 0 }
   }
 
-  waits: List<Amount> = entrances.map(entrance => {
+  limits: List<Amount> = entrances.map(entrance => {
     if entrance.payer is :nobody { min(entrance.waited, left_for_nobody) } else { entrance.waited }
   })
 
-  if waits.sum() > 0 { return waits }
+  // Threads can leave a caller's record with no calls in it.
+  shares = by_calls(time, entrances.map(entrance => max(entrance.calls, 1)), limits)
+  if shares.sum() > 0 { return shares }
   entrances.map(entrance => if entrance.payer is :nobody { 0 } else { 1 })
+}
+
+// Starts with the lowest limit per call, so that what one can't take is left for the others.
+fn by_calls(time: Amount, calls: [Int], limits: [Amount]) -> List<Amount> {
+  claim result.size == limits.size and every at, share in result { share <= limits[at] }
+
+  var shares = List.filled(limits.size, Amount(0)), time_left = time, calls_left = calls.sum()
+  positions: List<Size> = List.filled_by(limits.size, at => at)
+  for at in positions.sorted_by(at => F64(limits[at]) / F64(calls[at])) {
+    due = time_left.mul_div(calls[at], calls_left, :floor) else panic("it's at most the time left")
+    shares[at] = min(due, limits[at])
+    time_left -= shares[at]
+    calls_left -= calls[at]
+  }
+
+  shares
 }
 
 fn Ledger.add(edit self, payer: Payer, extra: Charge) {

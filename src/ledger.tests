@@ -59,13 +59,27 @@ test "an outside recursion that none of my functions called is counted once" {
   expect summary(run) == "120, main>b 3"
 }
 
-test "further time is shared by how long each call waited" {
+test "further time is shared by calls, however long my functions took when they were called back" {
   run = run_of([
-    "orders lib:sort:1 1 7",
-    "orders lib:sort:1 price 1 3000",
-    "refunds lib:sort:1 lib:compare:2 9 1000",
+    "main lib:wrap:1 1 7",
+    "main lib:wrap:1 lib:log:2 1 100",
+    "main lib:wrap:1 load lib:wrap:1 9 0",
+    "main lib:wrap:1 load lib:wrap:1 lib:log:2 9 900",
+    "main lib:wrap:1 load lib:wrap:1 parse 9 {each(0, 60_000)}",
   ])
-  expect summary(run) == "0, orders>sort ~757, refunds>sort ~250"
+  expect summary(run) == "0, load>wrap ~900, main>wrap ~107"
+}
+
+test "no call gets more than it waited, and the others share what it can't take" {
+  run = run_of([
+    "quick lib:import:1 100 0",
+    "quick lib:import:1 lib:find:2 100 20",
+    "a lib:import:1 lib:chart:3 1 4000",
+    "a lib:import:1 <module> 1 9000",
+    "b lib:import:1 3 0",
+    "b lib:import:1 <module> 3 9000",
+  ])
+  expect summary(run) == "0, a>import ~1000, b>import ~3000, quick>import ~20"
 }
 
 test "a share of a share is an estimate, and so is a share of nothing" {
@@ -89,7 +103,7 @@ test "no share goes to none if my top level spans the run, whatever started it" 
   expect charges["<module>>import"].time >= 2000 * ms and charges[""].time <= 100 * ms
 }
 
-test "none's calls count for no more than the time that my longest function leaves" {
+test "none gets no more than the time that my longest function leaves" {
   run = run_of([
     "lib:exec:1 lib:setup:2 1 1000",
     "lib:exec:1 main 1 60000",

@@ -1,8 +1,7 @@
 // Works out whom each outside function worked for, from the ways that it was reached in one run.
 import graph
 import ./comparison { Run }
-import ./profile { Amount, Function, Times }
-import ./tracing { part_of }
+import ./profile { Amount, Function }
 
 // The calls that one of the user's functions made to an outside one. Both are numbers of matches,
 // so a part is the same in both runs, and namesakes that are compared as one share theirs.
@@ -21,8 +20,9 @@ pub type Role =
   // makes.
   | open(Payer)
 
-// Calls that lead into a pool's code, and how long they waited for further calls.
-pub data Entrance { payer: Payer, waited: Amount }
+// Calls that lead into a pool's code, and how long they waited for further calls. If they weren't
+// timed, that's the most that they could have taken.
+pub data Entrance { payer: Payer, calls: Amount, waited: Amount }
 
 // A pool's entrances only come from earlier pools.
 pub data Routes { roles: List<Role>, pools: List<List<Entrance>> = [] }
@@ -69,26 +69,26 @@ pub fn Routes.payer_of_call(self, run: Run, caller: Size, callee: Size) -> Payer
 // Lists the calls to a function from outside its cycle, whose members are all still sealed.
 fn Routes.entrances(self, run: Run, position: Size) -> List<Entrance> {
   function = run.profile.functions[position]
-  top_level_calls = function.top_level_calls()
-  all_calls = function.calls - min(top_level_calls, 0)
-  is_timed = function.has_timed_callers()
   var found = List<Entrance>(), left = function.times.cumulative - top_level_own(function)
+  is_timed = function.has_timed_callers()
   for caller in function.callers {
     payer = @payer_of_call(run, caller.position, position) else continue
+    if is_timed and caller.times is some(times) {
+      found.push(Entrance {
+        payer,
+        calls: caller.calls,
+        waited: max(times.cumulative - times.own, 0),
+      })
 
-    // Calls that weren't timed are taken to be equally long, and none of their time is settled.
-    times = if is_timed and caller.times is some(timed) {
-      timed
+      left -= times.cumulative
     } else {
-      Times { own: 0, cumulative: part_of(function.times.cumulative, caller.calls, all_calls) }
+      found.push(Entrance { payer, calls: caller.calls, waited: function.times.cumulative })
     }
-
-    found.push(Entrance { payer, waited: max(times.cumulative - times.own, 0) })
-    left -= times.cumulative
   }
 
-  if top_level_calls > 0 {
-    found.push(Entrance { payer: :nobody, waited: max(left, 0) })
+  calls = function.top_level_calls()
+  if calls > 0 {
+    found.push(Entrance { payer: :nobody, calls, waited: max(left, 0) })
   }
 
   found

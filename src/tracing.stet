@@ -85,7 +85,7 @@ fn flows_into(
   flows
 }
 
-pub fn part_of(time: Amount, calls: Amount, all_calls: Int) -> Amount {
+fn part_of(time: Amount, calls: Amount, all_calls: Int) -> Amount {
   if calls == 0 { return 0 }
   time.mul_div(calls, all_calls, :floor) else panic("a caller's calls are among all of them")
 }
