@@ -1,7 +1,10 @@
 # Notes
 
 ## Open questions about the spec
-None.
+- Does rule 5 cover the estimates in YOUR CODE? It's read as not covering them, since rule 10 is only about
+  unmarked figures. A share is limited by how long a caller waited, so a slower callback can move one to
+  its caller, which can then tie with it, or in a recursion outrank it. Sharing by calls alone would rule
+  that out, but would spread one slow import over everything that imports.
 
 ## Rules that must always hold
 1. The slowdowns, the speedups and the unexplained remainder add up to the real difference. Nothing
@@ -73,5 +76,7 @@ None.
   none, and on each line that sums such a figure, apart from "in all". If no time was shared, nothing is
   marked.
 - A part counts as changed if its time did, whatever its calls did.
+- Time that a profile lost inside outside code is still charged to the call that it was lost in, if that
+  call was timed and can't lead back to the user's code.
 - If a profile records no callers, though one of the user's functions waited for something, its outside
   time is unexplained. Every figure but a function's own time is then an estimate.

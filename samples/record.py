@@ -1,6 +1,7 @@
-"""Records two sample profiles: python3 samples/record.py FOLDER
+"""Records sample profiles: python3 samples/record.py FOLDER
 
-It runs a small job as it was yesterday and as it is today, after the edits below.
+It runs a small job as it was yesterday and as it is today, after the edits below. For --mine, it runs
+another before and after a change to one logging call.
 """
 import cProfile
 import os
@@ -66,6 +67,23 @@ EDITS = [
     ("range(6000000)", "range(1000000)"),  # Something gets faster.
 ]
 
+QUIET = '''\
+import logging, os
+
+log = logging.Logger("job", logging.INFO)
+log.addHandler(logging.FileHandler(os.devnull))
+
+def price(order):
+    return order * 37 % 101
+
+def summarize(orders):
+    for order in orders:
+        log.debug("order %d", order)
+
+def main():
+    summarize(sorted(range(10000), key=price))
+'''
+
 
 def record(source, path):
     scope = {}
@@ -86,3 +104,5 @@ for old, new in EDITS:
 os.makedirs(folder, exist_ok=True)
 record(YESTERDAY, os.path.join(folder, "yesterday.prof"))
 record(today, os.path.join(folder, "today.prof"))
+record(QUIET, os.path.join(folder, "quiet.prof"))
+record(QUIET.replace("log.debug", "log.info"), os.path.join(folder, "logged.prof"))

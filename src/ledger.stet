@@ -130,7 +130,8 @@ fn Ledger.share_pools(edit self, entrances: [List<Entrance>], left_for_nobody: A
 }
 
 // Shares a pool's time by the number of calls, but gives none more than it waited. Waiting includes
-// the user's functions that were called back, so it's only a limit.
+// the user's functions that were called back, so it's only a limit. These are weights, since the
+// limits may not have room for all of the time.
 fn weights(time: Amount, entrances: [Entrance], left_for_nobody: Amount) -> List<Amount> {
   claim result.size == entrances.size
   claim every at, entrance in entrances {
