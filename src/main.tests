@@ -276,6 +276,187 @@ test "a slow import is charged to the importer" {
     """
 }
 
+// audit and export call one encoder, which calls convert back for audit. The arguments are the
+// milliseconds that convert took, and that the encoder spent writing for each of them.
+fn encoding(convert: Int, for_audit: Int, for_export: Int) -> List<Text> {
+  [
+    "main audit:3 1 20",
+    "{audit_encodes} 1 1",
+    "{audit_encodes} convert:8 1 {convert}",
+    "{audit_encodes} lib/codec.py:write:5 1 {for_audit}",
+    "{export_encodes} 1 1",
+    "{export_encodes} lib/codec.py:write:5 1 {for_export}",
+  ]
+}
+
+const audit_encodes = "main audit:3 lib/codec.py:encode:1"
+const export_encodes = "main export:6 lib/codec.py:encode:1"
+
+fn job_section(before: [Text], after: [Text], mine: Str = "job.py", options: Str = "") -> Text {
+  your_code(before.map(line => line[..]), after.map(line => line[..]), "--mine {mine}", options)
+}
+
+test "a function that only waited for a slower callback isn't blamed" {
+  expect job_section(encoding(10, 0, 1000), encoding(310, 0, 1000)) == """
+    +0.300 s  1. convert (job.py:8)
+                 costs more per call
+                 calls 1 -> 1, charged per call 10.000 ms -> 310.000 ms
+                 made up of:
+                   +0.300 s  its own time
+
+    +0.000 s  charged to none of your functions
+    +0.000 s  unexplained [estimated]
+    +0.300 s  in all
+    """
+}
+
+test "a function that only waited for a faster callback isn't credited" {
+  expect job_section(encoding(310, 0, 1000), encoding(10, 0, 1000)) == """
+    -0.300 s  1. convert (job.py:8)
+                 costs less per call
+                 calls 1 -> 1, charged per call 310.000 ms -> 10.000 ms
+                 made up of:
+                   -0.300 s  its own time
+
+    +0.000 s  charged to none of your functions
+    +0.000 s  unexplained [estimated]
+    -0.300 s  in all
+    """
+}
+
+test "jitter in other times doesn't get the function that waited blamed" {
+  after = encoding(310, 0, 1003) + ["main audit:3 0 1"]
+  expect job_section(encoding(10, 0, 1000), after) == """
+    +0.300 s  1. convert (job.py:8)
+                 costs more per call
+                 calls 1 -> 1, charged per call 10.000 ms -> 310.000 ms
+                 made up of:
+                   +0.300 s  its own time
+
+    +0.000 s  charged to none of your functions
+    +0.004 s  unexplained [estimated]
+    +0.304 s  in all
+    """
+}
+
+fn batches(convert: Int, exports: Int) -> List<Text> {
+  [
+    "main audit:3 1 20",
+    "{audit_encodes} 40 40",
+    "{audit_encodes} convert:8 40 {convert}",
+    "{audit_encodes} lib/codec.py:write:5 40 0",
+    "{export_encodes} {exports} {exports}",
+    "{export_encodes} lib/codec.py:write:5 {exports} {25 * exports}",
+  ]
+}
+
+test "one more call doesn't get the function that waited blamed" {
+  expect job_section(batches(40, 40), batches(400, 41), options: "--noise 50ms") == """
+    +0.360 s  1. convert (job.py:8)
+                 costs more per call
+                 calls 40 -> 40, charged per call 1.000 ms -> 10.000 ms
+                 made up of:
+                   +0.360 s  its own time
+
+    +0.000 s  charged to none of your functions
+    +0.026 s  unexplained [estimated]
+    +0.386 s  in all
+    """
+}
+
+fn importing(reading: Int) -> List<Text> {
+  load = "<importlib>:_find_and_load:1"
+  by_job = "~:exec:0 app/job.py:<module>:1 {load}"
+  by_views = "{by_job} ~:exec:0 app/views.py:<module>:1 {load}"
+  [
+    "{by_job} 2 2",
+    "{by_job} ~:globals:0 2 0",
+    "{by_job} ~:exec:0 2 0",
+    "{by_job} ~:exec:0 lib/chart.py:<module>:1 1 2000",
+    "{by_views} 1 1",
+    "{by_views} ~:globals:0 1 0",
+    "{by_views} ~:exec:0 app/rates.py:<module>:1 lib/disk.py:read:1 1 {reading}",
+  ]
+}
+
+test "a module of mine isn't blamed for importing another that got slower" {
+  expect job_section(importing(10), importing(510), "app") == """
+    +0.500 s  1. <module> (app/rates.py:1)
+                 costs more per call
+                 calls 1 -> 1, charged per call 10.000 ms -> 510.000 ms
+                 made up of:
+                   +0.500 s  read (lib/disk.py:1), calls 1 -> 1
+
+    +0.000 s  charged to none of your functions [estimated]
+    +0.000 s  unexplained [estimated]
+    +0.500 s  in all
+    """
+}
+
+fn retrying(parse: Int) -> List<Text> {
+  by_main = "main lib/retry.py:wrapper:1"
+  by_load = "{by_main} load:3 lib/retry.py:wrapper:1"
+  [
+    "{by_main} lib/retry.py:pause:5 1 3000",
+    "{by_load} 4 0",
+    "{by_load} lib/retry.py:pause:5 4 20",
+    "{by_load} parse:5 4 {parse}",
+  ]
+}
+
+test "a function isn't blamed for calling a decorated one that got slower" {
+  expect job_section(retrying(200), retrying(1200)) == """
+    +1.000 s  1. parse (job.py:5)
+                 costs more per call
+                 calls 4 -> 4, charged per call 50.000 ms -> 300.000 ms
+                 made up of:
+                   +1.000 s  its own time
+
+    +0.000 s  charged to none of your functions
+    +0.000 s  unexplained [estimated]
+    +1.000 s  in all
+    """
+}
+
+test "shared work that grew goes to the only caller that waited long enough for it" {
+  audit: List<Text> = [
+    "{audit_encodes} 39 39",
+    "{audit_encodes} convert:8 39 0",
+    "{audit_encodes} lib/codec.py:write:5 39 0",
+  ]
+  expect job_section(encoding(0, 80, 1000) + audit, encoding(0, 80, 3000) + audit) == """
+    +2.000 s  1. export (job.py:6) [estimated]
+                 costs more per call
+                 calls 1 -> 1, charged per call 1.001 s -> 3.001 s
+                 made up of:
+                   +2.000 s  encode (lib/codec.py:1), calls 1 -> 1 [estimated]
+
+    +0.000 s  charged to none of your functions
+    +0.000 s  unexplained [estimated]
+    +2.000 s  in all
+    """
+}
+
+test "shared work moves from one caller to another if their waits show that it did" {
+  expect job_section(encoding(0, 100, 1000), encoding(0, 900, 200)) == """
+    +0.800 s  1. audit (job.py:3) [estimated]
+                 costs more per call
+                 calls 1 -> 1, charged per call 121.000 ms -> 921.000 ms
+                 made up of:
+                   +0.800 s  encode (lib/codec.py:1), calls 1 -> 1 [estimated]
+
+    -0.800 s  2. export (job.py:6) [estimated]
+                 costs less per call
+                 calls 1 -> 1, charged per call 1.001 s -> 201.000 ms
+                 made up of:
+                   -0.800 s  encode (lib/codec.py:1), calls 1 -> 1 [estimated]
+
+    +0.000 s  charged to none of your functions
+    +0.000 s  unexplained
+    +0.000 s  in all
+    """
+}
+
 test "my code is followed into another checkout" {
   earlier = "/builds/41/app/job.py"
   later = "/builds/42/app/job.py"
