@@ -1,3 +1,4 @@
+import random
 import ./jobs { Moment, Routine, run_of_job, stacks_of, true_times, with_untimed }
 import ./profile { Function, Profile }
 import ./recording { ms, run_of }
@@ -59,19 +60,107 @@ test "a bill adds up with nothing left over, and what isn't an estimate is true"
   }
 }
 
-test "if only one of my functions got slower, no other is blamed without a mark" (
-  job: List<Moment>,
-  extra: u16,
-) {
+test "if only one of my functions got slower, no other is blamed" (job: List<Moment>, extra: u16) {
   slower = job.map(moment => {
     if moment.stack.first_items(6).last() != :price { return moment }
     Moment { ..moment, own: moment.own.saturating_add(extra) }
   })
 
   compared = Comparison(run_of_job(job), run_of_job(slower))
-  for entry in bill_of(compared).entries {
-    expect entry.is_estimated or name_of(entry.member, compared) == "price"
+  for entry in bill_of(compared).entries { expect name_of(entry.member, compared) == "price" }
+}
+
+// Runs a check on many jobs. It can go on drawing from the same numbers.
+fn for_tangled_jobs(seed: u32, check: fn([Moment], edit random.Rng)) {
+  var rng = random.new(seed)
+  for _ in 0..40 { check(jobs.tangled_job(edit rng), edit rng) }
+}
+
+// Draws new times for price's own work, and for its outside work that isn't shared. It may get
+// slower under one caller and faster under another.
+fn with_price_retimed(job: [Moment], edit rng: random.Rng) -> List<Moment> {
+  compared = Comparison(run_of(["lib:idle:1 1 0"]), run_of_job(job))
+  bill = bill_of(compared)
+  var unshared = Set<Text>()
+  for entry in bill.entries.filter(entry => name_of(entry.member, compared) == "price") {
+    for item in entry.items.filter(item => not item.is_estimated) {
+      unshared.add("price>" + (item.callee.map(at => name_of(bill.members[at], compared)) else ""))
+    }
   }
+
+  job.map(moment => {
+    if not unshared.has(moment.part()) { return moment }
+    Moment { ..moment, own: jobs.drawn_time(edit rng) }
+  })
+}
+
+// The largest change in what's charged to none, or in any part of a function other than price.
+fn largest_other_change(before: Profile, after: Profile) -> Int {
+  compared = Comparison(before, after)
+  bill = bill_of(compared)
+  expect bill.uncharged == 0
+
+  var largest = bill.nobody.added.abs()
+  for entry in bill.entries.filter(entry => name_of(entry.member, compared) != "price") {
+    for item in entry.items { largest = max(largest, item.change.added().abs()) }
+  }
+
+  largest
+}
+
+test "if only one of my functions changed, no other does, and nor does none" (seed: u32) {
+  for_tangled_jobs(seed, (job, edit rng) => {
+    before = run_of_job(job)
+    after = run_of_job(with_price_retimed(job, edit rng))
+    expect largest_other_change(before, after) == 0
+    expect largest_other_change(with_untimed(before, Routine.all), with_untimed(after, Routine.all))
+      == 0
+  })
+}
+
+test "jitter beside that changes the others by no more than a few times the jitter" (seed: u32) {
+  for_tangled_jobs(seed, (job, edit rng) => {
+    // Each moment gains or loses up to 10 ns, and some gain a call.
+    jittered = with_price_retimed(job, edit rng).map(moment => Moment {
+      ..moment,
+      extra_calls: moment.extra_calls + u8(rng.below(2)),
+      own: moment.own + u32(rng.below(21)) - 10,
+    })
+
+    expect largest_other_change(run_of_job(job), run_of_job(jittered)) <= 3 * 10 * job.size
+    expect largest_other_change(run_of_job(jittered), run_of_job(job)) <= 3 * 10 * job.size
+  })
+}
+
+// Puts load or save first, then outside functions in one order, and has the last call price back
+// for no time. So all waiting is for outside work, and no two waits overlap.
+fn without_callback_time(job: [Moment]) -> List<Moment> {
+  job.flat_map(moment => {
+    caller: List<Routine> = [if Int(moment.stack[0]) % 2 == 0 { :load } else { :save }]
+    stack = caller + Routine.all[3..].filter(routine => moment.stack.has(routine))
+    both: List<Moment> = [
+      Moment { ..moment, stack },
+      Moment { ..moment, stack: stack + [Routine.price], own: 0 },
+    ]
+    both
+  })
+}
+
+test "if the waits leave one way to divide shared work, the estimates are true" (seed: u32) {
+  for_tangled_jobs(seed, (job, edit rng) => {
+    retimed = job.map(moment => Moment { ..moment, own: jobs.drawn_time(edit rng) })
+    before = without_callback_time(job)
+    after =
+      without_callback_time(if rng.below(2) == 0 { retimed } else { jobs.tangled_job(edit rng) })
+    compared = Comparison(run_of_job(before), run_of_job(after))
+    entries = bill_of(compared).entries
+    for name in ["load", "save"] {
+      expect entries
+          .filter(entry => name_of(entry.member, compared) == name)
+          .sum(entry => entry.added())
+        == true_change(before, after, part => part.starts_with(name))
+    }
+  })
 }
 
 test "namesakes that are compared as one have one part, so nothing is shared between them" {

@@ -1,5 +1,6 @@
 // Generated jobs, in which the user's code and a library call each other in any order, and what
 // really happened in them.
+import random
 import ./loader { Site }
 import ./profile { Profile }
 import ./recording { Stack }
@@ -13,6 +14,22 @@ pub fn is_mine(site: Site) -> Bool { site.file == "job.py" }
 fn site_of(routine: Routine) -> Site {
   Site { file: if Int(routine) < 3 { "job.py" } else { "lib.py" }, line: 1, name: routine.name }
 }
+
+// Generated lists seldom have enough deep stacks for one share to depend on another. Every moment
+// here takes some time, and some take far longer than others.
+pub fn tangled_job(edit rng: random.Rng) -> List<Moment> {
+  List.filled_by(2 + rng.below(8), _ => Moment {
+    stack: List.filled_by(1 + rng.below(6), _ => Routine.all[rng.below(Routine.all.size)]),
+    extra_calls: u8(rng.below(4)),
+    own: drawn_time(edit rng),
+  })
+}
+
+pub fn drawn_time(edit rng: random.Rng) -> u32 {
+  u32((1 + rng.below(999)) * [1000, 100_000, 1_000_000][rng.below(3)])
+}
+
+pub fn Moment.part(self) -> Text { true_part(@stack.first_items(6).map(site_of)) }
 
 pub fn stacks_of(job: [Moment]) -> List<Stack> {
   job.filter(moment => not moment.stack.is_empty()).map(moment => Stack {
