@@ -1,10 +1,9 @@
 # Notes
 
 ## Open questions about the spec
-- Does rule 5 cover the estimates in YOUR CODE? It's read as not covering them, since rule 10 is only about
-  unmarked figures. A share is limited by how long a caller waited, so a slower callback can move one to
-  its caller, which can then tie with it, or in a recursion outrank it. Sharing by calls alone would rule
-  that out, but would spread one slow import over everything that imports.
+- Does rule 5 apply when a callback and the shared outside work both got much slower? It's read as being
+  about one change, with jitter. With two, the profiles don't say which of them a caller waited for, so the
+  one that waited for the callback can get some of the added shared work, up to its longer wait.
 
 ## Rules that must always hold
 1. The slowdowns, the speedups and the unexplained remainder add up to the real difference. Nothing
@@ -12,7 +11,8 @@
 2. No time is counted twice, however functions recurse. Mutually recursive functions are one group.
 3. A function that only moved in its file is never blamed as new work.
 4. A match that's a guess is marked, and so is a share that's an estimate.
-5. A helper that got slower ranks ahead of the callers that only waited for it.
+5. A helper that got slower ranks ahead of the callers that only waited for it. That covers YOUR CODE,
+   estimates included.
 6. A function that's called just as often as before is never said to be called more, and one whose
    calls cost the same is never said to cost more.
 7. A damaged profile is refused or warned about, and never passed off as sound.
@@ -24,6 +24,11 @@
    YOUR CODE adds up to the real difference by itself.
 10. With sound profiles, a charge or a part that isn't marked as an estimate or a guess is exactly what
     happened. So one of the user's functions isn't blamed for waiting on another of theirs.
+11. With sound profiles whose callers are timed, if the same calls were made and only one of the user's
+    functions got slower or faster, in its own time or in outside work that isn't shared, YOUR CODE shows no
+    change for any other, nor in what's charged to none. Slight changes in other times or counts only move
+    the others slightly.
+12. No charge is negative.
 
 ## Other rules
 - The real difference is between the runs' times. A run's time is the sum of its functions' own times, as

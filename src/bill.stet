@@ -39,8 +39,7 @@ pub fn Bill.new(compared: Comparison, my_files: Set<Text>, noise: Amount) -> Bil
     == compared.after.profile.total - compared.before.profile.total
   claim every entry in result.entries { entry.added().abs() > noise and is_made_of_items(entry) }
 
-  before = Ledger(compared.before, my_files)
-  after = Ledger(compared.after, my_files)
+  (before, after) = ledger.of_both(compared, my_files)
   members = compared.members_by_match()
   all = entries_of(
     members,

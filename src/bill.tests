@@ -1,7 +1,7 @@
 import random
 import ./jobs { Moment, Routine, run_of_job, stacks_of, true_times, with_untimed }
 import ./profile { Function, Profile }
-import ./recording { ms, run_of }
+import ./recording { ms, run_of, without_caller_times }
 
 // The user's file is job.py.
 fn bill_of(compared: Comparison, noise: Amount = 0) -> Bill {
@@ -78,8 +78,12 @@ fn for_tangled_jobs(seed: u32, check: fn([Moment], edit random.Rng)) {
 
 // Draws new times for price's own work, and for its outside work that isn't shared. It may get
 // slower under one caller and faster under another.
-fn with_price_retimed(job: [Moment], edit rng: random.Rng) -> List<Moment> {
-  compared = Comparison(run_of(["lib:idle:1 1 0"]), run_of_job(job))
+fn with_price_retimed(
+  job: [Moment],
+  edit rng: random.Rng,
+  untimed: [Routine] = [],
+) -> List<Moment> {
+  compared = Comparison(run_of(["lib:idle:1 1 0"]), with_untimed(run_of_job(job), untimed))
   bill = bill_of(compared)
   var unshared = Set<Text>()
   for entry in bill.entries.filter(entry => name_of(entry.member, compared) == "price") {
@@ -109,12 +113,11 @@ fn largest_other_change(before: Profile, after: Profile) -> Int {
 }
 
 test "if only one of my functions changed, no other does, and nor does none" (seed: u32) {
+  untimed: List<Routine> = each(List<Routine>(), copy Routine.all)
   for_tangled_jobs(seed, (job, edit rng) => {
-    before = run_of_job(job)
-    after = run_of_job(with_price_retimed(job, edit rng))
+    before = with_untimed(run_of_job(job), untimed)
+    after = with_untimed(run_of_job(with_price_retimed(job, edit rng, untimed)), untimed)
     expect largest_other_change(before, after) == 0
-    expect largest_other_change(with_untimed(before, Routine.all), with_untimed(after, Routine.all))
-      == 0
   })
 }
 
@@ -161,6 +164,55 @@ test "if the waits leave one way to divide shared work, the estimates are true" 
         == true_change(before, after, part => part.starts_with(name))
     }
   })
+}
+
+// Each entry's change, in milliseconds.
+fn changes_of(before: [Str], after: [Str], is_timed: Bool = true) -> Text {
+  compared = if is_timed {
+    Comparison(run_of(before), run_of(after))
+  } else {
+    Comparison(without_caller_times(run_of(before)), without_caller_times(run_of(after)))
+  }
+
+  bill = bill_of(compared)
+  expect bill.nobody.added == 0 and bill.uncharged == 0
+  bill.entries
+    .map(entry => "{name_of(entry.member, compared)} {entry.added() / ms}")
+    .sorted()
+    .join(", ")
+}
+
+test "added shared work goes to a new caller first, and then to those that waited longer" {
+  job = ["a l:wrap:1 price 1 9000", "a l:wrap:1 l:log:2 1 100", "b l:wrap:1 l:log:2 1 100"]
+  expect changes_of(job, job + ["b l:wrap:1 l:log:2 0 500"]) == "b 500"
+  expect changes_of(job + ["b l:wrap:1 l:log:2 0 500"], job) == "b -500"
+  expect changes_of(job, job + ["c l:wrap:1 l:log:2 1 500", "a l:wrap:1 price 0 300"])
+    == "c 500, price 300"
+}
+
+test "a stray call that changes what's shared doesn't get a function blamed for waiting" {
+  job = [
+    "a l:outer:1 l:middle:2 l:inner:3 price 1 10",
+    "b l:start:5 l:outer:1 l:middle:2 l:inner:3 l:write:4 1 1000",
+    "b l:start:5 l:write:4 1 200",
+    "c l:inner:3 l:write:4 1 500",
+  ]
+  stray = each("c l:start:5", "c l:middle:2", "c l:inner:3 l:outer:1", "c l:inner:3 l:start:5")
+  slower = "a l:outer:1 l:middle:2 l:inner:3 price 0 300"
+  call = "{stray} 1 0"
+  expect changes_of(job, job + [slower, call[..]]) == "price 300"
+  expect changes_of(job + [call[..]], job + [slower]) == "price 300"
+}
+
+test "none doesn't change when a slower callback makes my longest function span the run" {
+  job = ["l:exec:1 l:setup:2 1 100", "l:exec:1 main l:exec:1 price 1 100"]
+  expect changes_of(job, job + ["l:exec:1 main l:exec:1 price 0 60000"]) == "price 60000"
+}
+
+test "where callers weren't timed, shared work follows their counts" {
+  before = ["a l:fetch:1 3 300", "b l:fetch:1 1 100"]
+  after = ["a l:fetch:1 1 100", "b l:fetch:1 3 300"]
+  expect changes_of(before, after, is_timed: false) == "a -200, b 200"
 }
 
 test "namesakes that are compared as one have one part, so nothing is shared between them" {

@@ -1,8 +1,8 @@
-// Charges the time that one run spent in outside code to the user's functions, or to none.
-import ./comparison { Run }
+// Charges the time that each run spent in outside code to the user's functions, or to none.
+import ./comparison { Comparison, Run }
 import ./profile { Amount, Profile }
-import ./routes { Entrance, Part, Payer, Routes }
-import ./tracing
+import ./routes { Entrance, Part, Payer, Pool, Routes }
+import ./shares { Pot }
 
 // `calls` are those that a part's owner made to its callee.
 pub data Charge { calls: Amount = 0, time: Amount = 0, is_estimated: Bool = false }
@@ -14,21 +14,44 @@ pub type Ledger {
   // The profile doesn't say what the user's functions waited for, so nothing could be charged.
   pub readonly lacks_callers: Bool = false,
 
+  // The time that's still to be shared, and how much of each pool's can't belong to any other.
   pools: List<Charge> = [],
+  certain: List<Amount> = [],
+
+  // No share goes to nobody if one of the user's functions spans the run, but for the profiler's
+  // own work.
+  left_for_nobody: Amount = 0,
+  spares_nobody: Bool = false,
 }
 
 spec fn Ledger.total(self) -> Int {
   @parts.values().sum(charge => charge.time) + @nobody.time + @pools.sum(charge => charge.time)
 }
 
-pub fn Ledger.new(run: Run, my_files: Set<Text>) -> Ledger {
+// Returns the earlier run's ledger and the later one's. Their shares depend on each other.
+pub fn of_both(compared: Comparison, my_files: Set<Text>) -> (Ledger, Ledger) {
+  (before_routes, after_routes) = routes.of_both(compared, my_files)
+  var before = Ledger.unshared(compared.before, before_routes, my_files)
+  var after = Ledger.unshared(compared.after, after_routes, my_files)
+  share_pools(edit before, before_routes.pools, edit after, after_routes.pools)
+  (before, after)
+}
+
+fn Ledger.unshared(run: Run, found: Routes, my_files: Set<Text>) -> Ledger {
+  claim every position, function in run.profile.functions {
+    if found.roles.get(position) == :mine and function.times.cumulative == run.profile.total {
+      result.spares_nobody or result.pools.is_empty()
+    }
+  }
+
   if lacks_callers(run.profile, my_files) { return Ledger { lacks_callers: true } }
 
-  routes = Routes(run, my_files)
-  var ledger = Ledger { pools: List.filled(routes.pools.size, Charge {}) }
-  for position in 0..routes.roles.size { ledger.charge_calls(run, routes, position) }
-  ledger.nobody.time += sealed_top_level_time(run.profile, routes)
-  ledger.share_pools(routes.pools, time_left_for_nobody(run.profile, routes, ledger.nobody.time))
+  var ledger = Ledger { pools: List.filled(found.pools.size, Charge {}) }
+  for position in 0..found.roles.size { ledger.charge_calls(run, found, position) }
+  ledger.nobody.time += sealed_top_level_time(run.profile, found)
+  ledger.certain = ledger.pools.map(pool => pool.time)
+  ledger.left_for_nobody = time_left_for_nobody(run.profile, found, ledger.nobody.time)
+  ledger.spares_nobody = ledger.left_for_nobody <= profile.negligible_time(run.profile.total)
   ledger
 }
 
@@ -82,7 +105,7 @@ fn sealed_top_level_time(run: Profile, found: Routes) -> Int {
 }
 
 // The most that could still be charged to nobody. That's nothing if one of the user's functions
-// spans the run, but for the profiler's own work.
+// spans the run.
 fn time_left_for_nobody(run: Profile, found: Routes, charged: Amount) -> Amount {
   claim every position, function in run.functions {
     if found.roles.get(position) == :mine and function.times.cumulative == run.total { result == 0 }
@@ -93,75 +116,90 @@ fn time_left_for_nobody(run: Profile, found: Routes, charged: Amount) -> Amount 
     if found.roles[position] is :mine { longest = max(longest, function.times.cumulative) }
   }
 
-  left = run.total - longest - charged
-  if left > profile.negligible_time(run.total) { left } else { 0 }
+  max(run.total - longest - charged, 0)
 }
 
-// Goes from the last pool to the first, since a share can go to an earlier one.
-fn Ledger.share_pools(edit self, entrances: [List<Entrance>], left_for_nobody: Amount) {
+// Whatever got a share is marked, and no share went to nobody if it was to be spared.
+spec fn only_got_shares(later: Ledger, earlier: Ledger) -> Bool {
+  (later.nobody.is_estimated or later.nobody == earlier.nobody)
+    and later.spares_nobody == earlier.spares_nobody
+    and (not earlier.spares_nobody or later.nobody.time == earlier.nobody.time)
+    and every part, charge in later.parts {
+      charge.is_estimated or earlier.parts.get(part) == charge
+    }
+}
+
+// Goes from the last stage to the first, since a share can go to an earlier one's pool.
+fn share_pools(edit before: Ledger, before_pools: [Pool], edit after: Ledger, after_pools: [Pool]) {
   // All the pools' time ends up charged, and only once.
-  claim @pools.is_empty() and @total() == (old self).total()
+  claim before.pools.is_empty() and before.total() == (old before).total()
+  claim after.pools.is_empty() and after.total() == (old after).total()
 
-  // Whatever got a share is marked.
-  claim @nobody.is_estimated or @nobody == old @nobody
-  claim every part, charge in @parts { charge.is_estimated or (old @parts).get(part) == charge }
+  claim only_got_shares(before, old before) and only_got_shares(after, old after)
 
-  claim if left_for_nobody == 0 { @nobody.time == old @nobody.time }
+  while not before.pools.is_empty() or not after.pools.is_empty() {
+    invariant before.total() == (old before).total() and after.total() == (old after).total()
+    invariant only_got_shares(before, old before) and only_got_shares(after, old after)
 
-  while @pools.pop() is some(pool) {
-    invariant @total() == (old self).total()
-    invariant every part, charge in @parts {
-      charge.is_estimated or (old @parts).get(part) == charge
-    }
+    stage = max(before.last_stage(before_pools) else 0, after.last_stage(after_pools) else 0)
+    earlier = before.take_pot(before_pools, stage)
+    later = after.take_pot(after_pools, stage)
+    (earlier_shares, later_shares) = shares.divide(earlier, later)
+    before.pay(earlier, earlier_shares)
+    after.pay(later, later_shares)
+  }
+}
 
-    if pool.time == 0 and not pool.is_estimated { continue }
+fn Ledger.last_stage(self, pools: [Pool]) -> Size? { pools[..@pools.size].last()?.stage }
 
-    ways = entrances[@pools.size]
-    shares = tracing.apportion(pool.time, weights(pool.time, ways, left_for_nobody))
-    for at, time in shares {
-      invariant @total() + pool.time == (old self).total() + shares[..at].sum()
-      invariant every part, charge in @parts {
-        charge.is_estimated or (old @parts).get(part) == charge
+// Empties a stage's pools into one pot. There are several if they only recurse in the other run.
+fn Ledger.take_pot(edit self, pools: [Pool], stage: Size) -> Pot {
+  claim @total() + result.time == (old self).total()
+  claim identical(@parts, old @parts) and @nobody == old @nobody
+  claim result.spares_nobody == @spares_nobody
+
+  var time: Amount = 0, certain = 0, ways = List<Entrance>()
+  while @last_stage(pools) == stage {
+    invariant @total() + time == (old self).total()
+
+    held = @pools.pop() else panic("it has a last stage")
+    if held.time == 0 and not held.is_estimated { continue }
+
+    time += held.time
+    certain += @certain[@pools.size]
+    for entrance in pools[@pools.size].entrances {
+      match entrance.payer {
+        :pool(above) if pools[above].stage == stage => @pools[above].is_estimated = true
+        :nobody =>
+          ways.push(Entrance { ..entrance, waited: min(entrance.waited, @left_for_nobody) })
+        else => ways.push(entrance)
       }
-
-      @add(ways[at].payer, Charge { time, is_estimated: true })
     }
   }
+
+  Pot {
+    time,
+    certain: min(certain, time),
+    ways: shares.merged(ways),
+    spares_nobody: @spares_nobody,
+  }
 }
 
-// Shares a pool's time by the number of calls, but gives none more than it waited. Waiting includes
-// the user's functions that were called back, so it's only a limit. These are weights, since the
-// limits may not have room for all of the time.
-fn weights(time: Amount, entrances: [Entrance], left_for_nobody: Amount) -> List<Amount> {
-  claim result.size == entrances.size
-  claim every at, entrance in entrances {
-    if entrance.payer is :nobody and left_for_nobody == 0 { result[at] == 0 }
+fn Ledger.pay(edit self, pot: Pot, times: [Int]) {
+  proved require shares.is_division(times, pot) and pot.spares_nobody == @spares_nobody
+  claim @total() == (old self).total() + pot.time
+  claim only_got_shares(self, old self)
+
+  for payer, time in pot.certain_shares() {
+    if payer is :pool(above) { @certain[above] += time }
   }
 
-  limits: List<Amount> = entrances.map(entrance => {
-    if entrance.payer is :nobody { min(entrance.waited, left_for_nobody) } else { entrance.waited }
-  })
+  for at, time in times {
+    invariant @total() == (old self).total() + times[..at].sum()
+    invariant only_got_shares(self, old self)
 
-  // Threads can leave a caller's record with no calls in it.
-  shares = by_calls(time, entrances.map(entrance => max(entrance.calls, 1)), limits)
-  if shares.sum() > 0 { return shares }
-  entrances.map(entrance => if entrance.payer is :nobody { 0 } else { 1 })
-}
-
-// Starts with the lowest limit per call, so that what one can't take is left for the others.
-fn by_calls(time: Amount, calls: [Int], limits: [Amount]) -> List<Amount> {
-  claim result.size == limits.size and every at, share in result { share <= limits[at] }
-
-  var shares = List.filled(limits.size, Amount(0)), time_left = time, calls_left = calls.sum()
-  positions: List<Size> = List.filled_by(limits.size, at => at)
-  for at in positions.sorted_by(at => F64(limits[at]) / F64(calls[at])) {
-    due = time_left.mul_div(calls[at], calls_left, :floor) else panic("it's at most the time left")
-    shares[at] = min(due, limits[at])
-    time_left -= shares[at]
-    calls_left -= calls[at]
+    @add(pot.ways[at].payer, Charge { time, is_estimated: true })
   }
-
-  shares
 }
 
 fn Ledger.add(edit self, payer: Payer, extra: Charge) {

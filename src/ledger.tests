@@ -2,10 +2,13 @@ import ./comparison { Comparison }
 import ./jobs { Moment, Routine, is_mine, run_of_job, true_times, with_untimed }
 import ./recording { ms, run_of, without_caller_times }
 
-// The user's file is job.py. Parts are named as `jobs.true_part` names them.
+// The user's file is job.py.
+fn ledger_of(run: Profile) -> Ledger { of_both(Comparison(run, run), Set.of(["job.py"])).1 }
+
+// Parts are named as `jobs.true_part` names them.
 fn charges_of(recorded: Profile) -> Map<Text, Charge> {
   run = Comparison(recorded, recorded).after
-  ledger = Ledger(run, Set.of(["job.py"]))
+  ledger = ledger_of(recorded)
   var charges: Map<Text, Charge> = Map.of_pairs([("", ledger.nobody)])
   for part, charge in ledger.parts {
     charges["{name_of(part.owner, run)}>{name_of(part.callee, run)}"] = charge
@@ -130,17 +133,15 @@ test "where callers weren't timed, no share goes to none if my top level spans t
   expect summary(run) == "~0, <module>>import ~2000"
 }
 
-fn without_callers(run: Profile) -> Run {
-  bare = Profile.of(run.functions.map(function => profile.Function { ..function, callers: [] }))
-  Comparison(bare, bare).after
+fn without_callers(run: Profile) -> Profile {
+  Profile.of(run.functions.map(function => profile.Function { ..function, callers: [] }))
 }
 
 test "without callers' records, outside time only goes to none if my functions never waited" {
-  mine: Set<Text> = Set.of(["job.py"])
-  waited = Ledger(without_callers(run_of(["main lib:a:1 1 100"])), mine)
+  waited = ledger_of(without_callers(run_of(["main lib:a:1 1 100"])))
   expect waited.lacks_callers and waited.nobody.time == 0
 
-  alone = Ledger(without_callers(run_of(["main 1 5", "lib:a:1 lib:b:2 1 100"])), mine)
+  alone = ledger_of(without_callers(run_of(["main 1 5", "lib:a:1 lib:b:2 1 100"])))
   expect not alone.lacks_callers and alone.nobody == Charge { time: 100 * ms }
 }
 

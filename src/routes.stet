@@ -1,6 +1,6 @@
-// Works out whom each outside function worked for, from the ways that it was reached in one run.
+// Works out whom each outside function worked for, from the ways that it was reached in each run.
 import graph
-import ./comparison { Run }
+import ./comparison { Comparison, Run }
 import ./profile { Amount, Function }
 
 // The calls that one of the user's functions made to an outside one. Both are numbers of matches,
@@ -20,14 +20,45 @@ pub type Role =
   // makes.
   | open(Payer)
 
+// Both are numbers of matches. There's no caller for the calls from outside the profile.
+pub data Call { caller: Size?, callee: Size }
+
 // Calls that lead into a pool's code, and how long they waited for further calls. If they weren't
 // timed, that's the most that they could have taken.
-pub data Entrance { payer: Payer, calls: Amount, waited: Amount }
+pub data Entrance { call: Call, payer: Payer, calls: Amount, waited: Amount, is_timed: Bool }
 
-// A pool's entrances only come from earlier pools.
-pub data Routes { roles: List<Role>, pools: List<List<Entrance>> = [] }
+// A stage is an outside function, or several that recurse when both runs' calls are put together.
+// It has the same number in both runs, and its callers have lower ones.
+pub data Pool { stage: Size, entrances: List<Entrance> }
 
-pub fn Routes.new(run: Run, my_files: Set<Text>) -> Routes {
+// Pools are in the order of their stages, and a pool's entrances only come from earlier pools.
+pub data Routes { roles: List<Role>, pools: List<Pool> = [] }
+
+// Returns the earlier run's routes and the later one's.
+pub fn of_both(compared: Comparison, my_files: Set<Text>) -> (Routes, Routes) {
+  callers = graph.Graph.from_edges(
+    compared.members.sum(members => members.size),
+    outside_calls(compared.before, my_files) + outside_calls(compared.after, my_files),
+  ) else panic("every match is a member")
+  stages = callers.strongly_connected_components().labels
+  (Routes(compared.before, my_files, stages), Routes(compared.after, my_files, stages))
+}
+
+// For each call that outside code made, the numbers of its callee's match and its caller's.
+fn outside_calls(run: Run, my_files: Set<Text>) -> List<(Int, Int)> {
+  is_mine = run.profile.functions.map(function => my_files.has(function.site.file))
+  var calls = List<(Int, Int)>()
+  for position, function in run.profile.functions {
+    for caller in function.callers {
+      if is_mine[caller.position] { continue }
+      calls.push((run.match_of[position], run.match_of[caller.position]))
+    }
+  }
+
+  calls
+}
+
+fn Routes.new(run: Run, my_files: Set<Text>, stage_of_match: [u32]) -> Routes {
   functions = run.profile.functions
   is_mine = functions.map(function => my_files.has(function.site.file))
   outside_callers = graph.Graph.of(functions, (edges, function) => {
@@ -47,10 +78,15 @@ pub fn Routes.new(run: Run, my_files: Set<Text>) -> Routes {
   }
 
   // A cycle comes after all those that call it, so their roles are settled by then.
-  for cycle in 0..cycles.count {
+  stages: List<(Size, Size)> = List.filled_by(cycles.count, cycle => {
+    (stage_of_match[run.match_of[cycles.members(cycle)[0]]], cycle)
+  })
+
+  for (stage, cycle) in stages.sorted() {
     members = cycles.members(cycle)
     if is_mine[members[0]] or not is_open[members[0]] { continue }
-    payer = routes.payer_through(members.flat_map(member => routes.entrances(run, member)))
+    entrances = members.flat_map(member => routes.entrances(run, member))
+    payer = routes.payer_through(Pool { stage, entrances })
     for member in members { routes.roles[member] = :open(payer) }
   }
 
@@ -69,36 +105,38 @@ pub fn Routes.payer_of_call(self, run: Run, caller: Size, callee: Size) -> Payer
 // Lists the calls to a function from outside its cycle, whose members are all still sealed.
 fn Routes.entrances(self, run: Run, position: Size) -> List<Entrance> {
   function = run.profile.functions[position]
-  var found = List<Entrance>(), left = function.times.cumulative - top_level_own(function)
+  callee = run.match_of[position]
   is_timed = function.has_timed_callers()
+  var found = List<Entrance>(), apart = 0, longest = 0
   for caller in function.callers {
     payer = @payer_of_call(run, caller.position, position) else continue
+    var waited = function.times.cumulative
     if is_timed and caller.times is some(times) {
-      found.push(Entrance {
-        payer,
-        calls: caller.calls,
-        waited: max(times.cumulative - times.own, 0),
-      })
-
-      left -= times.cumulative
-    } else {
-      found.push(Entrance { payer, calls: caller.calls, waited: function.times.cumulative })
+      waited = max(times.cumulative - times.own, 0)
+      longest = max(longest, times.cumulative)
+      if run.group_of[caller.position] != run.group_of[position] { apart += times.cumulative }
     }
+
+    call = Call { caller: run.match_of[caller.position], callee }
+    found.push(Entrance { call, payer, calls: caller.calls, waited, is_timed })
   }
 
   calls = function.top_level_calls()
   if calls > 0 {
-    found.push(Entrance { payer: :nobody, calls, waited: max(left, 0) })
+    // Callers that recurse with it can wait at the same time, so their times aren't added up.
+    waited = max(function.times.cumulative - top_level_own(function) - max(apart, longest), 0)
+    call = Call { caller: none, callee }
+    found.push(Entrance { call, payer: :nobody, calls, waited, is_timed })
   }
 
   found
 }
 
 // Starts a pool, unless all the entrances have one payer.
-fn Routes.payer_through(edit self, take entrances: List<Entrance>) -> Payer {
-  first = entrances.first() else return :nobody
-  if entrances.all(entrance => entrance.payer == first.payer) { return first.payer }
-  @pools.push(entrances)
+fn Routes.payer_through(edit self, take pool: Pool) -> Payer {
+  first = pool.entrances.first() else return :nobody
+  if pool.entrances.all(entrance => entrance.payer == first.payer) { return first.payer }
+  @pools.push(pool)
   :pool(@pools.size - 1)
 }
 

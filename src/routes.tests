@@ -3,8 +3,9 @@ import ./recording { ms, run_of }
 
 // Says whom each outside function worked for. The user's file is job.py.
 fn roles_of(lines: [Str]) -> List<Text> {
-  run = Comparison(run_of(lines), run_of(lines)).after
-  routes = Routes(run, Set.of(["job.py"]))
+  compared = Comparison(run_of(lines), run_of(lines))
+  run = compared.after
+  (_, routes) = of_both(compared, Set.of(["job.py"]))
   var roles = List<Text>()
   for position, role in routes.roles {
     name = run.profile.functions[position].site.name
@@ -22,7 +23,7 @@ fn payer_name(payer: Payer, routes: Routes, run: Run) -> Text {
   match payer {
     :nobody => "nobody"
     :part(part) => "{name_of(part.owner, run)}>{name_of(part.callee, run)}"
-    :pool(pool) => routes.pools[pool]
+    :pool(pool) => routes.pools[pool].entrances
       .map(entrance => "{payer_name(entrance.payer, routes, run)} {entrance.waited / ms}")
       .join(" or ")
   }

@@ -101,8 +101,11 @@ def charge(name, plan, payer, truth):
         charge(callee, inner, payer, truth)
 
 
-def record_drawn(name, rng, profiler):
-    calls = [(callee, draw(rng, 0)) for callee in ["load", "order", rng.choice(OUTSIDE)]]
+def draw_calls(rng):
+    return [(callee, draw(rng, 0)) for callee in ["load", "order", rng.choice(OUTSIDE)]]
+
+
+def record_drawn(name, calls, profiler):
     start = f"def main():\n    for name, inner in {calls}:\n        table[name](inner)\n"
     table = "table = {%s}\n" % ", ".join(f"{callee!r}: {callee}" for callee in MINE + OUTSIDE)
     record(name, "".join(BODY % f for f in OUTSIDE) + start, "".join(BODY % f for f in MINE) + table, profiler)
@@ -115,7 +118,8 @@ def record_drawn(name, rng, profiler):
 exact_parts = 0
 for seed in range(40):
     rng, profiler = random.Random(seed), profile.Profile if seed % 4 == 0 else cProfile.Profile
-    before, after = record_drawn("before.prof", rng, profiler), record_drawn("after.prof", rng, profiler)
+    before = record_drawn("before.prof", draw_calls(rng), profiler)
+    after = record_drawn("after.prof", draw_calls(rng), profiler)
     after.subtract(before)
     section = your_code("--mine", "job.py", "--noise", "1us", "--top", "9")
     for figure, text in re.findall(r"^ *([-+][\d.,]+) s  (.+)$", section, re.M):
@@ -134,3 +138,24 @@ for seed in range(40):
             continue
         assert "[estimated]" in text or int(re.sub("[.,]", "", figure)) == expected, (seed, text, section)
 assert exact_parts > 10, exact_parts
+
+
+def with_price_retimed(calls, rng):
+    return [(name, (rng.randrange(90_000) if name == "price" else own, with_price_retimed(inner, rng)))
+            for name, (own, inner) in calls]
+
+
+def exact_profiler(timer):
+    """Counts whole milliseconds. cProfile truncates a float clock, which moves nanoseconds between functions."""
+    return cProfile.Profile(lambda: round(timer() * 1000), 0.001)
+
+
+# If only price changed, nothing else is shown, with or without a mark.
+for seed in range(20):
+    rng = random.Random(seed)
+    calls = draw_calls(rng) + draw_calls(rng)
+    record_drawn("before.prof", calls, exact_profiler)
+    record_drawn("after.prof", with_price_retimed(calls, rng), exact_profiler)
+    section = your_code("--mine", "job.py", "--noise", "0s")
+    assert set(re.findall(r" s  \d+\. (\w+)", section)) <= {"price"}, (seed, section)
+    expect_in(section, "+0.000 s charged to none of your functions", "+0.000 s unexplained")
