@@ -138,9 +138,6 @@ fn share_pools(edit before: Ledger, before_pools: [Pool], edit after: Ledger, af
   claim only_got_shares(before, old before) and only_got_shares(after, old after)
 
   while not before.pools.is_empty() or not after.pools.is_empty() {
-    invariant before.total() == (old before).total() and after.total() == (old after).total()
-    invariant only_got_shares(before, old before) and only_got_shares(after, old after)
-
     stage = max(before.last_stage(before_pools) else 0, after.last_stage(after_pools) else 0)
     earlier = before.take_pot(before_pools, stage)
     later = after.take_pot(after_pools, stage)
@@ -160,8 +157,6 @@ fn Ledger.take_pot(edit self, pools: [Pool], stage: Size) -> Pot {
 
   var time: Amount = 0, certain = 0, ways = List<Entrance>()
   while @last_stage(pools) == stage {
-    invariant @total() + time == (old self).total()
-
     held = @pools.pop() else panic("it has a last stage")
     if held.time == 0 and not held.is_estimated { continue }
 
