@@ -185,9 +185,7 @@ fn Ledger.pay(edit self, pot: Pot, times: [Int]) {
   claim @total() == (old self).total() + pot.time
   claim only_got_shares(self, old self)
 
-  for payer, time in pot.certain_shares() {
-    if payer is :pool(above) { @certain[above] += time }
-  }
+  for (pool, time) in pot.certain_shares() { @certain[pool] += time }
 
   for at, time in times {
     invariant @total() == (old self).total() + times[..at].sum()

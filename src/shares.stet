@@ -2,7 +2,7 @@
 // A wait includes the user's functions that were called back, so it only limits a share. If each
 // run were divided by its own waits, a slower callback would draw a share to whoever waited for it.
 import ./profile { Amount, max_amount }
-import ./routes { Call, Entrance, Payer }
+import ./routes { Call, Entrance }
 import ./tracing
 
 // What one run has to divide. Some of `time` may be a share of another pot, and `certain` is how
@@ -80,14 +80,15 @@ fn Pot.common(before: Pot, after: Pot, pairs: [(Size, Size)]) -> Pot {
   common
 }
 
-// For each payer, the certain time that the other payers' waits have no room for.
-pub fn Pot.certain_shares(self) -> Map<Payer, Amount> {
-  var waits = Map<Payer, i128>(), certain = Map<Payer, Amount>()
-  for way in @ways { waits.get_or_insert(way.payer, 0) += way.waited }
+// For each pool that pays for some ways, the certain time that the other ways have no room for.
+pub fn Pot.certain_shares(self) -> List<(Size, Amount)> {
+  var waits = Map<Size, i128>()
+  for way in @ways {
+    if way.payer is :pool(pool) { waits.get_or_insert(pool, 0) += way.waited }
+  }
 
-  spare = max(waits.values().sum() - @certain, 0)
-  for payer, waited in waits { certain[payer] = Amount(max(waited - spare, 0)) }
-  certain
+  spare = max(@ways.sum(way => i128(way.waited)) - @certain, 0)
+  waits.map((pool, waited) => (pool, Amount(max(waited - spare, 0))))
 }
 
 // Untimed ways each have their callee's whole time, so together they can exceed any run's.
@@ -133,11 +134,14 @@ fn Pot.within_limits(self, kept: [Kept?]) -> List<Amount> {
   calls: List<Int> = @ways.map(way => max(way.calls, 1))
   var shares: List<Amount> = List.filled_by(@ways.size, at => @ceiling(:kept, @ways[at], kept[at]))
   for round in [Round.new_ways, :longer_waits, :any_room] {
+    left = @time - shares.sum()
+    if left == 0 { break }
+
     room: List<Amount> = List.filled_by(@ways.size, at => {
       max(@ceiling(round, @ways[at], kept[at]) - shares[at], 0)
     })
 
-    extra = by_calls(@time - shares.sum(), calls, room)
+    extra = by_calls(left, calls, room)
     shares = List.filled_by(@ways.size, at => shares[at] + extra[at])
   }
 
