@@ -1,9 +1,12 @@
 # Notes
 
 ## Open questions about the spec
-- Does rule 5 apply when a callback and the shared outside work both got much slower? It's read as being
-  about one change, with jitter. With two, the profiles don't say which of them a caller waited for, so the
-  one that waited for the callback can get some of the added shared work, up to its longer wait.
+- May `--brief` leave out a warning, or a function that a recursion hides? Its ticket drops "the rest of the
+  report", but doesn't name rules 7 and 8. They're kept, so it adds lines just where one would be broken.
+- Does rule 8 ask `--brief --mine` to name the function whose own time grew most, even a library's? It's read
+  as not asking that. Each of the user's functions ranks alone there, so no recursion hides one.
+- Should "everything else" be marked `[estimated]` when an entry is? It isn't, since it's read as the
+  difference less the printed figures, and not as a share or a charge.
 
 ## Rules that must always hold
 1. The slowdowns, the speedups and the unexplained remainder add up to the real difference. Nothing
@@ -12,7 +15,7 @@
 3. A function that only moved in its file is never blamed as new work.
 4. A match that's a guess is marked, and so is a share that's an estimate.
 5. A helper that got slower ranks ahead of the callers that only waited for it. That covers YOUR CODE,
-   estimates included.
+   estimates included. It's about one change, with jitter.
 6. A function that's called just as often as before is never said to be called more, and one whose
    calls cost the same is never said to cost more.
 7. A damaged profile is refused or warned about, and never passed off as sound.
@@ -29,6 +32,8 @@
     change for any other, nor in what's charged to none. Slight changes in other times or counts only move
     the others slightly.
 12. No charge is negative.
+13. An entry has the same rank, figure, label and reason in the brief form as in the full report.
+14. The brief form's entries and "everything else" add up exactly to the difference, as they're printed.
 
 ## Other rules
 - The real difference is between the runs' times. A run's time is the sum of its functions' own times, as
@@ -78,10 +83,13 @@
 - In YOUR CODE, `--top` counts a list's increases and decreases together. Labels that tie are ordered
   byte by byte, and a function's own time has the label "its own time".
 - `[estimated]` goes on everything that could have had a share of some time in either run, even if it got
-  none, and on each line that sums such a figure, apart from "in all". If no time was shared, nothing is
-  marked.
+  none, and on each line that sums such a figure, apart from "in all" and "everything else". If no time
+  was shared, nothing is marked.
 - A part counts as changed if its time did, whatever its calls did.
 - Time that a profile lost inside outside code is still charged to the call that it was lost in, if that
   call was timed and can't lead back to the user's code.
 - If a profile records no callers, though one of the user's functions waited for something, its outside
   time is unexplained. Every figure but a function's own time is then an estimate.
+- For rule 8, a brief form with no entries names the function that slowed most, if that's by more than the
+  noise. It leaves out the rest of NOT RANKED, including the guesses among namesakes.
+- A profile that records no callers doesn't count as damaged, so the brief form has no line about it.
