@@ -24,6 +24,7 @@ data Options {
   depth: report.Limit = 5,  // how many levels of callers to show
   // charge the time to your own code, which is this file or folder as the profiles have it
   mine: List<Text> = [],
+  brief: Bool,  // print one line for each slowdown, to paste into a message
 }
 
 type Noise = Duration where 0 <= it.micros() <= profile.max_amount / 1000, "is negative or too long"
@@ -73,7 +74,13 @@ fn run(options: Options) {
 
   bill = bill_for(compared, options.mine, noise)
   detail = report.Detail { top: options.top, depth: options.depth }
-  text = report.render(compared, Account(compared, noise), detail, bill)
+  findings = Account(compared, noise)
+  text = if options.brief {
+    report.render_brief(compared, findings, detail, bill)
+  } else {
+    report.render(compared, findings, detail, bill)
+  }
+
   io.write_stdout(text) catch e {
     fail Failure { exit_code: 3, message: "the report is incomplete: {e}" }
   }

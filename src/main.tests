@@ -535,3 +535,112 @@ test "a path that selects no file is named, and there's no report" {
     == ["where-time-went: no file in either profile is selected by --mine lib/lo or --mine jo"]
   expect Stdout.out == ""
 }
+
+fn brief(before: [Str], after: [Str], options: Str = "") -> Text {
+  expect run_main(before, after, "--brief {options}") == 0
+  Stdout.out.utf8_lossy()
+}
+
+test "--brief has a line for each slowdown, and one for everything else" {
+  output = brief(
+    ["main checksum:3 1 300", "main fetch:5 4 200", "main save:7 1 500"],
+    ["main:3 checksum:5 1 800", "main:3 fetch:7 8 400", "main:3 save:9 1 450"],
+  )
+  expect output == """
+     1.000 s  before
+     1.650 s  after
+    +0.650 s  difference (+65.0%)
+
+    +0.500 s  1. checksum (job.py:5, was line 3): costs more per call
+    +0.200 s  2. fetch (job.py:7, was line 5): called more often
+    -0.050 s  everything else
+
+    """
+}
+
+test "--brief obeys --top, ignores --depth, and is only as wide as its own figures" {
+  output = brief(
+    ["main checksum:3 1 1000", "main fetch:5 2 2000", "main save:7 1 12000"],
+    ["main checksum:3 1 5000", "main fetch:5 5 5000", "main save:7 1 1500"],
+    each("--top 1", "--top 1 --depth 1"),
+  )
+  expect output == """
+    15.000 s  before
+    11.500 s  after
+    -3.500 s  difference (-23.3%)
+
+    +4.000 s  1. checksum (job.py:3): costs more per call
+    -7.500 s  everything else
+
+    """
+}
+
+test "--brief has everything else, even if --noise leaves no entries" {
+  output = brief(
+    ["main checksum:3 1 100", "main fetch:5 2 100", "main save:7 1 200"],
+    ["main checksum:3 1 130", "main fetch:5 3 150", "main save:7 1 200"],
+    "--noise 50ms",
+  )
+  expect output == """
+    400.000 ms  before
+    480.000 ms  after
+    +80.000 ms  difference (+20.0%)
+
+    +80.000 ms  everything else
+
+    """
+}
+
+test "--brief gives a recursion no reason, and has everything else even if it's zero" {
+  output = brief(
+    ["main walk:3 1 50", "main walk:3 visit:6 1 100", "main walk:3 visit:6 walk:3 1 50"],
+    [
+      "main walk:3 1 60",
+      "main walk:3 visit:6 1 400",
+      "main walk:3 visit:6 walk:3 1 60",
+      "main verify:9 1 40",
+    ],
+  )
+  expect output == """
+     200.000 ms  before
+     560.000 ms  after
+    +360.000 ms  difference (+180.0%)
+
+    +320.000 ms  1. visit (job.py:6) and 1 other in a recursion
+     +40.000 ms  2. verify (job.py:9): new: it didn't run before
+      +0.000 ms  everything else
+
+    """
+}
+
+test "--brief with --mine lists the charges that grew" {
+  output = brief(
+    ["main summarize:3 1 200", "main parse:5 3 300", "main save:7 1 500"],
+    [
+      "main summarize:3 1 200",
+      "main summarize:3 lib/log.py:info:1 4 400",
+      "main summarize:3 lib/log.py:info:1 lib/log.py:emit:4 4 300",
+      "main parse:5 8 800",
+      "main save:7 1 350",
+    ],
+    "--mine job.py",
+  )
+  expect output == """
+     1.000 s  before
+     2.050 s  after
+    +1.050 s  difference (+105.0%)
+
+    +0.700 s  1. summarize (job.py:3): costs more per call
+    +0.500 s  2. parse (job.py:5): called more often
+    -0.150 s  everything else
+
+    """
+}
+
+test "--brief refuses the command lines that the full report does" {
+  job = ["main 1 100"]
+  expect run_main(job, job, "--brief --mine elsewhere") == 2
+  expect Log.lines == ["where-time-went: no file in either profile is selected by --mine elsewhere"]
+  expect run_main(job, job, "--brief --depth 0") == 2
+  expect Stdout.out == ""
+}

@@ -1,5 +1,5 @@
 // Lays out an account as text: a column of times, with what each is for beside it.
-part your_code
+part brief, your_code
 
 import printf
 import ./account { Account, Finding }
@@ -36,15 +36,8 @@ pub fn render(
   detail: Detail,
   bill: read Bill? = none,
 ) -> Text {
-  before = compared.before.profile.total
-  after = compared.after.profile.total
-  unit = Unit.suiting(max(before, after))
-  var page = Page { compared, call_graph: CallGraph(compared), detail, unit }
-  page.add(unit.time(before), "before")
-  page.add(unit.time(after), "after")
-  difference = unit.ticks(after) - unit.ticks(before)
-  page.add(unit.signed(difference), "difference{percentage(before, after)}")
-
+  var page = Page(compared, detail)
+  difference = page.add_opening()
   if bill is some(charges) { page.add_bill(charges, account.noise, difference) }
   slowdowns = page.add_findings("Slowdowns", account.slowdowns)
   speedups = page.add_findings("Speedups", account.speedups)
@@ -54,6 +47,22 @@ pub fn render(
   page.add_checks("before", compared.before.profile)
   page.add_checks("after", compared.after.profile)
   page.text()
+}
+
+fn Page.new(compared: Comparison, detail: Detail) -> Page {
+  unit = Unit.suiting(max(compared.before.profile.total, compared.after.profile.total))
+  Page { compared, call_graph: CallGraph(compared), detail, unit }
+}
+
+// Returns the difference that it printed, in ticks.
+fn Page.add_opening(edit self) -> Int {
+  before = @compared.before.profile.total
+  after = @compared.after.profile.total
+  @add(@unit.time(before), "before")
+  @add(@unit.time(after), "after")
+  difference = @unit.ticks(after) - @unit.ticks(before)
+  @add(@unit.signed(difference), "difference{percentage(before, after)}")
+  difference
 }
 
 fn percentage(before: Int, after: Int) -> Text {
@@ -71,7 +80,7 @@ fn Page.add_findings(edit self, title: Str, findings: [Finding]) -> Int {
   var printed = 0
   for rank, finding in shown {
     if rank > 0 { @add("", "") }
-    printed += @add_amount(finding.added, "{rank + 1}. {labels.of_group(@compared, finding.group)}")
+    printed += @add_amount(finding.added, @finding_title(rank, finding))
     @describe(finding)
     if finding.added > 0 { @describe_callers(finding.group) }
   }
@@ -86,6 +95,10 @@ fn Page.add_findings(edit self, title: Str, findings: [Finding]) -> Int {
   }
 
   printed
+}
+
+fn Page.finding_title(self, rank: Size, finding: Finding) -> Text {
+  "{rank + 1}. {labels.of_group(@compared, finding.group)}"
 }
 
 // Reasons are given for each member of a recursion and not for the whole, whose average call would

@@ -786,3 +786,47 @@ fn partly_mine(scribbles: [Scribble], scale: Int) -> Profile {
     }
   })
 }
+
+fn brief_of(compared: Comparison, top: Limit = 5, noise: profile.Amount = 10 * ms) -> Text {
+  render_brief(compared, Account(compared, noise), Detail { top, depth: 1 })
+}
+
+// The user's file is job.py.
+fn brief_with_bill(compared: Comparison, noise: profile.Amount, top: Limit) -> Text {
+  bill = Bill(compared, Set.of(["job.py"]), noise)
+  render_brief(compared, Account(compared, noise), Detail { top, depth: 1 }, bill)
+}
+
+test "everything else takes up what rounding the entries left over" {
+  after = recording.record(
+    [("load:3", 700_400_000), ("store:5", 600_400_000)].map(((name, own)) => {
+      recording.Stack { sites: ["main", name].map(recording.site), calls: 1, own }
+    })
+  )
+  expect brief_of(Comparison(run_of(["main load:3 1 500", "main store:5 1 500"]), after)) == """
+     1.000 s  before
+     1.301 s  after
+    +0.301 s  difference (+30.1%)
+
+    +0.200 s  1. load (job.py:3): costs more per call
+    +0.100 s  2. store (job.py:5): costs more per call
+    +0.001 s  everything else
+
+    """
+}
+
+test "a brief entry keeps the marks of a guess and of an estimate" {
+  compared = Comparison(
+    run_of(["m <lambda>:3 l:sort:1 key 1 0", "m b l:sort:1 key 1 0"]),
+    run_of([
+      "m <lambda>:4 l:sort:1 key 1 0",
+      "m b l:sort:1 key 1 0",
+      "m <lambda>:4 1 900",
+      "m <lambda>:4 l:sort:1 l:compare:2 1 100",
+    ]),
+  )
+  title = "1. <lambda> (job.py:4, was line 3) [uncertain match]"
+  expect brief_of(compared).contains("+0.900 s  {title}: costs more per call\n")
+  expect brief_with_bill(compared, 10 * ms, 5)
+    .contains("+1.000 s  {title} [estimated]: costs more per call\n")
+}

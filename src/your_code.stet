@@ -4,13 +4,11 @@ part of report
 // `difference` is in ticks. As in ACCOUNT, the figures add up to it exactly as they're printed.
 fn Page.add_bill(edit self, bill: Bill, noise: Int, difference: Int) {
   @add_heading("Your code")
-  ranked =
-    in_order(bill.entries, entry => (entry.added(), labels.of_member(@compared, entry.member)))
+  ranked = @ranked_entries(bill)
   shown = ranked.first_items(@detail.top)
   var printed = 0
   for rank, entry in shown {
-    label = "{rank + 1}. {labels.of_member(@compared, entry.member)}"
-    printed += @add_amount(entry.added(), marked(label, entry.is_estimated))
+    printed += @add_amount(entry.added(), @entry_title(rank, entry))
     @note(reason(entry.member))
     @describe_member(entry.member, "charged", "")
     @describe_parts(entry, bill.members, noise)
@@ -35,6 +33,14 @@ fn Page.add_bill(edit self, bill: Bill, noise: Int, difference: Int) {
     marked("unexplained", bill.within_noise.is_estimated),
   )
   @add_total(difference, printed)
+}
+
+fn Page.ranked_entries(self, bill: Bill) -> List<Entry> {
+  in_order(bill.entries, entry => (entry.added(), labels.of_member(@compared, entry.member)))
+}
+
+fn Page.entry_title(self, rank: Size, entry: Entry) -> Text {
+  marked("{rank + 1}. {labels.of_member(@compared, entry.member)}", entry.is_estimated)
 }
 
 fn Page.describe_parts(edit self, entry: Entry, members: [Member], noise: Int) {

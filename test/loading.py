@@ -62,9 +62,10 @@ expect_in(
 
 
 def expect_refused(name, reason):
-    result = run(".", name, name)
-    assert (result.returncode, result.stdout) == (1, ""), result
-    assert result.stderr == f"where-time-went: can't use {name} in .: {reason}\n", result
+    for options in [[], ["--brief"]]:
+        result = run(".", name, name, *options)
+        assert (result.returncode, result.stdout) == (1, ""), result
+        assert result.stderr == f"where-time-went: can't use {name} in .: {reason}\n", result
 
 
 NOT_A_PROFILE = "it isn't a Python profile, or it's empty or damaged"

@@ -1,0 +1,46 @@
+// Lays out the brief form, which has one line for each slowdown.
+part of report
+
+pub fn render_brief(
+  compared: Comparison,
+  account: Account,
+  detail: Detail,
+  bill: read Bill? = none,
+) -> Text {
+  var page = Page(compared, detail)
+  difference = page.add_opening()
+  page.add("", "")
+  printed = if bill is some(charges) {
+    page.add_brief_charges(charges)
+  } else {
+    page.add_brief_slowdowns(account.slowdowns)
+  }
+
+  page.add(page.unit.signed(difference - printed), "everything else")
+  page.text()
+}
+
+// Returns the sum of the figures that it printed, in ticks.
+fn Page.add_brief_slowdowns(edit self, slowdowns: [Finding]) -> Int {
+  var printed = 0
+  for rank, finding in slowdowns.first_items(@detail.top) {
+    var line = @finding_title(rank, finding)
+    if @compared.members[finding.group] is [member] { line.add(": {reason(member)}") }
+    printed += @add_amount(finding.added, line)
+  }
+
+  printed
+}
+
+// Returns the sum of the figures that it printed, in ticks.
+fn Page.add_brief_charges(edit self, bill: Bill) -> Int {
+  var printed = 0
+  for rank, entry in @ranked_entries(bill).first_items(@detail.top) {
+    if entry.added() > 0 {
+      line = "{@entry_title(rank, entry)}: {reason(entry.member)}"
+      printed += @add_amount(entry.added(), line)
+    }
+  }
+
+  printed
+}
