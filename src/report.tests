@@ -1,3 +1,4 @@
+import random
 import ./jobs { Moment, run_of_job }
 import ./matching { Doubt }
 import ./recording { Sample, ms, run_of, sampled, without_caller_times }
@@ -441,9 +442,12 @@ fn job_run(job: [Timed], own: fn(Timed) -> Int) -> Profile {
   run_of(stacks.map(stack => stack[..]))
 }
 
+fn job_comparison(job: [Timed]) -> Comparison {
+  Comparison(job_run(job, function => function.own.0), job_run(job, function => function.own.1))
+}
+
 fn job_report(job: [Timed], top: Limit = 5, noise: profile.Amount = 10 * ms) -> Text {
-  compared =
-    Comparison(job_run(job, function => function.own.0), job_run(job, function => function.own.1))
+  compared = job_comparison(job)
   render(compared, Account(compared, noise), Detail { top, depth: 1 })
 }
 
@@ -829,4 +833,83 @@ test "a brief entry keeps the marks of a guess and of an estimate" {
   expect brief_of(compared).contains("+0.900 s  {title}: costs more per call\n")
   expect brief_with_bill(compared, 10 * ms, 5)
     .contains("+1.000 s  {title} [estimated]: costs more per call\n")
+}
+
+// Cuts one section of a full report down by hand: the first line of each entry that grew, and then
+// its reason. Only a figure that rounds to zero needs its reason to tell which way it went.
+fn cut_down(report: Str, section: Str) -> List<Text> {
+  lines = report.lines().map(line => line.trim())
+  start = lines.find(section) else return []
+  var entries = List<Text>()
+  for at in start + 1..lines.size {
+    if lines[at] is "SLOWDOWNS" | "SPEEDUPS" | "ACCOUNT" { break }
+    [figure, _, rank, ..] = lines[at].words().list() else continue
+    if not figure.starts_with("+") or not rank.ends_with(".") { continue }
+    why = lines[at + 1]
+    if figure == "+0.000" and ["less", "gone", "earlier"].any(word => why.contains(word)) {
+      continue
+    }
+
+    entries.push(if why == "in the recursion:" { "{lines[at]}" } else { "{lines[at]}: {why}" })
+  }
+
+  entries
+}
+
+fn expect_agreement(compared: Comparison, noise: profile.Amount, top: Limit) {
+  full = report_with_bill(compared, noise, top)
+  for (brief, section) in [
+    (brief_of(compared, top, noise), "SLOWDOWNS"),
+    (brief_with_bill(compared, noise, top), "YOUR CODE"),
+  ] {
+    lines = brief.lines().map(line => "{line.trim()}")
+    last =
+      lines.find_where(line => line.ends_with("  everything else")) else panic("it's always there")
+    expect lines[..4] == full.lines()[..4].map(line => "{line.trim()}")
+    expect lines[4..last] == cut_down(full, section)
+
+    column = figures(brief, "")
+    expect column.size == last and column[3..].sum() == column[2]
+  }
+}
+
+test "the brief form has the full report's entries, and adds up as it's printed" (
+  seed: u32,
+  noise: u32,
+  top: SmallTop,
+) {
+  var rng = random.new(seed)
+  before = run_of_job(jobs.tangled_job(edit rng))
+  after = run_of_job(jobs.tangled_job(edit rng))
+  expect_agreement(Comparison(before, after), noise % (50 * ms), top)
+}
+
+test "the two forms agree on namesakes and tiny times" (
+  earlier: List<Sample>,
+  later: List<Sample>,
+  noise: u16,
+  top: SmallTop,
+) {
+  expect_agreement(Comparison(sampled(earlier), sampled(later)), noise, top)
+}
+
+test "the two forms agree on changes that tie or cancel" (
+  drawn: List<Drawn>,
+  top: SmallTop,
+  noise: SmallNoise,
+) {
+  expect_agreement(job_comparison(drawn_job(drawn)), noise * 1000 * ms, top)
+}
+
+test "the two forms agree on profiles that make no sense" (
+  earlier: List<Scribble>,
+  later: List<Scribble>,
+  is_huge: Bool,
+) {
+  scale = if is_huge { profile.max_amount / 1000 } else { ms }
+  compared = Comparison(partly_mine(earlier, scale), partly_mine(later, scale)) catch :too_large {
+    return
+  }
+
+  expect_agreement(compared, 0, 9)
 }
