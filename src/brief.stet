@@ -17,6 +17,8 @@ pub fn render_brief(
   }
 
   page.add(page.unit.signed(difference - printed), "everything else")
+  page.add_warning("before", compared.before.profile)
+  page.add_warning("after", compared.after.profile)
   page.text()
 }
 
@@ -43,4 +45,9 @@ fn Page.add_brief_charges(edit self, bill: Bill) -> Int {
   }
 
   printed
+}
+
+// Even the brief form mustn't pass a damaged profile off as sound.
+fn Page.add_warning(edit self, title: Str, run: Profile) {
+  if not audit.flaws(run).is_empty() { @add("", "{title}: {warning}") }
 }

@@ -641,6 +641,8 @@ test "--brief refuses the command lines that the full report does" {
   job = ["main 1 100"]
   expect run_main(job, job, "--brief --mine elsewhere") == 2
   expect Log.lines == ["where-time-went: no file in either profile is selected by --mine elsewhere"]
-  expect run_main(job, job, "--brief --depth 0") == 2
+
+  Env.arguments = ["dir", "a", "b", "--brief", "--depth", "0"]
+  expect main() == 2
   expect Stdout.out == ""
 }

@@ -13,6 +13,8 @@ import ./tracing { CallGraph }
 import ./trail { Callers }
 import ./units { Unit }
 
+const warning = "WARNING: its times don't add up"
+
 pub type Limit = Int where it >= 1
 
 pub data Detail {
@@ -294,7 +296,7 @@ fn Page.add_unranked(edit self, account: Account) {
 
 fn Page.add_checks(edit self, title: Str, run: Profile) {
   flaws = audit.flaws(run)
-  verdict = if flaws.is_empty() { "its times add up" } else { "WARNING: its times don't add up" }
+  verdict = if flaws.is_empty() { "its times add up" } else { warning }
   @add("", "{title}: {verdict}")
   shown = flaws.first_items(@detail.top)
   for flaw in shown {

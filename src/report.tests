@@ -856,6 +856,10 @@ fn cut_down(report: Str, section: Str) -> List<Text> {
   entries
 }
 
+fn warnings(report: Str) -> List<Text> {
+  report.lines().filter(line => line.contains("WARNING")).map(line => "{line.trim()}")
+}
+
 fn expect_agreement(compared: Comparison, noise: profile.Amount, top: Limit) {
   full = report_with_bill(compared, noise, top)
   for (brief, section) in [
@@ -867,6 +871,7 @@ fn expect_agreement(compared: Comparison, noise: profile.Amount, top: Limit) {
       lines.find_where(line => line.ends_with("  everything else")) else panic("it's always there")
     expect lines[..4] == full.lines()[..4].map(line => "{line.trim()}")
     expect lines[4..last] == cut_down(full, section)
+    expect warnings(brief) == warnings(full)
 
     column = figures(brief, "")
     expect column.size == last and column[3..].sum() == column[2]
@@ -912,4 +917,30 @@ test "the two forms agree on profiles that make no sense" (
   }
 
   expect_agreement(compared, 0, 9)
+}
+
+// Returns the lines after "everything else", without their indents.
+fn footnotes(brief: Str) -> List<Text> {
+  (_, some(rest)) = brief.cut_text("  everything else\n") else panic("it's always there")
+  rest.lines().map(line => "{line.trim()}")
+}
+
+test "the brief form warns about each damaged profile, and says nothing of a sound one" {
+  sound = run_of(["main 1 100", "main load 1 900"])
+  bad = damaged(sound, functions => { functions[0].times.cumulative += 50 * ms })
+  expect brief_of(Comparison(sound, bad)) == """
+     1.000 s  before
+     1.050 s  after
+    +0.050 s  difference (+5.0%)
+
+    +0.050 s  everything else
+              after: WARNING: its times don't add up
+
+    """
+  expect footnotes(brief_of(Comparison(bad, sound))) == ["before: WARNING: its times don't add up"]
+  expect footnotes(brief_with_bill(Comparison(bad, bad), 1000 * ms, 1))
+    == ["before: WARNING: its times don't add up", "after: WARNING: its times don't add up"]
+
+  without_callers = damaged(sound, functions => { functions[1].callers.clear() })
+  expect footnotes(brief_of(Comparison(sound, without_callers))) == []
 }
