@@ -126,6 +126,22 @@ pub fn Account.unranked(self, compared: Comparison, top: Int) -> List<Unranked> 
   @hidden_slowdowns(compared, top) + sped_up + guessed
 }
 
+// Finds the member that slowed most, if a report of just the first `top` slowdowns would hide it.
+pub fn Account.hidden_culprit(self, compared: Comparison, top: Int) -> Unranked? {
+  require top >= 1
+
+  hidden = @hidden_slowdowns(compared, top)
+  worst = try hidden.first()
+  added = worst.member.change.added()
+  shown = @slowdowns.first_items(top)
+  is_outranked = not shown.is_empty() and shown.all(finding => finding.added >= added)
+  is_equaled = shown.any(finding => {
+    compared.members[finding.group].any(member => member.change.added() >= added)
+  })
+
+  if is_outranked or is_equaled { none } else { worst }
+}
+
 // Lists the members that slowed in groups that aren't shown as slowdowns, with the largest first.
 // In a group that's beyond the noise, a member only counts if it would have been shown alone.
 fn Account.hidden_slowdowns(self, compared: Comparison, top: Int) -> List<Unranked> {

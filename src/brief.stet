@@ -17,6 +17,12 @@ pub fn render_brief(
   }
 
   page.add(page.unit.signed(difference - printed), "everything else")
+
+  // In a bill each function ranks alone, so no recursion can hide one.
+  if bill is none and account.hidden_culprit(compared, detail.top) is some(culprit) {
+    page.add_hidden_member("not ranked: ", culprit, account.noise)
+  }
+
   page.add_warning("before", compared.before.profile)
   page.add_warning("after", compared.after.profile)
   page.text()

@@ -2,7 +2,7 @@
 part brief, your_code
 
 import printf
-import ./account { Account, Finding }
+import ./account { Account, Finding, Unranked }
 import ./audit { Gap }
 import ./bill { Bill, Entry, Item }
 import ./change { Change, Usage, cause }
@@ -272,17 +272,10 @@ fn Page.add_unranked(edit self, account: Account) {
   shown = entries.first_items(@detail.top)
   for entry in shown {
     member = entry.member
-    added = member.change.added()
-    label = labels.of_member(@compared, member)
-    if added.abs() > account.noise {
-      @add("", "{@unit.difference(added)}  {label}: {reason(member)}")
-      if entry.net.abs() > account.noise {
-        @note("its recursion as a whole changed by {@unit.difference(entry.net)}")
-      } else {
-        @note("the rest of its recursion cancels this")
-      }
+    if member.change.added().abs() > account.noise {
+      @add_hidden_member("", entry, account.noise)
     } else {
-      @add("", label)
+      @add("", labels.of_member(@compared, member))
       before = @unit.time(member.change.before.own)
       after = @unit.time(member.change.after.own)
       @note("own time {before} -> {after}, but a namesake could be hiding its change")
@@ -291,6 +284,18 @@ fn Page.add_unranked(edit self, account: Account) {
 
   if entries.size > shown.size {
     @add("", "{(entries.size - shown.size).with_commas()} more (see --top)")
+  }
+}
+
+// Its figure stays out of the left column, where its recursion is already counted.
+fn Page.add_hidden_member(edit self, prefix: Str, entry: Unranked, noise: Int) {
+  member = entry.member
+  label = labels.of_member(@compared, member)
+  @add("", "{prefix}{@unit.difference(member.change.added())}  {label}: {reason(member)}")
+  if entry.net.abs() > noise {
+    @note("its recursion as a whole changed by {@unit.difference(entry.net)}")
+  } else {
+    @note("the rest of its recursion cancels this")
   }
 }
 

@@ -944,3 +944,77 @@ test "the brief form warns about each damaged profile, and says nothing of a sou
   without_callers = damaged(sound, functions => { functions[1].callers.clear() })
   expect footnotes(brief_of(Comparison(sound, without_callers))) == []
 }
+
+test "the brief form names the function that slowed most, though its recursion is a speedup" {
+  expect brief_of(job_comparison(with_faster_save(20000, 8000))) == """
+    27.000 s  before
+    29.000 s  after
+    +2.000 s  difference (+7.4%)
+
+    +7.000 s  1. fetch (job.py:16): costs more per call
+    -5.000 s  everything else
+              not ranked: +19.000 s  parse (job.py:8): costs more per call
+                 its recursion as a whole changed by -5.000 s
+
+    """
+}
+
+test "a brief form with no entries names the function whose slowdown was canceled" {
+  expect footnotes(brief_of(job_comparison(with_faster_save(25000, 1000)))) == [
+    "not ranked: +24.000 s  parse (job.py:8): costs more per call",
+    "the rest of its recursion cancels this",
+  ]
+}
+
+test "the brief form only needs a line for a recursion's culprit if --top cuts off its entry" {
+  compared = job_comparison(with_faster_save(26000, 8000))
+  expect footnotes(brief_of(compared, top: 2)) == []
+  expect footnotes(brief_of(compared, top: 1)) == [
+    "not ranked: +25.000 s  parse (job.py:8): costs more per call",
+    "its recursion as a whole changed by +1.000 s",
+  ]
+}
+
+test "the brief form leaves out a hidden member if it names a function that slowed as much" {
+  job = with_faster_save(20000, each(20000, 21000)) + [plain("clean", 1000, 2000)]
+  expect footnotes(brief_of(job_comparison(job))) == []
+}
+
+test "the brief form leaves out a hidden member if all its entries are as large" {
+  pair = ["a", "b"].map(name => Timed { name, own: (0, 9500), decorator: "cached" })
+  expect footnotes(brief_of(job_comparison(with_faster_save(20000, 1000) + pair))) == []
+}
+
+test "with a bill, the brief form ranks a recursion's culprit, and doesn't name it twice" {
+  brief = brief_with_bill(job_comparison(with_faster_save(20000, 8000)), 10 * ms, 1)
+  expect brief.contains("+19.000 s  1. parse (job.py:8): costs more per call\n")
+  expect footnotes(brief) == []
+}
+
+test "the brief form adds the function that slowed most just when its entries would hide it" (
+  drawn: List<Drawn>,
+  top: SmallTop,
+  noise: SmallNoise,
+) {
+  job = drawn_job(drawn)
+  compared = job_comparison(job)
+  brief = if each(true, false) {
+    brief_of(compared, top, noise * 1000 * ms)
+  } else {
+    brief_with_bill(compared, noise * 1000 * ms, top)
+  }
+
+  most = job.map(function => function.added()).max() else never
+  culprits = job.filter(function => function.added() == most)
+  shown = slowdowns_shown(brief)
+  is_named = culprits.any(function => shown.any(entry => function.is_named_in(entry.1)))
+  are_as_large = shown.size > 0 and shown.all(entry => entry.0 >= most)
+  lines = footnotes(brief)
+  if most <= noise * 1000 or is_named or are_as_large {
+    expect lines == []
+  } else {
+    in_full = not_ranked(job_report(job, top, noise * 1000 * ms))
+    expect lines == ["not ranked: {in_full[0]}", in_full[1]]
+    expect culprits.any(function => function.is_named_in(lines[0]))
+  }
+}
