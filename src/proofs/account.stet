@@ -43,3 +43,34 @@ pub proof fn no_slowdown_hides(
       or (shown.size == top and shown.all(finding => finding.added >= member.change.added()))
   }
 }
+
+// Nor does the brief form hide it. For any member that slowed by more than the noise, one that
+// slowed as much is the hidden culprit or is in a group that's shown, or else there are slowdowns
+// to show and all are as large.
+pub proof fn no_slowdown_hides_in_brief(
+  compared: Comparison,
+  noise: Amount,
+  top: Int,
+  group: Size,
+  member: Member,
+) {
+  require top >= 1, group < compared.members.size
+  require compared.members[group].has(member), member.change.added() > noise
+
+  claim if Account(compared, noise) returns account
+      and account.hidden_culprit(compared, top) returns hidden {
+    added = member.change.added()
+    shown = account.slowdowns.first_items(top)
+    (hidden is some(culprit) and culprit.member.change.added() >= added)
+      or has_member_as_slow(shown, compared, added)
+      or (shown.size > 0 and shown.all(finding => finding.added >= added))
+  }
+}
+
+// Whether one of these findings' groups has a member that slowed by at least `time`.
+spec fn has_member_as_slow(findings: [Finding], compared: Comparison, time: Int) -> Bool {
+  any finding in findings {
+    finding.group < compared.members.size
+      and any member in compared.members[finding.group] { member.change.added() >= time }
+  }
+}
