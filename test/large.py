@@ -29,3 +29,6 @@ expect_in(
     "its recursion as a whole changed by -100.001 s 99,994 more (see --top) CHECKS",
     "before: its times add up after: its times add up",
 )
+output = report("before.prof", "after.prof", "--noise", "0s", "--brief")
+expect_in(output, "-100.001 s everything else not ranked: +0.001 s f", "as a whole changed by -100.001 s")
+assert len(output.splitlines()) == 7, output

@@ -116,6 +116,9 @@ expect_in(
     "after: its times add up",
 )
 expect_in(report("sound.prof", "after.prof"), "before: its times add up after: WARNING: its times don't add up")
+output = report("sound.prof", "after.prof", "--brief")
+expect_in(output, "+6.500 s difference", "+2.500 s everything else after: WARNING: its times don't add up")
+assert "before:" not in output, output
 
 # A run's time is what the clock said, however its outermost function was entered again inside itself.
 REENTERED = """
