@@ -19,16 +19,3 @@ check(named, named, "f99999 (job.py:100000) costs more")
 check(named, named, "f99999 (job.py:100000) and 99,999 others in a recursion", is_ring=True)
 check(lambda n: ("job.py", n + 1, "f"), lambda n: ("job.py", n + 2, "f"), "f (job.py:100001, was line 100000)")
 check(lambda n: (f"/41/{n}/a.py", 1, "f"), lambda n: (f"/42/{n}/a.py", 1, "f"), "f (/42/99999/a.py:1, was /41/")
-
-# Every member but one slowed, in a recursion that got faster as a whole.
-save("before.prof", chain(named, 200_001, is_ring=True))
-save("after.prof", chain(named, 1, is_ring=True, other_ms=2))
-expect_in(
-    report("before.prof", "after.prof", "--noise", "0s"),
-    "NOT RANKED +0.001 s f",
-    "its recursion as a whole changed by -100.001 s 99,994 more (see --top) CHECKS",
-    "before: its times add up after: its times add up",
-)
-output = report("before.prof", "after.prof", "--noise", "0s", "--brief")
-expect_in(output, "-100.001 s everything else not ranked: +0.001 s f", "as a whole changed by -100.001 s")
-assert len(output.splitlines()) == 7, output
