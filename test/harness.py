@@ -41,6 +41,10 @@ def expect_in(output, *parts):
 COUNT = 100_000
 
 
+def named(n):
+    return ("job.py", n + 1, f"f{n}")
+
+
 def chain(key, last_ms, is_ring=False, other_ms=1):
     """Each function spends other_ms and calls the next, apart from the last."""
     stats = {}

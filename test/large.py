@@ -1,6 +1,6 @@
 #!/usr/bin/env python3
 """Profiles of 100,000 functions, in the shapes that would make a careless algorithm slow or deep."""
-from harness import chain, expect_in, report, save
+from harness import chain, expect_in, named, report, save
 
 
 def check(before_key, after_key, culprit, is_ring=False):
@@ -9,10 +9,6 @@ def check(before_key, after_key, culprit, is_ring=False):
     output = report("before.prof", "after.prof")
     expect_in(output, "100.000 s before 120.000 s after", f"+20.000 s 1. {culprit}", "after: its times add up")
     assert len(output.splitlines()) < 30, output
-
-
-def named(n):
-    return ("job.py", n + 1, f"f{n}")
 
 
 check(named, named, "f99999 (job.py:100000) costs more")

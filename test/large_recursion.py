@@ -1,6 +1,6 @@
 #!/usr/bin/env python3
 """What a recursion of 100,000 functions hides, in the full report and in the brief form."""
-from harness import chain, expect_in, report, save
+from harness import chain, expect_in, named, report, save
 
 # Every member but one slowed, in a recursion that got faster as a whole.
 save("before.prof", chain(named, 200_001, is_ring=True))
