@@ -646,3 +646,33 @@ test "--brief refuses the command lines that the full report does" {
   expect main() == 2
   expect Stdout.out == ""
 }
+
+test "a method that only moved isn't new, though a namesake took its line and its caller" {
+  output = brief(
+    ["main:6 __init__:2 1 1400", "main:6 checksum:4 1 100"],
+    ["main:10 __init__:2 1 0", "main:10 build:9 __init__:5 1 1400", "main:10 checksum:7 1 500"],
+  )
+  expect output == """
+     1.500 s  before
+     1.900 s  after
+    +0.400 s  difference (+26.7%)
+
+    +0.400 s  1. checksum (job.py:7, was line 4): costs more per call
+    +0.000 s  everything else
+
+    """
+}
+
+test "in a file that wasn't edited, only a namesake that's really new is blamed" {
+  before = ["main:16 run:2 1 1400", "main:16 load:8 1 600"]
+  added = ["main:16 run:2 say:14 1 0", "main:16 run:5 1 0", "main:16 sync:15 load:11 1 250"]
+  expect brief(before, before[..] + added) == """
+     2.000 s  before
+     2.250 s  after
+    +0.250 s  difference (+12.5%)
+
+    +0.250 s  1. load (job.py:11) [uncertain match]: only found in the later run
+    +0.000 s  everything else
+
+    """
+}
