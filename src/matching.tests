@@ -251,3 +251,100 @@ test "a function in another checkout is never flatly new or gone, whatever other
     if libraries.all(library => library.lookalike is none) { expect found.before == found.after }
   }
 }
+
+// What the later run did to a method's calls. Its own work is never touched.
+type Rewiring = as_before | through_helper | new_callee | no_callee
+type Presence = both | earlier | later
+
+// Each has a time of its own, and some share a caller.
+data Method { presence: Presence, own: Int, caller: Text, has_callee: Bool, rewiring: Rewiring }
+
+fn drawn_methods(edit rng: random.Rng, times: [Int], presences: [Presence]) -> List<Method> {
+  var unused = copy times
+  rng.shuffle(edit unused)
+  unused[..2 + rng.below(times.size - 1)].map(own => Method {
+    presence: presences[rng.below(presences.size)],
+    own,
+    caller: if rng.below(3) == 0 { "user{own}" } else { "main" },
+    has_callee: rng.below(3) == 0,
+    rewiring: Rewiring.all[rng.below(Rewiring.all.size)],
+  })
+}
+
+// If the file was edited, it has only the methods that ran, and a new first line.
+fn run_of_methods(methods: [Method], run: Presence, is_edited: Bool) -> Profile {
+  var stacks = List<Text>(), line = if is_edited and run is :later { 1 } else { 0 }
+  for method in methods {
+    has_run = method.presence is :both or method.presence == run
+    if has_run or not is_edited { line += 3 }
+    if not has_run { continue }
+
+    rewiring = if run is :later and method.presence is :both { method.rewiring } else { :as_before }
+    caller = if rewiring is :through_helper { "helper" } else { method.caller }
+    stacks.push("{caller} f:{line} 1 {method.own}")
+    if rewiring is :new_callee or (method.has_callee and rewiring is not :no_callee) {
+      stacks.push("{caller} f:{line} callee{method.own} 1 0")
+    }
+  }
+
+  run_of(stacks.map(stack => stack[..]))
+}
+
+// For each match of the methods, their milliseconds in each run, by which they can be known.
+fn matched_times(methods: [Method], is_edited: Bool) -> List<(List<Int>, List<Int>)> {
+  before = run_of_methods(methods, :earlier, is_edited)
+  after = run_of_methods(methods, :later, is_edited)
+  match_runs(before, after)
+    .map(found => (method_times(before, found.before), method_times(after, found.after)))
+    .filter(((earlier, later)) => earlier.size + later.size > 0)
+}
+
+fn method_times(run: Profile, positions: [Size]) -> List<Int> {
+  positions
+    .filter(position => run.functions[position].site.name == "f")
+    .map(position => run.functions[position].times.own / recording.ms)
+}
+
+test "whichever namesakes come and go, unchanged work is compared with itself" (seed: u32) {
+  var rng = random.new(seed)
+  for _ in 0..100 {
+    methods = drawn_methods(edit rng, [100, 150, 300, 500, 900, 1400], Presence.all)
+    if methods.all(method => method.presence is :both) { continue }
+
+    for (earlier, later) in matched_times(methods, is_edited: rng.below(2) == 0) {
+      for method in methods.filter(method => method.presence is :both) {
+        expect earlier.has(method.own) == later.has(method.own)
+      }
+    }
+  }
+}
+
+test "however close namesakes' times are, unchanged work is never left as new or gone" (seed: u32) {
+  var rng = random.new(seed)
+  for _ in 0..100 {
+    methods = drawn_methods(edit rng, [0, 1, 900, 1000, 1001, 1200], Presence.all)
+    for (earlier, later) in matched_times(methods, is_edited: rng.below(2) == 0) {
+      if earlier.is_empty() or later.is_empty() {
+        expect methods.all(
+          method => method.presence != :both or not (earlier + later).has(method.own)
+        )
+      }
+    }
+  }
+}
+
+test "a namesake that came or went is alone if the others kept their lines, callers and times" (
+  seed: u32,
+) {
+  var rng = random.new(seed)
+  for _ in 0..100 {
+    presences: List<Presence> = [:both, if rng.below(2) == 0 { :earlier } else { :later }]
+    methods = drawn_methods(edit rng, [0, 1, 900, 1000, 1001, 1200], presences)
+      .filter(method => method.rewiring != :through_helper)
+    if methods.all(method => method.presence is :both) { continue }
+
+    found = matched_times(methods, is_edited: false)
+    expect found.size == methods.size
+    expect found.all(((earlier, later)) => earlier == later or earlier.size + later.size == 1)
+  }
+}
