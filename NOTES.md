@@ -12,7 +12,8 @@
 1. The slowdowns, the speedups and the unexplained remainder add up to the real difference. Nothing
    under NOT RANKED is counted a second time.
 2. No time is counted twice, however functions recurse. Mutually recursive functions are one group.
-3. A function that only moved in its file is never blamed as new work.
+3. A function that only moved in its file, or stayed put, is never blamed as new work, even when
+   namesakes come or go.
 4. A match that's a guess is marked, and so is a share that's an estimate.
 5. A helper that got slower ranks ahead of the callers that only waited for it. That covers YOUR CODE,
    estimates included. It's about one change, with jitter.
@@ -49,6 +50,15 @@
   traded places if that brings their times over twice as close, and fits their counts and costs per
   call at least as well. If they can't be paired one for one, they're compared as one, and no reason
   is given for their change.
+- A namesake that only one run has is named alone if the others kept their lines, callers and times, and
+  its own time is further from each of theirs than that moved. A time is kept if it's within a quarter, or
+  within 0.5% of the longer run or 1 ms.
+- Otherwise the others are paired by their callers and callees. A pair is then compared as one with those
+  that are left over if its time wasn't kept, or if one of them is nearer in time. On a tie it only stands
+  if it kept its line. If just one pair's time changed, it stands if their calls cost under a twentieth of its.
+- With as many namesakes in each run, those whose times changed are compared as one if one's earlier time
+  is within a twentieth of another's later time, since one may have come and one gone. They stay paired
+  if they kept their lines and callers, or kept callers and callees that tell them apart.
 - Where namesakes may have traded places or workloads, the likelier is picked, and the reason that's given
   is true of that pairing. A trade that's picked is always marked as a guess.
 - A switch of classes that the profiles can't tell from a move counts as a move.

@@ -9,11 +9,12 @@ spec fn places_all(matches: [Match], family: Family) -> Bool {
   }
 }
 
-// With as many on each side, every function gets a partner.
+// With as many on each side, none is left alone, and only namesakes are pooled.
 spec fn is_complete(found: Match, family: Family) -> Bool {
   (family.before.size == 0 or found.before.size > 0 or found.doubt is not none)
     and if family.before.size == family.after.size {
-      found.before.size == 1 and found.after.size == 1
+      found.before.size == found.after.size
+        and (found.after.size == 1 or (family.after.size > 1 and found.doubt == :pooled))
     }
 }
 
@@ -47,7 +48,7 @@ spec fn may_be_certain(found: Match, name: Str, family: Family) -> Bool {
   family.before[0].line == family.after[0].line or has_own_name(name.bytes)
 }
 
-fn match_family(name: Str, family: Family) -> List<Match> {
+fn match_family(name: Str, family: Family, tolerance: Amount) -> List<Match> {
   claim places_all(result, family)
 
   claim every found in result { is_complete(found, family) }
@@ -75,7 +76,7 @@ fn match_family(name: Str, family: Family) -> List<Match> {
     return [Pair { before, after }.matched(doubt_about_move(name, before, after))]
   }
 
-  match_namesakes(family)
+  match_namesakes(family, tolerance)
 }
 
 fn doubt_about_move(name: Str, before: Candidate, after: Candidate) -> Doubt? {
@@ -90,28 +91,77 @@ fn doubt_about_move(name: Str, before: Candidate, after: Candidate) -> Doubt? {
   if is_called_alike { none } else { :other_callers }
 }
 
-// Pairs off those that have the same neighbors, and then the rest. If the rest aren't as many on
-// each side, any pairing could leave out one that only moved and blame it as new, so they're
-// pooled.
-fn match_namesakes(family: Family) -> List<Match> {
+// Pairs off those that it can. If it's unclear which of the others is which, any pairing could
+// leave out one that only moved and blame it as new, so they're pooled.
+fn match_namesakes(family: Family, tolerance: Amount) -> List<Match> {
+  require family.before.size > 1 or family.after.size > 1
   claim places_all(result, family)
   claim every found in result { found.before.size > 0 or found.doubt is not none }
   claim every found in result { found.doubt is not none or kept_line(found, family) }
   claim every found in result { is_complete(found, family) }
 
-  (pairing, rest) = pair_up(family)
+  (pairing, unpaired) = likeliest_pairs(family, tolerance)
+  (clear, rest) = without_unclear(pairing.pairs, unpaired, tolerance)
 
   // Built-ins all have the line 0, so there a line that stayed the same shows nothing.
   is_settled = not pairing.is_contested
     and pairing.pairs.all(pair => pair.before.line == pair.after.line and pair.before.line != 0)
   doubt: Doubt? = if is_settled { none } else { :namesakes }
-  paired = pairing.pairs.map(pair => pair.matched(doubt))
+  paired = clear.map(pair => pair.matched(doubt))
   if rest.before.is_empty() or rest.after.is_empty() { return paired + each_alone(rest, :unpaired) }
   paired + [Match { before: positions(rest.before), after: positions(rest.after), doubt: :pooled }]
 }
 
+// Lines shift with any edit, so they only decide if some namesakes came or went and the others all
+// stayed put.
+fn likeliest_pairs(family: Family, tolerance: Amount) -> (Pairing, Family) {
+  if family.before.size != family.after.size {
+    (pairing, rest) = pair_up(family, member => (member.line, copy member.neighbors.callers))
+    if stayed_put(pairing.pairs, rest, tolerance) { return (pairing, rest) }
+  }
+
+  pair_up(family, member => member.neighbors)
+}
+
+// Returns the pairs that are clear, and all the other functions.
+fn without_unclear(pairs: [Pair], unpaired: Family, tolerance: Amount) -> (List<Pair>, Family) {
+  claim every position: Size {
+    paired_before(result.0, position) + times_in(result.1.before, position)
+        == paired_before(pairs, position) + times_in(unpaired.before, position)
+      and paired_after(result.0, position) + times_in(result.1.after, position)
+        == paired_after(pairs, position) + times_in(unpaired.after, position)
+  }
+
+  claim every pair in result.0 { pairs.has(pair) }
+  claim result.1.before.size - result.1.after.size == unpaired.before.size - unpaired.after.size
+
+  are_unclear = find_unclear(pairs, unpaired, tolerance)
+  var clear = List<Pair>(), rest = copy unpaired
+  for at, pair in pairs {
+    invariant every position: Size {
+      paired_before(clear, position) + times_in(rest.before, position)
+          == paired_before(pairs[..at], position) + times_in(unpaired.before, position)
+        and paired_after(clear, position) + times_in(rest.after, position)
+          == paired_after(pairs[..at], position) + times_in(unpaired.after, position)
+    }
+
+    if are_unclear[at] { rest.add(pair) } else { clear.push(pair) }
+  }
+
+  (clear, rest)
+}
+
+fn Family.add(edit self, pair: Pair) {
+  @before.push(pair.before)
+  @after.push(pair.after)
+}
+
+// Pairs off those that have the same key, and then the rest, wherever they're as many on each side.
 // Returns the pairs, and the functions that are left over.
-fn pair_up(family: Family) -> (Pairing, Family) {
+fn pair_up<K: Key + Copy + Owned>(
+  family: Family,
+  key: pure fn(Candidate) -> K,
+) -> (Pairing, Family) {
   claim every position: Size {
     paired_before(result.0.pairs, position) + times_in(result.1.before, position)
         == times_in(family.before, position)
@@ -125,7 +175,7 @@ fn pair_up(family: Family) -> (Pairing, Family) {
 
   claim are_from(result.0.pairs, family)
 
-  parts = family.split_by(member => member.neighbors)
+  parts = family.split_by(key)
   spec entries = parts.entry_list()
   var pairing = Pairing {}, rest = Family {}
   for at in 0..parts.size {

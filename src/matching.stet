@@ -1,12 +1,12 @@
 // Decides which function in one run is which in the other. A profile only knows a function by its
 // file, line and bare name. Lines shift whenever a file is edited, so functions are matched by file
 // and name, and it takes more evidence to tell apart namesakes, such as two classes' `__init__`.
-part evidence, family, proofs/matching
+part evidence, family, rivals, proofs/matching
 
 import ./change { Change, Usage }
 import ./loader { Site }
 import ./moved_files { Moves }
-import ./profile { Function, Profile }
+import ./profile { Amount, Function, Profile }
 
 // Why a match may be wrong.
 pub table Doubt | explanation: Str {
@@ -63,7 +63,7 @@ pub spec fn namesakes_in(run: Profile, site: Site) -> Int {
 }
 
 // If the earlier run had a function's name in its file, it's never flatly new. If that run had just
-// as many of them, as when code only moved, it's paired with one of those.
+// as many of them, as when code only moved, it's paired with one of those, or several are pooled.
 pub spec fn follows_moves(found: Match, before: Profile, after: Profile) -> Bool {
   every position in found.after {
     position < after.functions.size and {
@@ -71,8 +71,8 @@ pub spec fn follows_moves(found: Match, before: Profile, after: Profile) -> Bool
       earlier = namesakes_in(before, site)
       (earlier == 0 or found.before.size > 0 or found.doubt is not none)
         and if earlier == namesakes_in(after, site) {
-          found.after.size == 1
-            and found.before.size == 1
+          found.before.size == found.after.size
+            and (found.after.size == 1 or (earlier > 1 and found.doubt == :pooled))
             and found.before[0] < before.functions.size
             and are_namesakes(before.functions[found.before[0]].site, site)
         }
@@ -121,6 +121,7 @@ pub fn match_runs(before: Profile, after: Profile) -> List<Match> {
   spec whole = everyone
   families = everyone.split_by(member => member.identity)
   evidence = Evidence(before, after, earlier_paths, lookalikes, families)
+  tolerance = profile.negligible_time(max(before.total, after.total))
   spec entries = families.entry_list()
   var matches = List<Match>()
   for at in 0..families.size {
@@ -136,7 +137,7 @@ pub fn match_runs(before: Profile, after: Profile) -> List<Match> {
 
     identity = families.key_at(at)
     family = families.value_at(at)
-    plain = match_family(identity.name, family)
+    plain = match_family(identity.name, family, tolerance)
     proof placed_from_family(plain, family)
     marked = if evidence.doubt(identity, family) is some(doubt) {
       doubted(plain, doubt)

@@ -159,6 +159,38 @@ test "an extra namesake is uncertain, and is pooled if it could be any of them" 
   expect matches_of("f", ["m f:10 1 5"], ["m f:20 1 5", "m f:10 1 7"]) == ["10 -> 10,20 pooled"]
 }
 
+test "beside an extra namesake, one whose time changed is pooled, unless the extra is far quicker" {
+  before = ["a f:10 1 1000", "b f:30 1 70"]
+  expect matches_of("f", before, ["a f:10 1 0", "b f:30 1 70", "c f:20 1 5000"])
+    == ["10 -> 10,20 pooled", "30 -> 30"]
+  expect matches_of("f", before, ["a f:10 1 0", "b f:30 1 70", "c f:20 3 150"])
+    == ["10 -> 10,20 pooled", "30 -> 30"]
+  expect matches_of("f", before, ["a f:10 1 5000", "b f:30 1 70", "c f:20 3 149"])
+    == ["-> 20 unpaired", "10 -> 10", "30 -> 30"]
+}
+
+test "jitter doesn't get an extra namesake pooled, but a time that's as near as the old one's does" {
+  before = ["m f:10 1 1000", "m f:30 1 1"]
+  expect matches_of("f", before, ["m f:10 1 1100", "m f:30 1 4", "m f:20 1 250"])
+    == ["-> 20 unpaired", "10 -> 10", "30 -> 30"]
+  expect matches_of("f", ["m f:10 1 1000"], ["m f:10 1 1000", "m f:20 1 1000"])
+    == ["10 -> 10,20 pooled"]
+  expect matches_of("f", ["m f:10 1 1000"], ["m f:10 1 1000", "a f:20 1 1000"])
+    == ["-> 20 unpaired", "10 -> 10"]
+  expect matches_of("f", ["m f:10 1 1000"], ["a f:10 1 1000", "m f:20 1 1000"])
+    == ["10 -> 10,20 pooled"]
+}
+
+test "namesakes are pooled if one came and one went, but not if two just traded workloads" {
+  expect matches_of("f", ["m f:2 1 100", "m f:5 1 1400"], ["m f:5 1 1410", "m f:8 1 3000"])
+    == ["2,5 -> 5,8 pooled"]
+  before = ["a f:2 1 100", "b f:5 1 1400"]
+  expect matches_of("f", before, ["a f:2 g 1 0", "a f:2 1 1400", "b f:5 1 100"])
+    == ["2 -> 2", "5 -> 5"]
+  expect matches_of("f", before, ["a f:5 1 1400", "b f:8 1 100"])
+    == ["2 -> 5 namesakes", "5 -> 8 namesakes"]
+}
+
 // A test's stacks are split at spaces, so this writes `@` for the " at 0x" in a built-in's name.
 fn with_addresses(lines: [Str]) -> Profile {
   Profile.of(run_of(lines).functions.map(function => Function {

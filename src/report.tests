@@ -115,7 +115,7 @@ test "a recursion's members each get their own reason, even against the group's 
 
 test "namesakes that are compared as one get no reason, since their average call misleads" {
   alone = ["main f:2 100 1000"]
-  joined = ["main f:2 100 1000", "main f:5 1 5000"]
+  joined = ["main f:2 1 5000", "main f:5 100 1000"]
   report = report_of(alone, joined)
   expect line_after("1. f (job.py:2,5, was line 2) [uncertain match]", report)
     == "took longer in all"
@@ -125,7 +125,7 @@ test "namesakes that are compared as one get no reason, since their average call
 }
 
 test "an uncertain match is marked, and is never called new" {
-  report = report_of(["a f:10 1 1000"], ["a f:20 1 2000", "b f:10 1 500"])
+  report = report_of(["a f:10 1 5000"], ["a f:20 1 6000", "b f:10 1 500"])
   expect report.contains("1. f (job.py:20, was line 10) [uncertain match]\n")
   expect report.contains("2. f (job.py:10) [uncertain match]\n")
   expect report.contains("uncertain: the other run has functions of this name")
@@ -150,7 +150,7 @@ test "every kind of guess is marked and explained" {
     (:other_file, "/41/a.py:f:3 1 100", "/42/a.py:f:3 1 100, /lib/a.py:f:3 1 900"),
     (:shared_site, "m <string>:f:2 1 100", "m <string>:f:2 1 900"),
     (:namesakes, "m f:3 1 100, m f:5 1 1", "m f:4 1 900, m f:6 1 1"),
-    (:pooled, "m f:3 1 100", "m f:3 1 100, m f:5 1 900"),
+    (:pooled, "m f:3 1 100", "m f:3 1 900, m f:5 1 100"),
     (:unpaired, "a f:3 1 100", "a f:3 1 100, b f:5 1 900"),
   )
   report = report_of(before.split(',').list(), after.split(',').list())
@@ -176,7 +176,7 @@ test "an uncertain caller is marked at every level, and a certain one isn't" {
 }
 
 test "an uncertain speedup is marked, and is never called gone" {
-  report = report_of(["a f:20 1 2000", "b f:10 1 500"], ["a f:10 1 1000"])
+  report = report_of(["a f:20 1 6000", "b f:10 1 500"], ["a f:10 1 5000"])
   expect report.contains("1. f (job.py:10, was line 20) [uncertain match]\n")
   expect line_after("2. f (job.py:10) [uncertain match]", report) == "only found in the earlier run"
 }
