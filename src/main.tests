@@ -36,9 +36,13 @@ test "a wrong command line is refused" {
 
 // Has the loader answer with these two runs, and returns the exit code.
 fn run_main(before: [Str], after: [Str], options: Str) -> u8 {
+  run_main_on(run_of(before), run_of(after), options)
+}
+
+fn run_main_on(before: Profile, after: Profile, options: Str) -> u8 {
   Env.arguments = ". before.prof after.prof {options}".words().map(word => "{word}")
-  Pstats.load.answer_next(records_of(run_of(before)))
-  Pstats.load.answer_next(records_of(run_of(after)))
+  Pstats.load.answer_next(records_of(before))
+  Pstats.load.answer_next(records_of(after))
   main()
 }
 
@@ -675,4 +679,40 @@ test "in a file that wasn't edited, only a namesake that's really new is blamed"
     +0.000 s  everything else
 
     """
+}
+
+// Client and Row are dataclasses. cProfile kept Row's `__init__`, and gave it Client's callees too.
+fn with_shared_record(connections: Int) -> Profile {
+  connect = "main wrapper:3 connect:7"
+  sound = run_of([
+    "{connect} wrapper:3 {connections} 0",
+    "{connect} wrapper:3 log:5 {connections} 0",
+    "{connect} Client {connections} 0",
+    "{connect} Client lib/tls.py:context:1 {connections} {50 * connections}",
+    "main wrapper:3 tabulate:9 <string>:__init__:2 wrapper:3 log:5 1 0",
+  ])
+  recording.with_lost_record(sound, lost: "Client", kept: "__init__")
+}
+
+test "a record that two dataclasses shared gets a warning, though it's in a recursion" {
+  expect run_main_on(with_shared_record(20), with_shared_record(60), "--brief") == 0
+  expect Stdout.out.utf8_lossy() == """
+     1.000 s  before
+     3.000 s  after
+    +2.000 s  difference (+200.0%)
+
+    +2.000 s  1. context (lib/tls.py:1): called more often
+    +0.000 s  everything else
+              before: WARNING: its times don't add up
+              after: WARNING: its times don't add up
+
+    """
+
+  expect run_main_on(with_shared_record(20), with_shared_record(60), "") == 0
+  expect Stdout.out.utf8_lossy().lines().last_items(4).map(line => line.trim()) == [
+    "before: WARNING: its times don't add up",
+    "__init__ (<string>:2): it took 1.000 s less than its parts add up to",
+    "after: WARNING: its times don't add up",
+    "__init__ (<string>:2): it took 3.000 s less than its parts add up to",
+  ]
 }

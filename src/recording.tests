@@ -116,3 +116,22 @@ pub fn without_caller_times(run: Profile) -> Profile {
     }
   }))
 }
+
+// Where two functions have one site, cProfile keeps one's record, and lists it as the caller of
+// both's callees.
+pub fn with_lost_record(run: Profile, lost: Str, kept: Str) -> Profile {
+  [from, to] = [lost, kept].map(name => {
+    run.functions.find_where(function => function.site.name == name) else panic("it didn't run")
+  }) else never
+
+  var functions = copy run.functions
+  functions.remove(from)
+  for edit function in functions {
+    for edit caller in function.callers {
+      if caller.position == from { caller.position = to }
+      if caller.position > from { caller.position -= 1 }
+    }
+  }
+
+  Profile.of(functions)
+}
