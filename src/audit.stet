@@ -25,6 +25,31 @@ spec fn is_sound(function: Function, run: Profile) -> Bool {
     }
 }
 
+// How long the function at this position waited in timed calls to this callee.
+spec fn waited_for(callee: Function, position: Int) -> Int {
+  callee.callers.sum(caller => {
+    if caller.position == position { caller.times?.cumulative else 0 } else { 0 }
+  })
+}
+
+// How long it waited in timed calls out of its recursion, to the first `count` functions.
+spec fn waited_outside(run: Profile, position: Int, count: Int) -> Int {
+  range_list(0, count).sum(at => {
+    if run.functions.get(at) is some(callee) and not run.recurse_together(position, at) {
+      waited_for(callee, position)
+    } else {
+      0
+    }
+  })
+}
+
+spec fn covers_its_calls(run: Profile) -> Bool {
+  every position, function in run.functions {
+    waited = waited_outside(run, position, run.functions.size)
+    is_tiny(function.times.own + waited - function.times.cumulative, run)
+  }
+}
+
 // Returns the worst first. Most real profiles have tiny gaps, so those are let go.
 pub fn flaws(run: Profile) -> List<Flaw> {
   claim if result.is_empty() {
@@ -32,6 +57,9 @@ pub fn flaws(run: Profile) -> List<Flaw> {
       is_sound(function, run) and is_tiny(function.times.cumulative - run.recorded, run)
     }
   }
+
+  // No function took less time than its own and that of its calls out of its recursion.
+  claim if result.is_empty() { covers_its_calls(run) }
 
   tolerance = profile.negligible_time(run.total)
   var found = List<Flaw>()

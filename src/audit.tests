@@ -1,3 +1,5 @@
+import random
+import ./jobs { Routine, run_of_job, with_untimed }
 import ./recording { Sample, ms, run_of, sampled, without_caller_times }
 
 // Audits a sound profile after one function's record was changed.
@@ -99,4 +101,30 @@ test "a flaw in one function's record doesn't hide another's imbalance" {
     Flaw { position: 2, gap: :missing_time(30 * ms) },
     Flaw { position: 1, gap: :extra_calls(1) },
   ]
+}
+
+// Gives each function in turn a cumulative time that's just too short.
+test "a function that took less than its own time and its calls out of its recursion is found" (
+  seed: u32,
+  untimed: List<Routine>,
+) {
+  var rng = random.new(seed)
+  sound = with_untimed(run_of_job(jobs.tangled_job(edit rng)), each(List<Routine>(), copy untimed))
+  expect flaws(sound) == []
+
+  roots = sound.cycle_roots()
+  for position, function in sound.functions {
+    var parts: Int = function.times.own
+    for at, callee in sound.functions {
+      for caller in callee.callers.filter(caller => caller.position == position) {
+        if roots[at] != roots[position] { parts += caller.times?.cumulative else 0 }
+      }
+    }
+
+    too_short = parts - max(sound.total / 200, ms) - 1
+    if too_short < 0 { continue }
+    var functions = copy sound.functions
+    functions[position].times.cumulative = too_short
+    expect flaws(Profile.of(functions)) != []
+  }
 }
