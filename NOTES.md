@@ -19,7 +19,9 @@
    estimates included. It's about one change, with jitter.
 6. A function that's called just as often as before is never said to be called more, and one whose
    calls cost the same is never said to cost more.
-7. A damaged profile is refused or warned about, and never passed off as sound.
+7. A damaged profile is refused or warned about, and never passed off as sound. A function that took less
+   time in all than its own time and its timed calls out of its recursion always gets a warning, in both
+   forms. A sound profile never gets one.
 8. No recursion hides the function that slowed most. If it slowed by more than the noise, the report
    names it, or else every slowdown shown is at least as large, whatever `--top` is. If several tie for
    that, one of them is enough.

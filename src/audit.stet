@@ -1,5 +1,5 @@
 // Checks that the times in a profile agree with each other.
-import ./profile { Function, Profile }
+import ./profile { Caller, Function, Profile }
 
 // Each holds the size of the gap: a count for `extra_calls`, and nanoseconds for the rest.
 pub type Gap =
@@ -25,9 +25,9 @@ spec fn is_sound(function: Function, run: Profile) -> Bool {
     }
 }
 
-// How long the function at this position waited in timed calls to this callee.
-spec fn waited_for(callee: Function, position: Int) -> Int {
-  callee.callers.sum(caller => {
+// How long the function at this position waited, in those of these calls that were timed.
+spec fn waited_in(calls: [Caller], position: Int) -> Int {
+  calls.sum(caller => {
     if caller.position == position { caller.times?.cumulative else 0 } else { 0 }
   })
 }
@@ -36,7 +36,7 @@ spec fn waited_for(callee: Function, position: Int) -> Int {
 spec fn waited_outside(run: Profile, position: Int, count: Int) -> Int {
   range_list(0, count).sum(at => {
     if run.functions.get(at) is some(callee) and not run.recurse_together(position, at) {
-      waited_for(callee, position)
+      waited_in(callee.callers, position)
     } else {
       0
     }
@@ -71,7 +71,10 @@ pub fn flaws(run: Profile) -> List<Flaw> {
     if gap_in_record(function, tolerance) is some(gap) { found.push(Flaw { position, gap }) }
   }
 
-  found.append(imbalances(run, found, tolerance))
+  roots = run.cycle_roots()
+  waits = waits_out_of_cycles(run, roots)
+  found.append(imbalances(run, roots, waits, flawed_cycles(found, roots), tolerance))
+  found.append(shortfalls(run, roots, waits, flawed_cycles(found, roots), tolerance))
   if found.is_empty() and gap_in_run(run, tolerance) is some(gap) {
     found.push(Flaw { position: none, gap })
   }
@@ -79,27 +82,88 @@ pub fn flaws(run: Profile) -> List<Flaw> {
   found.sorted_by(flaw => -flaw.gap.time())
 }
 
-// Checks each cycle, or lone function, against what it called. One that has a `known` flaw is left
-// out, so that the same damage isn't reported twice.
-fn imbalances(run: Profile, known: [Flaw], tolerance: Int) -> List<Flaw> {
-  if not profile.has_caller_records(run.functions) { return [] }
+// For each function, the time that it spent in timed calls out of its cycle. Those never overlap.
+fn waits_out_of_cycles(run: Profile, roots: [Size]) -> List<Int> {
+  proved require roots.size == run.functions.size and every a in 0..roots.size {
+    every b in 0..roots.size { (roots[a] == roots[b]) == run.recurse_together(a, b) }
+  }
 
-  // For each cycle, the time that it spent in calls out of it. Those never overlap.
-  roots = run.cycle_roots()
-  var waited = List.filled(roots.size, 0)
-  for position, function in run.functions {
-    for caller in function.callers {
-      times = caller.times else return []
-      root = roots[caller.position]
-      if root != roots[position] { waited[root] += times.cumulative }
+  claim result.size == roots.size
+  claim every position, wait in result { wait == waited_outside(run, position, roots.size) }
+
+  var waits = List.filled(roots.size, 0)
+  for at, function in run.functions {
+    invariant every position, wait in waits { wait == waited_outside(run, position, at) }
+
+    spec earlier = waits
+    for done, caller in function.callers {
+      invariant every position, wait in waits {
+        added = if roots[position] == roots[at] {
+          0
+        } else {
+          waited_in(function.callers[..done], position)
+        }
+
+        wait == earlier[position] + added
+      }
+
+      if roots[caller.position] != roots[at] and caller.times is some(times) {
+        waits[caller.position] += times.cumulative
+      }
     }
   }
 
-  flawed = Set.of(known.filter_map(flaw => roots[try flaw.position]))
+  waits
+}
+
+// The same damage isn't reported twice, so the checks leave out a cycle that has a known flaw.
+fn flawed_cycles(known: [Flaw], roots: [Size]) -> Set<Size> {
+  Set.of(known.filter_map(flaw => roots[try flaw.position]))
+}
+
+// Checks each cycle, or lone function, against what it called.
+fn imbalances(
+  run: Profile,
+  roots: [Size],
+  waits: [Int],
+  flawed: Set<Size>,
+  tolerance: Int,
+) -> List<Flaw> {
+  is_timed = run.functions.all(function => function.has_timed_callers())
+  if not is_timed or not profile.has_caller_records(run.functions) { return [] }
+
   cycles = List.filled_by(roots.size, position => position).group_by(position => roots[position])
   cycles.filter_map((root, members) => {
-    if flawed.has(root) { none } else { imbalance(run.functions, members, waited[root], tolerance) }
+    if flawed.has(root) { return none }
+    imbalance(run.functions, members, members.sum(position => waits[position]), tolerance)
   })
+}
+
+// Finds each function that took less than its own time and its wait. In a cycle that adds up as a
+// whole, the other members' times can cover such a gap.
+fn shortfalls(
+  run: Profile,
+  roots: [Size],
+  waits: [Int],
+  flawed: Set<Size>,
+  tolerance: Int,
+) -> List<Flaw> {
+  claim if flawed.is_empty() and result.is_empty() {
+    every position, function in run.functions {
+      position < waits.size
+        and function.times.own + waits[position] - function.times.cumulative <= tolerance
+    }
+  }
+
+  var found = List<Flaw>()
+  for position, function in run.functions {
+    excess = function.times.own + waits[position] - function.times.cumulative
+    if excess > tolerance and not flawed.has(roots[position]) {
+      found.push(Flaw { position, gap: :excess_time(excess) })
+    }
+  }
+
+  found
 }
 
 fn Gap.time(self) -> Int {
