@@ -716,3 +716,32 @@ test "a record that two dataclasses shared gets a warning, though it's in a recu
     "__init__ (<string>:2): it took 3.000 s less than its parts add up to",
   ]
 }
+
+test "a function that began passing a callback to a library isn't blamed for waiting" {
+  export = ["main export:5 lib/codec.py:encode:1 lib/codec.py:write:4 1 1000"]
+  direct = export[..] + ["main audit:3 convert:7 1 2000"]
+  called_back =
+    export[..] + ["{audit_encodes} convert:7 1 2300", "{audit_encodes} lib/codec.py:write:4 1 0"]
+  expect your_code(direct, called_back, "--mine job.py") == """
+    +0.300 s  1. convert (job.py:7)
+                 costs more per call
+                 calls 1 -> 1, charged per call 2.000 s -> 2.300 s
+                 made up of:
+                   +0.300 s  its own time
+
+    +0.000 s  charged to none of your functions
+    +0.000 s  unexplained [estimated]
+    +0.300 s  in all
+    """
+  expect your_code(called_back, direct, "--mine job.py") == """
+    -0.300 s  1. convert (job.py:7)
+                 costs less per call
+                 calls 1 -> 1, charged per call 2.300 s -> 2.000 s
+                 made up of:
+                   -0.300 s  its own time
+
+    +0.000 s  charged to none of your functions
+    +0.000 s  unexplained [estimated]
+    -0.300 s  in all
+    """
+}
