@@ -135,6 +135,51 @@ test "jitter beside that changes the others by no more than a few times the jitt
   })
 }
 
+// Leaves price out, and starts every stack in load unless outside code may run by itself.
+fn without_price(job: [Moment], may_start_outside: Bool) -> List<Moment> {
+  start: List<Routine> = if may_start_outside { [] } else { [:load] }
+  job.map(moment => Moment {
+    ..moment,
+    stack: (start + moment.stack.filter(routine => routine != :price)).first_items(4),
+  })
+}
+
+// Has some of the job's functions call price. That's either during a call that they got anyway, or
+// in a new one from price that does nothing else.
+fn with_callbacks(job: [Moment], edit rng: random.Rng) -> List<Moment> {
+  var added = List<Moment>()
+  for moment in job {
+    if moment.stack.is_empty() or rng.below(2) == 0 { continue }
+    to = 1 + rng.below(moment.stack.size)
+    stack = if rng.below(2) == 0 {
+      copy moment.stack[..to]
+    } else {
+      [Routine.price] + moment.stack[rng.below(to)..to]
+    }
+
+    added.push(Moment {
+      stack: stack + [Routine.price],
+      extra_calls: 0,
+      own: jobs.drawn_time(edit rng),
+    })
+  }
+
+  job + added
+}
+
+test "adding or dropping callbacks moves none of the outside time that both runs spent" (
+  seed: u32,
+) {
+  may_start_outside = each(false, true)
+  for_tangled_jobs(seed, (tangled, edit rng) => {
+    job = without_price(tangled, may_start_outside)
+    plain = run_of_job(job)
+    called_back = run_of_job(with_callbacks(job, edit rng))
+    expect largest_other_change(plain, called_back) == 0
+    expect largest_other_change(called_back, plain) == 0
+  })
+}
+
 // Puts load or save first, then outside functions in one order, and has the last call price back
 // for no time. So all waiting is for outside work, and no two waits overlap.
 fn without_callback_time(job: [Moment]) -> List<Moment> {
