@@ -37,6 +37,8 @@
 12. No charge is negative.
 13. An entry has the same rank, figure, label and reason in the brief form as in the full report.
 14. The brief form's entries and "everything else" add up exactly to the difference, as they're printed.
+15. Adding or dropping a callback moves no share of outside time that both runs spent, as far as the waits
+    allow.
 
 ## Other rules
 - The real difference is between the runs' times. A run's time is the sum of its functions' own times, as

@@ -254,6 +254,40 @@ test "none doesn't change when a slower callback makes my longest function span 
   expect changes_of(job, job + ["l:exec:1 main l:exec:1 price 0 60000"]) == "price 60000"
 }
 
+test "a new caller with a callback gets none of the work of the only caller that there was" {
+  job = [
+    "a l:dump:1 l:wrap:2 l:log:3 1 1000",
+    "a l:dump:1 l:wrap:2 {each("l:idle:4", "key")} 1 5000",
+  ]
+  added = ["b l:dump:1 l:wrap:2 price 1 9000", "b l:dump:1 l:wrap:2 l:log:3 1 200"]
+  expect changes_of(job, job[..] + added) == "b 200, price 9000"
+  expect changes_of(job[..] + added, job) == "b -200, price -9000"
+}
+
+test "none keeps its time when a new callback makes my longest function nearly span the run" {
+  job = ["l:exec:1 l:setup:2 1 100", "l:exec:1 main 1 100"]
+  expect changes_of(job, job[..] + ["l:exec:1 main l:exec:1 price 1 60000"]) == "price 60000"
+}
+
+test "a new callback moves nothing, though a share below it was stretched past the waits" {
+  job = [
+    "l:a:1 l:b:2 l:c:3 l:d:4 1 55",
+    "l:a:1 save 1 80",
+    "l:b:2 l:c:3 load l:b:2 3 570",
+    "load l:d:4 l:c:3 3 530",
+  ]
+  expect largest_other_change(run_of(job), run_of(job[..] + ["price l:a:1 price 1 9"])) == 0
+}
+
+test "a callback in one run makes no estimate of a charge that both runs settle" {
+  before = run_of(["a l:wrap:1 l:log:2 1 100", "b l:wrap:1 l:log:2 1 700"])
+  after = run_of(["a l:wrap:1 l:log:2 1 300", "a l:wrap:1 price 1 50"])
+  expect bill_of(Comparison(before, after)).entries
+      .map(entry => (entry.added(), entry.is_estimated))
+      .sorted()
+    == [(-700 * ms, false), (50 * ms, false), (200 * ms, false)]
+}
+
 test "where callers weren't timed, shared work follows their counts" {
   before = ["a l:fetch:1 3 300", "b l:fetch:1 1 100"]
   after = ["a l:fetch:1 1 100", "b l:fetch:1 3 300"]

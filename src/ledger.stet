@@ -2,6 +2,7 @@
 import ./comparison { Comparison, Run }
 import ./profile { Amount, Profile }
 import ./routes { Entrance, Part, Payer, Pool, Routes }
+import ./settled { Settled }
 import ./shares { Pot }
 
 // `calls` are those that a part's owner made to its callee.
@@ -18,10 +19,11 @@ pub type Ledger {
   pools: List<Charge> = [],
   certain: List<Amount> = [],
 
-  // No share goes to nobody if one of the user's functions spans the run, but for the profiler's
-  // own work.
+  // No share goes to nobody if one of the user's functions spans the run. If it nearly does, as
+  // with the profiler's own work around it, nobody only gets what it had in the other run.
   left_for_nobody: Amount = 0,
   spares_nobody: Bool = false,
+  is_nearly_spanned: Bool = false,
 }
 
 spec fn Ledger.total(self) -> Int {
@@ -33,7 +35,8 @@ pub fn of_both(compared: Comparison, my_files: Set<Text>) -> (Ledger, Ledger) {
   (before_routes, after_routes) = routes.of_both(compared, my_files)
   var before = Ledger.unshared(compared.before, before_routes, my_files)
   var after = Ledger.unshared(compared.after, after_routes, my_files)
-  share_pools(edit before, before_routes.pools, edit after, after_routes.pools)
+  settled = (Settled(compared.before, before_routes), Settled(compared.after, after_routes))
+  share_pools(edit before, before_routes.pools, edit after, after_routes.pools, settled)
   (before, after)
 }
 
@@ -51,7 +54,8 @@ fn Ledger.unshared(run: Run, found: Routes, my_files: Set<Text>) -> Ledger {
   ledger.nobody.time += sealed_top_level_time(run.profile, found)
   ledger.certain = ledger.pools.map(pool => pool.time)
   ledger.left_for_nobody = time_left_for_nobody(run.profile, found, ledger.nobody.time)
-  ledger.spares_nobody = ledger.left_for_nobody <= profile.negligible_time(run.profile.total)
+  ledger.spares_nobody = ledger.left_for_nobody == 0
+  ledger.is_nearly_spanned = ledger.left_for_nobody <= profile.negligible_time(run.profile.total)
   ledger
 }
 
@@ -130,20 +134,37 @@ spec fn only_got_shares(later: Ledger, earlier: Ledger) -> Bool {
 }
 
 // Goes from the last stage to the first, since a share can go to an earlier one's pool.
-fn share_pools(edit before: Ledger, before_pools: [Pool], edit after: Ledger, after_pools: [Pool]) {
+fn share_pools(
+  edit before: Ledger,
+  before_pools: [Pool],
+  edit after: Ledger,
+  after_pools: [Pool],
+  take settled: (Settled, Settled),
+) {
   // All the pools' time ends up charged, and only once.
   claim before.pools.is_empty() and before.total() == (old before).total()
   claim after.pools.is_empty() and after.total() == (old after).total()
 
   claim only_got_shares(before, old before) and only_got_shares(after, old after)
 
+  var stage = settled.0.stage_count()
   while not before.pools.is_empty() or not after.pools.is_empty() {
-    stage = max(before.last_stage(before_pools) else 0, after.last_stage(after_pools) else 0)
-    earlier = before.take_pot(before_pools, stage)
-    later = after.take_pot(after_pools, stage)
+    stage -= 1
+    var earlier = before.take_pot(before_pools, stage), later = after.take_pot(after_pools, stage)
+
+    // A run with nothing to share here is charged already, but still shows what both runs spent.
+    is_earlier_settled = earlier.is_empty()
+    is_later_settled = later.is_empty()
+    if is_earlier_settled { earlier = settled.0.pot(stage) }
+    if is_later_settled { later = settled.1.pot(stage) }
+    if is_earlier_settled and not after.spares_nobody { later.allow_nobody(earlier) }
+    if is_later_settled and not before.spares_nobody { earlier.allow_nobody(later) }
+
     (earlier_shares, later_shares) = shares.divide(earlier, later)
-    before.pay(earlier, earlier_shares)
-    after.pay(later, later_shares)
+    if not is_earlier_settled { before.pay(earlier, earlier_shares) }
+    if not is_later_settled { after.pay(later, later_shares) }
+    settled.0.pass_up(stage, earlier, earlier_shares)
+    settled.1.pass_up(stage, later, later_shares)
   }
 }
 
@@ -153,7 +174,7 @@ fn Ledger.last_stage(self, pools: [Pool]) -> Size? { pools[..@pools.size].last()
 fn Ledger.take_pot(edit self, pools: [Pool], stage: Size) -> Pot {
   claim @total() + result.time == (old self).total()
   claim identical(@parts, old @parts) and @nobody == old @nobody
-  claim result.spares_nobody == @spares_nobody
+  claim result.spares_nobody or not @spares_nobody
 
   var time: Amount = 0, certain = 0, ways = List<Entrance>()
   while @last_stage(pools) == stage {
@@ -176,12 +197,12 @@ fn Ledger.take_pot(edit self, pools: [Pool], stage: Size) -> Pot {
     time,
     certain: min(certain, time),
     ways: shares.merged(ways),
-    spares_nobody: @spares_nobody,
+    spares_nobody: @spares_nobody or @is_nearly_spanned,
   }
 }
 
 fn Ledger.pay(edit self, pot: Pot, times: [Int]) {
-  proved require shares.is_division(times, pot) and pot.spares_nobody == @spares_nobody
+  proved require shares.is_division(times, pot) and (pot.spares_nobody or not @spares_nobody)
   claim @total() == (old self).total() + pot.time
   claim only_got_shares(self, old self)
 

@@ -66,6 +66,7 @@ fn in_seconds(times: profile.Times) -> loader.Seconds {
 
 // Returns the lines under YOUR CODE. It has to follow the difference, and change nothing else.
 fn your_code(before: [Str], after: [Str], mine: Str, options: Str = "") -> Text {
+  Stdout.out.clear()
   expect run_main(before, after, options) == 0
   plain = Stdout.out.utf8_lossy()
   expect run_main(before, after, "{mine} {options}") == 0

@@ -32,7 +32,7 @@ pub data Entrance { call: Call, payer: Payer, calls: Amount, waited: Amount, is_
 pub data Pool { stage: Size, entrances: List<Entrance> }
 
 // Pools are in the order of their stages, and a pool's entrances only come from earlier pools.
-pub data Routes { roles: List<Role>, pools: List<Pool> = [] }
+pub data Routes { roles: List<Role>, stage_of_match: List<u32>, pools: List<Pool> = [] }
 
 // Returns the earlier run's routes and the later one's.
 pub fn of_both(compared: Comparison, my_files: Set<Text>) -> (Routes, Routes) {
@@ -75,6 +75,7 @@ fn Routes.new(run: Run, my_files: Set<Text>, stage_of_match: [u32]) -> Routes {
     roles: List.filled_by(functions.size, at => {
       if is_mine[at] { Role.mine } else { :sealed(cycles.labels[at]) }
     }),
+    stage_of_match,
   }
 
   // A cycle comes after all those that call it, so their roles are settled by then.
@@ -85,8 +86,13 @@ fn Routes.new(run: Run, my_files: Set<Text>, stage_of_match: [u32]) -> Routes {
   for (stage, cycle) in stages.sorted() {
     members = cycles.members(cycle)
     if is_mine[members[0]] or not is_open[members[0]] { continue }
-    entrances = members.flat_map(member => routes.entrances(run, member))
-    payer = routes.payer_through(Pool { stage, entrances })
+
+    // The cycle's own members are all still sealed, so calls within it are left out.
+    found = members.flat_map(member => {
+      entrances(run, member, caller => routes.payer_of_call(run, caller, member))
+    })
+
+    payer = routes.payer_through(Pool { stage, entrances: found })
     for member in members { routes.roles[member] = :open(payer) }
   }
 
@@ -102,14 +108,14 @@ pub fn Routes.payer_of_call(self, run: Run, caller: Size, callee: Size) -> Payer
   }
 }
 
-// Lists the calls to a function from outside its cycle, whose members are all still sealed.
-fn Routes.entrances(self, run: Run, position: Size) -> List<Entrance> {
+// Lists the calls to a function from outside the profile, and from each caller that has a payer.
+pub fn entrances(run: Run, position: Size, payer_of: fn(Size) -> Payer?) -> List<Entrance> {
   function = run.profile.functions[position]
   callee = run.match_of[position]
   is_timed = function.has_timed_callers()
   var found = List<Entrance>(), apart = 0, longest = 0
   for caller in function.callers {
-    payer = @payer_of_call(run, caller.position, position) else continue
+    payer = payer_of(caller.position) else continue
     var waited = function.times.cumulative
     if is_timed and caller.times is some(times) {
       waited = max(times.cumulative - times.own, 0)

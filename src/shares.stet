@@ -14,6 +14,26 @@ pub data Pot {
   spares_nobody: Bool = false,
 }
 
+pub fn Pot.is_empty(self) -> Bool { @time == 0 and @ways.is_empty() }
+
+// Stops sparing nobody, if the other run has settled time under the same calls. That run's charges
+// are fixed, so only this one can keep the two alike.
+pub fn Pot.allow_nobody(edit self, settled: Pot) {
+  claim @time == old @time
+
+  if not @spares_nobody { return }
+  waits = Map.of(settled.ways, way => (way.call, min(way.waited, settled.time)))
+  ways = @ways.map(way => {
+    if way.payer is not :nobody { return way }
+    Entrance { ..way, waited: min(way.waited, waits.get(way.call) else 0) }
+  })
+
+  if ways.any(way => way.payer is :nobody and way.waited > 0) {
+    @ways = ways
+    @spares_nobody = false
+  }
+}
+
 // Returns each run's shares, in the order of its ways. The time that both runs spent is divided
 // once, and given out alike in both. Only what's left in each can change a charge.
 pub fn divide(before: Pot, after: Pot) -> (List<Int>, List<Int>) {
@@ -92,7 +112,7 @@ pub fn Pot.certain_shares(self) -> List<(Size, Amount)> {
 }
 
 // Untimed ways each have their callee's whole time, so together they can exceed any run's.
-fn all_waits(ways: [Entrance]) -> Amount {
+pub fn all_waits(ways: [Entrance]) -> Amount {
   Amount(min(ways.sum(way => i128(way.waited)), max_amount))
 }
 
