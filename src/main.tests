@@ -746,3 +746,34 @@ test "a function that began passing a callback to a library isn't blamed for wai
     -0.300 s  in all
     """
 }
+
+test "a library isn't mine because its file is named like one that I stopped using" {
+  summarize = "app/job.py:main:1 app/job.py:summarize:3"
+  fetch = "app/job.py:main:1 app/job.py:fetch:5"
+  output = brief(
+    [
+      "{summarize} 1 700",
+      "{summarize} app/helpers/__init__.py:note:1 app/helpers/__init__.py:__init__:3 1 0",
+      "{fetch} 1 300",
+      "{fetch} app/utils.py:cached:1 1 0",
+    ],
+    [
+      "{summarize} 1 700",
+      "{summarize} lib/logging/__init__.py:warning:1 1 300",
+      "{summarize} lib/logging/__init__.py:warning:1 lib/logging/__init__.py:__init__:4 1 500",
+      "{fetch} 1 300",
+      "{fetch} lib/web/utils.py:download:1 1 200",
+    ],
+    "--mine app",
+  )
+  expect output == """
+     1.000 s  before
+     2.000 s  after
+    +1.000 s  difference (+100.0%)
+
+    +0.800 s  1. summarize (app/job.py:3): costs more per call
+    +0.200 s  2. fetch (app/job.py:5): costs more per call
+    +0.000 s  everything else
+
+    """
+}
