@@ -50,6 +50,9 @@
 - A file that only one run has is matched with the other's whose path ends most like it, and all its
   matches are uncertain. A tie is settled by a function that only two of the files have. If there's none,
   nothing is matched, and the functions whose names they share are uncertain.
+- Paths whose endings share only the file's name are only matched if the files share a function's name, or
+  neither has one, even to settle a tie. Names that begin with `<` or `__` don't count. Otherwise they're
+  an unsettled tie.
 - Namesakes in a file are paired by their callers and callees, and then in order. They're taken to have
   traded places if that brings their times over twice as close, and fits their counts and costs per
   call at least as well. If they can't be paired one for one, they're compared as one, and no reason

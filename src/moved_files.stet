@@ -6,7 +6,8 @@ pub data Moves {
   // For each file that moved, its later path and its earlier one.
   earlier_paths: Map<Text, Text>,
 
-  // The path and name of each function whose file's path tied, if one of the rivals has that name.
+  // The path and name of each function whose file was left unpaired, if one of the rivals has that
+  // name.
   lookalikes: Set<(Text, Text)>,
 }
 
@@ -22,7 +23,14 @@ pub fn Moves.new(before: Profile, after: Profile) -> Moves {
 
   before_files = files(before)
   after_files = files(after)
-  var earlier = earlier_paths(before_files, after_files), taken = Set.of(earlier.values())
+  contents = Contents {
+    before: telling_names(before, after_files),
+    after: telling_names(after, before_files),
+  }
+
+  var earlier = earlier_paths(before_files, after_files)
+  earlier.retain((new_path, old_path) => contents.may_pair(old_path, new_path))
+  var taken = Set.of(earlier.values())
   gone = by_names(before, path => not after_files.has(path) and not taken.has(path))
   added = by_names(after, path => not before_files.has(path) and not earlier.has(path))
   var lookalikes = Set<(Text, Text)>()
@@ -35,12 +43,40 @@ pub fn Moves.new(before: Profile, after: Profile) -> Moves {
     for path in old_paths.union(new_paths) { lookalikes.add((path, names.function)) }
     if old_paths.keys() is [old_path] and new_paths.keys() is [new_path] {
       if taken.has(old_path) or earlier.has(new_path) { continue }
+      if not contents.may_pair(old_path, new_path) { continue }
       earlier[new_path] = old_path
       taken.add(old_path)
     }
   }
 
   Moves { earlier_paths: earlier, lookalikes }
+}
+
+// The telling names in each file that only one run has. A file with none is left out.
+data Contents { before: Map<Text, Set<Text>>, after: Map<Text, Set<Text>> }
+
+// Unrelated files often have the same name, so that isn't enough without a folder's or a
+// function's.
+fn Contents.may_pair(self, old_path: Str, new_path: Str) -> Bool {
+  if ending(old_path, 2) == ending(new_path, 2) { return true }
+
+  old_names = @before.get(old_path) else return not @after.has(new_path)
+  @after.get(new_path) is some(new_names) and old_names.has_any(new_names)
+}
+
+// Names such as `<module>` and `__init__` tell nothing, since almost any file has them.
+fn telling_names(run: Profile, other_files: Set<Text>) -> Map<Text, Set<Text>> {
+  var names = Map<Text, Set<Text>>()
+  for function in run.functions {
+    site = function.site
+    if other_files.has(site.file) or site.name.starts_with("<") or site.name.starts_with("__") {
+      continue
+    }
+
+    names.get_or_insert(site.file, Set()).add(site.name)
+  }
+
+  names
 }
 
 data Names { file: Text, function: Text }

@@ -38,10 +38,10 @@ test "installed packages are only selected by a path that leads into their folde
 }
 
 test "a file that's matched with one of mine is mine, even if they share no function" {
-  before = run_of(["/41/job.py:main:1 /41/lib/db.py:fetch:1 1 10"])
-  after = run_of(["/42/job.py:start:1 /42/lib/db.py:fetch:1 1 10"])
-  path: Text = each("/41/job.py", "/42/job.py")
-  expect my_files(before, after, [path]) == Set.of(["/41/job.py", "/42/job.py"])
+  before = run_of(["/41/app/job.py:main:1 /41/lib/db.py:fetch:1 1 10"])
+  after = run_of(["/42/app/job.py:start:1 /42/lib/db.py:fetch:1 1 10"])
+  path: Text = each("/41/app/job.py", "/42/app/job.py")
+  expect my_files(before, after, [path]) == Set.of(["/41/app/job.py", "/42/app/job.py"])
 }
 
 test "every path has to select a file, though one run is enough" {
