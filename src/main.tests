@@ -777,3 +777,25 @@ test "a library isn't mine because its file is named like one that I stopped usi
 
     """
 }
+
+fn hint_for(path: Str) -> Text {
+  "where-time-went: {path} spans a run but isn't counted as yours; if it is, add --mine {path}"
+}
+
+test "a script that --mine left out is named on standard error" {
+  script = "~:exec:0 job.py:<module>:1"
+  output = brief(
+    ["{script} /project/store.py:save:1 1 900", "{script} load 1 100"],
+    ["{script} /project/store.py:save:1 1 900", "{script} load 1 500"],
+    "--mine /project",
+  )
+  expect output == """
+     1.000 s  before
+     1.400 s  after
+    +0.400 s  difference (+40.0%)
+
+    +0.400 s  everything else
+
+    """
+  expect Log.lines == [hint_for("job.py")]
+}
