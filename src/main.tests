@@ -799,3 +799,36 @@ test "a script that --mine left out is named on standard error" {
     """
   expect Log.lines == [hint_for("job.py")]
 }
+
+// A run of 2 s, of which `outside` ms are around the script, and `idle` ms are in an import.
+fn scripted(file: Str, outside: Int, idle: Int) -> List<Text> {
+  [
+    "~:exec:0 1 {outside}",
+    "~:exec:0 {file}:<module>:1 app/store.py:save:1 1 {2000 - outside - idle}",
+    "~:exec:0 {file}:<module>:1 lib/chart.py:<module>:1 1 {idle}",
+  ]
+}
+
+test "just the scripts that aren't mine and span a run are named, if none's charge changed" {
+  files = each(
+    ("job.py", "job.py"),
+    ("old.py", "new.py"),
+    ("<string>", "job.py"),
+    ("job.py", "app/job.py"),  // These are matched, so both are mine.
+  )
+  outside = each((10, 10), (10, 11), (11, 10), (11, 11))
+  change = each(-51, -50, 50, 51)
+  before = scripted(files.0, outside.0, 100)
+  after = scripted(files.1, outside.1, 100 + change + outside.0 - outside.1)
+  options = "--mine app --noise 50ms {each("", "--brief")}"
+  expect run_main(before.map(line => line[..]), after.map(line => line[..]), options) == 0
+  expect not Stdout.out.contains("--mine")
+
+  var expected = Set<Text>()
+  if change.abs() > 50 and files.1 != "app/job.py" {
+    if outside.0 == 10 and files.0 != "<string>" { expected.add(hint_for(files.0)) }
+    if outside.1 == 10 { expected.add(hint_for(files.1)) }
+  }
+
+  expect Log.lines == expected.keys()
+}
