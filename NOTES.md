@@ -97,6 +97,8 @@
 - A `--mine` path is compared with a profile's as it's spelled, so `./job.py` isn't `job.py`. Either kind
   of slash ends a folder's name. An empty path selects nothing, and neither does `~`, which is the file
   that a profile gives built-ins. Every path that selects nothing is named.
+- The lines that suggest a script for `--mine` follow the report, with the earlier run's first, and name
+  each path once.
 - In YOUR CODE, `--top` counts a list's increases and decreases together. Labels that tie are ordered
   byte by byte, and a function's own time has the label "its own time".
 - `[estimated]` goes on everything that could have had a share of some time in either run, even if it got

@@ -50,15 +50,23 @@ fn load(folder: grants.Readable, folder_name: Str, name: Str) -> Profile {
   }
 }
 
-fn bill_for(compared: Comparison, paths: [Text], noise: profile.Amount) -> Bill? {
+fn my_files(compared: Comparison, paths: [Text]) -> Set<Text>? {
   if paths.is_empty() { return none }
 
-  my_files = ownership.my_files(compared.before.profile, compared.after.profile, paths) catch e {
+  ownership.my_files(compared.before.profile, compared.after.profile, paths) catch e {
     unused = e.paths.map(path => "--mine {path}").join(" or ")
     fail Failure { exit_code: 2, message: "no file in either profile is selected by {unused}" }
   }
+}
 
-  Bill(compared, my_files, noise)
+// A profile can spell a script's path unlike its modules', so that one --mine misses it.
+fn suggest_scripts(compared: Comparison, mine: Set<Text>) {
+  earlier = ownership.scripts_left_out(compared.before.profile, mine)
+  later = ownership.scripts_left_out(compared.after.profile, mine)
+  for path in Set.of(earlier + later) {
+    hint = "{path} spans a run but isn't counted as yours; if it is, add --mine {path}"
+    Log.line("where-time-went: {system.unquoted_line(hint)}")
+  }
 }
 
 fn run(options: Options) {
@@ -72,7 +80,8 @@ fn run(options: Options) {
     account.default_noise(compared)
   }
 
-  bill = bill_for(compared, options.mine, noise)
+  mine = my_files(compared, options.mine)
+  bill = mine.map(files => Bill(compared, files, noise))
   detail = report.Detail { top: options.top, depth: options.depth }
   findings = Account(compared, noise)
   text = if options.brief {
@@ -83,6 +92,10 @@ fn run(options: Options) {
 
   io.write_stdout(text) catch e {
     fail Failure { exit_code: 3, message: "the report is incomplete: {e}" }
+  }
+
+  if mine is some(files) and bill is some(charges) and charges.nobody.added.abs() > noise {
+    suggest_scripts(compared, files)
   }
 }
 

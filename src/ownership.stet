@@ -19,6 +19,19 @@ pub fn my_files(before: Profile, after: Profile, paths: [Text]) -> Set<Text> {
   mine
 }
 
+// Finds the files that look like the user's script, but aren't theirs: those whose top level spans
+// a run.
+pub fn scripts_left_out(run: Profile, mine: Set<Text>) -> List<Text> {
+  tolerance = profile.negligible_time(run.total)
+  run.functions.filter_map(function => {
+    site = function.site
+    is_script = site.name == "<module>"
+      and not site.file.starts_with("<")
+      and run.total - function.times.cumulative <= tolerance
+    if is_script and not mine.has(site.file) { copy site.file } else { none }
+  })
+}
+
 fn selects(path: Str, file: Str) -> Bool {
   // A profile gives built-ins the file "~".
   if path.is_empty() or file == "~" { return false }

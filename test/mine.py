@@ -80,6 +80,19 @@ for profiler in [cProfile.Profile, profile.Profile]:
         "calls 0 -> 1 [estimated] +0.000 s charged to none of your functions [estimated] +0.000 s unexplained",
     )
 
+# The script has a bare name and its module a full path, so the folder alone leaves the script out.
+with open("store.py", "w") as file:
+    file.write("import sys\nsys.clock[0] += 900\n")
+for name, own in [("before.prof", 100), ("after.prof", 500)]:
+    sys.clock = [0]
+    sys.modules.pop("store", None)
+    script = compile(f"import sys, store\nsys.clock[0] += {own}\n", "job.py", "exec")
+    cProfile.Profile(lambda: sys.clock[0] / 1000).runctx(script, {}, {}).dump_stats(name)
+hinted = run(".", "before.prof", "after.prof", "--mine", os.getcwd())
+assert hinted.returncode == 0 and "+0.400 s  charged to none" in hinted.stdout, hinted
+assert hinted.stderr.count("\n") == 1 and hinted.stderr.endswith(" --mine job.py\n"), hinted
+expect_in(your_code("--mine", os.getcwd(), "--mine", "job.py"), "+0.400 s 1. <module> (job.py:1)")
+
 # Drawn jobs, in which any function can call any other. Each one's argument says what it's to do.
 MINE, OUTSIDE = ["load", "price", "save"], ["order", "wrap", "fetch", "compare"]
 BODY = "def %s(plan):\n    clock[0] += plan[0]\n    for name, inner in plan[1]:\n        table[name](inner)\n"
