@@ -1,12 +1,7 @@
 # Notes
 
 ## Open questions about the spec
-- May `--brief` leave out a warning, or a function that a recursion hides? Its ticket drops "the rest of the
-  report", but doesn't name rules 7 and 8. They're kept, so it adds lines just where one would be broken.
-- Does rule 8 ask `--brief --mine` to name the function whose own time grew most, even a library's? It's read
-  as not asking that. Each of the user's functions ranks alone there, so no recursion hides one.
-- Should "everything else" be marked `[estimated]` when an entry is? It isn't, since it's read as the
-  difference less the printed figures, and not as a share or a charge.
+None.
 
 ## Rules that must always hold
 1. The slowdowns, the speedups and the unexplained remainder add up to the real difference. Nothing
@@ -18,13 +13,13 @@
 5. A helper that got slower ranks ahead of the callers that only waited for it. That covers YOUR CODE,
    estimates included. It's about one change, with jitter.
 6. A function that's called just as often as before is never said to be called more, and one whose
-   calls cost the same is never said to cost more.
+   average call costs the same is never said to cost more.
 7. A damaged profile is refused or warned about, and never passed off as sound. A function that took less
    time in all than its own time and its timed calls out of its recursion always gets a warning, in both
    forms. A sound profile never gets one.
 8. No recursion hides the function that slowed most. If it slowed by more than the noise, the report
    names it, or else every slowdown shown is at least as large, whatever `--top` is. If several tie for
-   that, one of them is enough.
+   that, one of them is enough. That covers `--brief`, but with `--mine` it needn't name a library's function.
 9. With `--mine`, each moment of a run is charged to the innermost of the user's functions then running,
    or to none. No time is charged twice or dropped, however their code and outside code call each other.
    YOUR CODE adds up to the real difference by itself.
@@ -102,8 +97,8 @@
 - In YOUR CODE, `--top` counts a list's increases and decreases together. Labels that tie are ordered
   byte by byte, and a function's own time has the label "its own time".
 - `[estimated]` goes on everything that could have had a share of some time in either run, even if it got
-  none, and on each line that sums such a figure, apart from "in all" and "everything else". If no time
-  was shared, nothing is marked.
+  none, and on each line that sums such a figure, apart from "in all". "everything else" has it when an
+  entry above it does. If no time was shared, nothing is marked.
 - A part counts as changed if its time did, whatever its calls did.
 - Time that a profile lost inside outside code is still charged to the call that it was lost in, if that
   call was timed and can't lead back to the user's code.

@@ -10,13 +10,14 @@ pub fn render_brief(
   var page = Page(compared, detail)
   difference = page.add_opening()
   page.add("", "")
-  printed = if bill is some(charges) {
+  (printed, has_estimate) = if bill is some(charges) {
     page.add_brief_charges(charges)
   } else {
-    page.add_brief_slowdowns(account.slowdowns)
+    (page.add_brief_slowdowns(account.slowdowns), false)
   }
 
-  page.add(page.unit.signed(difference - printed), "everything else")
+  // It's off by just as much as the entries are.
+  page.add(page.unit.signed(difference - printed), marked("everything else", has_estimate))
 
   // In a bill each function ranks alone, so no recursion can hide one.
   if bill is none and account.hidden_culprit(compared, detail.top) is some(culprit) {
@@ -40,17 +41,18 @@ fn Page.add_brief_slowdowns(edit self, slowdowns: [Finding]) -> Int {
   printed
 }
 
-// Returns the sum of the figures that it printed, in ticks.
-fn Page.add_brief_charges(edit self, bill: Bill) -> Int {
-  var printed = 0
+// Returns the sum of the figures that it printed, in ticks, and whether any is an estimate.
+fn Page.add_brief_charges(edit self, bill: Bill) -> (Int, Bool) {
+  var printed = 0, has_estimate = false
   for rank, entry in @ranked_entries(bill).first_items(@detail.top) {
     if entry.added() > 0 {
       line = "{@entry_title(rank, entry)}: {reason(entry.member)}"
       printed += @add_amount(entry.added(), line)
+      has_estimate = has_estimate or entry.is_estimated
     }
   }
 
-  printed
+  (printed, has_estimate)
 }
 
 // Even the brief form mustn't pass a damaged profile off as sound.

@@ -832,3 +832,28 @@ test "just the scripts that aren't mine and span a run are named, if none's char
 
   expect Log.lines == expected.keys()
 }
+
+fn exporting(writing: Int) -> List<Text> {
+  [
+    "{audit_encodes} convert:7 1 0",
+    "{audit_encodes} lib/codec.py:write:4 1 0",
+    "main export:5 lib/codec.py:encode:1 lib/codec.py:write:4 1 {writing}",
+  ]
+}
+
+test "everything else is an estimate if an entry above it is" {
+  output = brief(
+    exporting(1000).map(line => line[..]),
+    exporting(3000).map(line => line[..]),
+    "--mine job.py",
+  )
+  expect output == """
+     1.000 s  before
+     3.000 s  after
+    +2.000 s  difference (+200.0%)
+
+    +2.000 s  1. export (job.py:5) [estimated]: costs more per call
+    +0.000 s  everything else [estimated]
+
+    """
+}

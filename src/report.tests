@@ -868,7 +868,9 @@ fn expect_agreement(compared: Comparison, noise: profile.Amount, top: Limit) {
   ] {
     lines = brief.lines().map(line => "{line.trim()}")
     last =
-      lines.find_where(line => line.ends_with("  everything else")) else panic("it's always there")
+      lines.find_where(line => line.contains("  everything else")) else panic("it's always there")
+    mark = if lines[..last].any(line => line.contains("[estimated]")) { " [estimated]" } else { "" }
+    expect lines[last].ends_with("  everything else{mark}")
     expect lines[..4] == full.lines()[..4].map(line => "{line.trim()}")
     expect lines[4..last] == cut_down(full, section)
     expect warnings(brief) == warnings(full)
