@@ -857,3 +857,45 @@ test "everything else is an estimate if an entry above it is" {
 
     """
 }
+
+test "time that a profile lost is unexplained in both sections, and gets a warning" {
+  var functions = copy run_of(["main load:3 1 1300"]).functions
+  functions[0].times.cumulative += 500 * recording.ms
+  expect run_main_on(run_of(["main load:3 1 1000"]), Profile.of(functions), "--mine job.py") == 0
+  expect Stdout.out.utf8_lossy() == """
+     1.000 s  before
+     1.800 s  after
+    +0.800 s  difference (+80.0%)
+
+              YOUR CODE
+    +0.300 s  1. load (job.py:3)
+                 costs more per call
+                 calls 1 -> 1, charged per call 1.000 s -> 1.300 s
+                 made up of:
+                   +0.300 s  its own time
+
+    +0.000 s  charged to none of your functions
+    +0.500 s  unexplained
+    +0.800 s  in all
+
+              SLOWDOWNS
+    +0.300 s  1. load (job.py:3)
+                 costs more per call
+                 calls 1 -> 1, own time per call 1.000 s -> 1.300 s
+                 called from:
+                   +0.300 s  main (job.py:1)
+
+              ACCOUNT
+    +0.300 s  1 slowdown
+    +0.000 s  0 speedups
+    +0.000 s  unexplained: changes within the noise threshold of 9.000 ms each
+    +0.500 s  unexplained: time that the profiles give to no function
+    +0.800 s  in all
+
+              CHECKS
+              before: its times add up
+              after: WARNING: its times don't add up
+                 main (job.py:1): 500.000 ms of its time is in no function's record
+
+    """
+}
