@@ -279,6 +279,12 @@ test "a new callback moves nothing, though a share below it was stretched past t
   expect largest_other_change(run_of(job), run_of(job[..] + ["price l:a:1 price 1 9"])) == 0
 }
 
+test "shared work that only one run did is divided by that run's calls" {
+  job = ["a l:wrap:1 price 1 5000", "b l:wrap:1 price 1 5000"]
+  added = ["a l:wrap:1 l:log:2 1 800", "b l:wrap:1 l:log:2 1 200"]
+  expect changes_of(job, job[..] + added) == "a 500, b 500"
+}
+
 test "a callback in one run makes no estimate of a charge that both runs settle" {
   before = run_of(["a l:wrap:1 l:log:2 1 100", "b l:wrap:1 l:log:2 1 700"])
   after = run_of(["a l:wrap:1 l:log:2 1 300", "a l:wrap:1 price 1 50"])

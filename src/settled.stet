@@ -56,7 +56,7 @@ pub fn Settled.stage_count(self) -> Size { @stages.size }
 // Every later stage has to have been passed up.
 pub fn Settled.pot(self, number: Size) -> Pot {
   stage = @stages[number]
-  if stage.entrances.is_empty() { return Pot {} }
+  if stage.time == 0 or stage.entrances.is_empty() { return Pot {} }
 
   // A stage that only recurses in the other run can be passed the same time twice.
   time = Amount(min(stage.time, max_amount))
