@@ -1,7 +1,8 @@
 # Notes
 
 ## Open questions about the spec
-None.
+- Should a new namesake be named alone if it has the same callers, callees and time as one that kept its line?
+  It could just as well be the old one, moved, so rule 3 is kept and the two are compared as one.
 
 ## Rules that must always hold
 1. The slowdowns, the speedups and the unexplained remainder add up to the real difference. Nothing
