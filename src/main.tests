@@ -899,3 +899,221 @@ test "time that a profile lost is unexplained in both sections, and gets a warni
 
     """
 }
+
+fn full_report(before: Profile, after: Profile, options: Str = "") -> Text {
+  expect run_main_on(before, after, options) == 0
+  Stdout.out.utf8_lossy()
+}
+
+test "namesakes that came and went are compared as one, and those that traded aren't ranked" {
+  before = run_of([
+    "main:16 run:2 1 100",
+    "main:16 run:5 1 1400",
+    "main:16 load:11 1 1000",
+    "main:16 load:14 1 5000",
+  ])
+  after = run_of([
+    "main:16 run:5 1 1400",
+    "main:16 run:8 1 3000",
+    "main:16 load:11 1 5000",
+    "main:16 load:14 1 1000",
+  ])
+  expect full_report(before, after) == """
+     7.500 s  before
+    10.400 s  after
+    +2.900 s  difference (+38.7%)
+
+              SLOWDOWNS
+    +2.900 s  1. run (job.py:5,8, was line 2,5) [uncertain match]
+                 took longer in all
+                 calls 2 -> 2, own time per call 750.000 ms -> 2.200 s
+                 uncertain: these functions share a name and can't be told apart, so they're compared as one
+                 called from:
+                   +2.900 s  main (job.py:16)
+
+              ACCOUNT
+    +2.900 s  1 slowdown
+    +0.000 s  0 speedups
+    +0.000 s  unexplained: changes within the noise threshold of 52.000 ms each
+    +2.900 s  in all
+
+              NOT RANKED
+              load (job.py:11, was line 14) [uncertain match]
+                 own time 5.000 s -> 5.000 s, but a namesake could be hiding its change
+              load (job.py:14, was line 11) [uncertain match]
+                 own time 1.000 s -> 1.000 s, but a namesake could be hiding its change
+
+              CHECKS
+              before: its times add up
+              after: its times add up
+
+    """
+}
+
+test "a whole report with both reasons, callers past --depth and a line for rounding" {
+  before = run_of([
+    "main orders:3 load:5 parse:6 1 600",
+    "main refunds:4 load:5 parse:6 1 400",
+    "main fetch:8 1 100",
+    "main save:10 4 400",
+  ])
+  after = run_of([
+    "main refunds:4 load:5 parse:6 1 700",
+    "main orders:3 load:5 parse:6 1 1500.4",
+    "main fetch:8 2 500.4",
+    "main save:10 2 200",
+  ])
+  expect full_report(before, after, "--depth 2") == """
+     1.500 s  before
+     2.901 s  after
+    +1.401 s  difference (+93.4%)
+
+              SLOWDOWNS
+    +1.200 s  1. parse (job.py:6)
+                 costs more per call
+                 calls 2 -> 2, own time per call 500.000 ms -> 1.100 s
+                 called from:
+                   +1.200 s  load (job.py:5)
+                     +0.900 s  orders (job.py:3) [estimated] ...
+                     +0.300 s  refunds (job.py:4) [estimated] ...
+
+    +0.400 s  2. fetch (job.py:8)
+                 called more often, and costs more per call
+                 calls 1 -> 2, own time per call 100.000 ms -> 250.200 ms
+                 estimated: +0.250 s from the number of calls, +0.150 s from their cost
+                 called from:
+                   +0.400 s  main (job.py:1)
+
+              SPEEDUPS
+    -0.200 s  1. save (job.py:10)
+                 called less often
+                 calls 4 -> 2, own time per call 100.000 ms -> 100.000 ms
+                 estimated: -0.200 s from the number of calls, +0.000 s from their cost
+
+              ACCOUNT
+    +1.600 s  2 slowdowns
+    -0.200 s  1 speedup
+    +0.000 s  unexplained: changes within the noise threshold of 14.504 ms each
+    +0.001 s  rounding
+    +1.401 s  in all
+
+              CHECKS
+              before: its times add up
+              after: its times add up
+
+    """
+}
+
+test "files that share only their name are matched just if they share a function too" {
+  output = brief(
+    ["41/job.py:main:1 41/job.py:crunch:3 1 900", "41/job.py:main:1 41/util.py:cached:1 1 100"],
+    ["42/job.py:main:1 42/job.py:crunch:3 1 1700", "42/job.py:main:1 42/util.py:lookup:1 1 300"],
+  )
+  expect output == """
+     1.000 s  before
+     2.000 s  after
+    +1.000 s  difference (+100.0%)
+
+    +0.800 s  1. crunch (42/job.py:3, was 41/job.py:3) [uncertain match]: costs more per call
+    +0.300 s  2. lookup (42/util.py:1): new: it didn't run before
+    -0.100 s  everything else
+
+    """
+}
+
+test "--brief names the function that slowed most, though the whole run got faster" {
+  output = brief(
+    [
+      "main walk:3 1 500",
+      "main walk:3 visit:6 1 20000",
+      "main walk:3 visit:6 walk:3 1 500",
+      "main tidy:9 1 100",
+    ],
+    [
+      "main walk:3 1 8000",
+      "main walk:3 visit:6 1 1000",
+      "main walk:3 visit:6 walk:3 1 8000",
+      "main tidy:9 1 600",
+    ],
+  )
+  expect output == """
+    21.100 s  before
+    17.600 s  after
+    -3.500 s  difference (-16.6%)
+
+    +0.500 s  1. tidy (job.py:9): costs more per call
+    -4.000 s  everything else
+              not ranked: +15.000 s  walk (job.py:3): costs more per call
+                 its recursion as a whole changed by -4.000 s
+
+    """
+}
+
+test "a profile with three kinds of gap gets a report, with the worst gap first" {
+  sound = run_of(["main load:3 1 1000", "main save:5 1 1100", "main ping:7 3 900"])
+  var functions = copy sound.functions
+  functions[1].times.own = 800 * recording.ms
+  functions[2].times.cumulative = 800 * recording.ms
+  functions[3].calls = 1
+  functions[3].primitive_calls = 1
+  expect full_report(sound, Profile.of(functions)) == """
+     3.000 s  before
+     3.000 s  after
+    +0.000 s  difference (+0.0%)
+
+              SPEEDUPS
+    -0.200 s  1. load (job.py:3)
+                 costs less per call
+                 calls 1 -> 1, own time per call 1.000 s -> 800.000 ms
+
+              ACCOUNT
+    +0.000 s  0 slowdowns
+    -0.200 s  1 speedup
+    +0.000 s  unexplained: changes within the noise threshold of 15.000 ms each
+    +0.200 s  unexplained: time that the profiles give to no function
+    +0.000 s  in all
+
+              CHECKS
+              before: its times add up
+              after: WARNING: its times don't add up
+                 save (job.py:5): it took 300.000 ms less than its parts add up to
+                 load (job.py:3): its own time is 200.000 ms off from its callers' records
+                 ping (job.py:7): its callers made 2 calls more than it got
+
+    """
+}
+
+test "where callers weren't timed, --brief marks the shares and everything else" {
+  before = recording.without_caller_times(run_of([
+    "main orders:3 lib/db.py:fetch:1 3 300",
+    "main refunds:4 lib/db.py:fetch:1 1 100",
+  ]))
+  after = recording.without_caller_times(run_of([
+    "main refunds:4 lib/db.py:fetch:1 1 300",
+    "main orders:3 lib/db.py:fetch:1 3 900",
+  ]))
+  expect full_report(before, after, "--brief --mine job.py") == """
+     0.400 s  before
+     1.200 s  after
+    +0.800 s  difference (+200.0%)
+
+    +0.600 s  1. orders (job.py:3) [estimated]: costs more per call
+    +0.200 s  2. refunds (job.py:4) [estimated]: costs more per call
+    +0.000 s  everything else [estimated]
+
+    """
+}
+
+test "a new callback that makes my function nearly span the run is the only entry" {
+  job = ["lib/app.py:start:1 main 1 100", "lib/app.py:start:1 lib/app.py:setup:4 1 100"]
+  callback = ["lib/app.py:start:1 main lib/app.py:start:1 price:3 1 60000"]
+  expect brief(job, job[..] + callback, "--mine job.py --noise 10ms") == """
+      0.200 s  before
+     60.200 s  after
+    +60.000 s  difference (+30000.0%)
+
+    +60.000 s  1. price (job.py:3): new: it didn't run before
+     +0.000 s  everything else
+
+    """
+}

@@ -16,6 +16,12 @@ pub fn site(text: Str) -> Site {
 
 fn number(digits: Str) -> Int { digits.to_int() else panic("bad number in a test") }
 
+// Reads milliseconds, as in "20" or "0.4".
+fn nanoseconds(figure: Str) -> Int {
+  (whole, fraction) = figure.cut('.')
+  number(whole + (fraction else "").pad_end(6, '0'))
+}
+
 // The innermost function was called `calls` times from the rest of the stack, and those calls spent
 // `own` nanoseconds in it.
 pub data Stack { sites: List<Site>, calls: Int, own: Int }
@@ -28,7 +34,7 @@ pub fn run_of(lines: [Str]) -> Profile {
     Stack {
       sites: words[..words.size - 2].map(site),
       calls: number(words[words.size - 2]),
-      own: number(words[words.size - 1]) * ms,
+      own: nanoseconds(words[words.size - 1]),
     }
   }))
 }

@@ -75,6 +75,11 @@ for contents in [b"", b"some text\n", open("good.prof", "rb").read()[:-5]]:
         file.write(contents)
     expect_refused("bad.prof", NOT_A_PROFILE)
 
+# If only the later profile was cut short, that's the one that's named.
+result = run(".", "good.prof", "bad.prof")
+assert (result.returncode, result.stdout) == (1, ""), result
+assert result.stderr == f"where-time-went: can't use bad.prof in .: {NOT_A_PROFILE}\n", result
+
 F = ("job.py", 1, "f")
 for stats, reason in [
     ({}, NOT_A_PROFILE),
