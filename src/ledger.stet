@@ -1,9 +1,9 @@
 // Charges the time that each run spent in outside code to the user's functions, or to none.
 import ./comparison { Comparison, Run }
+import ./pots { Part, Payer, Pot, Way }
 import ./profile { Amount, Profile }
-import ./routes { Entrance, Part, Payer, Pool, Routes }
+import ./routes { Routes }
 import ./settled { Settled }
-import ./shares { Pot }
 
 // `calls` are those that a part's owner made to its callee.
 pub data Charge { calls: Amount = 0, time: Amount = 0, is_estimated: Bool = false }
@@ -15,9 +15,7 @@ pub type Ledger {
   // The profile doesn't say what the user's functions waited for, so nothing could be charged.
   pub readonly lacks_callers: Bool = false,
 
-  // The time that's still to be shared, and how much of each pool's can't belong to any other.
-  pools: List<Charge> = [],
-  certain: List<Amount> = [],
+  pots: List<Pot> = [],  // These are still to be shared.
 
   // No share goes to nobody if one of the user's functions spans the run. If it nearly does, as
   // with the profiler's own work around it, nobody only gets what it had in the other run.
@@ -27,7 +25,7 @@ pub type Ledger {
 }
 
 spec fn Ledger.total(self) -> Int {
-  @parts.values().sum(charge => charge.time) + @nobody.time + @pools.sum(charge => charge.time)
+  @parts.values().sum(charge => charge.time) + @nobody.time + @pots.sum(pot => pot.time)
 }
 
 // Returns the earlier run's ledger and the later one's. Their shares depend on each other.
@@ -36,23 +34,23 @@ pub fn of_both(compared: Comparison, my_files: Set<Text>) -> (Ledger, Ledger) {
   var before = Ledger.unshared(compared.before, before_routes, my_files)
   var after = Ledger.unshared(compared.after, after_routes, my_files)
   settled = (Settled(compared.before, before_routes), Settled(compared.after, after_routes))
-  share_pools(edit before, before_routes.pools, edit after, after_routes.pools, settled)
+  share_pots(edit before, edit after, settled)
   (before, after)
 }
 
 fn Ledger.unshared(run: Run, found: Routes, my_files: Set<Text>) -> Ledger {
   claim every position, function in run.profile.functions {
     if found.roles.get(position) == :mine and function.times.cumulative == run.profile.total {
-      result.spares_nobody or result.pools.is_empty()
+      result.spares_nobody or result.pots.is_empty()
     }
   }
 
   if lacks_callers(run.profile, my_files) { return Ledger { lacks_callers: true } }
 
-  var ledger = Ledger { pools: List.filled(found.pools.size, Charge {}) }
+  var ledger = Ledger { pots: found.pots }
   for position in 0..found.roles.size { ledger.charge_calls(run, found, position) }
   ledger.nobody.time += sealed_top_level_time(run.profile, found)
-  ledger.certain = ledger.pools.map(pool => pool.time)
+  for edit pot in ledger.pots { pot.certain = pot.time }
   ledger.left_for_nobody = time_left_for_nobody(run.profile, found, ledger.nobody.time)
   ledger.spares_nobody = ledger.left_for_nobody == 0
   ledger.is_nearly_spanned = ledger.left_for_nobody <= profile.negligible_time(run.profile.total)
@@ -133,24 +131,18 @@ spec fn only_got_shares(later: Ledger, earlier: Ledger) -> Bool {
     }
 }
 
-// Goes from the last stage to the first, since a share can go to an earlier one's pool.
-fn share_pools(
-  edit before: Ledger,
-  before_pools: [Pool],
-  edit after: Ledger,
-  after_pools: [Pool],
-  take settled: (Settled, Settled),
-) {
-  // All the pools' time ends up charged, and only once.
-  claim before.pools.is_empty() and before.total() == (old before).total()
-  claim after.pools.is_empty() and after.total() == (old after).total()
+// Goes from the last stage to the first, since a share can go to an earlier one's pot.
+fn share_pots(edit before: Ledger, edit after: Ledger, take settled: (Settled, Settled)) {
+  // All the pots' time ends up charged, and only once.
+  claim before.pots.is_empty() and before.total() == (old before).total()
+  claim after.pots.is_empty() and after.total() == (old after).total()
 
   claim only_got_shares(before, old before) and only_got_shares(after, old after)
 
   var stage = settled.0.stage_count()
-  while not before.pools.is_empty() or not after.pools.is_empty() {
+  while not before.pots.is_empty() or not after.pots.is_empty() {
     stage -= 1
-    var earlier = before.take_pot(before_pools, stage), later = after.take_pot(after_pools, stage)
+    var earlier = before.take_pot(stage), later = after.take_pot(stage)
 
     // A run with nothing to share here is charged already, but still shows what both runs spent.
     is_earlier_settled = earlier.is_empty()
@@ -160,53 +152,52 @@ fn share_pools(
     if is_earlier_settled and not after.spares_nobody { later.allow_nobody(earlier) }
     if is_later_settled and not before.spares_nobody { earlier.allow_nobody(later) }
 
-    (earlier_shares, later_shares) = shares.divide(earlier, later)
+    (earlier_shares, later_shares) = pots.divide(earlier, later)
     if not is_earlier_settled { before.pay(earlier, earlier_shares) }
     if not is_later_settled { after.pay(later, later_shares) }
-    settled.0.pass_up(stage, earlier, earlier_shares)
-    settled.1.pass_up(stage, later, later_shares)
+    settled.0.pass_up(earlier, earlier_shares)
+    settled.1.pass_up(later, later_shares)
   }
 }
 
-fn Ledger.last_stage(self, pools: [Pool]) -> Size? { pools[..@pools.size].last()?.stage }
-
-// Empties a stage's pools into one pot. There are several if they only recurse in the other run.
-fn Ledger.take_pot(edit self, pools: [Pool], stage: Size) -> Pot {
+// Pours a stage's pots into one.
+fn Ledger.take_pot(edit self, stage: Size) -> Pot {
   claim @total() + result.time == (old self).total()
   claim identical(@parts, old @parts) and @nobody == old @nobody
   claim result.spares_nobody or not @spares_nobody
 
-  var time: Amount = 0, certain = 0, ways = List<Entrance>()
-  while @last_stage(pools) == stage {
-    held = @pools.pop() else panic("it has a last stage")
-    if held.time == 0 and not held.is_estimated { continue }
+  var time: Amount = 0, certain = 0, ways = List<Way>()
+  while @pots.last()?.stage == stage {
+    held = @pots.pop() else panic("it has a last pot")
+    if held.time == 0 and not held.has_share { continue }
 
     time += held.time
-    certain += @certain[@pools.size]
-    for entrance in pools[@pools.size].entrances {
-      match entrance.payer {
-        :pool(above) if pools[above].stage == stage => @pools[above].is_estimated = true
-        :nobody =>
-          ways.push(Entrance { ..entrance, waited: min(entrance.waited, @left_for_nobody) })
-        else => ways.push(entrance)
+    certain += held.certain
+    for way in held.ways {
+      match way.payer {
+        :pot(above) if @pots[above].stage == stage => @pots[above].has_share = true
+        :nobody => ways.push(Way { ..way, waited: min(way.waited, @left_for_nobody) })
+        else => ways.push(way)
       }
     }
   }
 
   Pot {
+    stage,
+    ways: pots.merged(ways),
     time,
     certain: min(certain, time),
-    ways: shares.merged(ways),
     spares_nobody: @spares_nobody or @is_nearly_spanned,
   }
 }
 
 fn Ledger.pay(edit self, pot: Pot, times: [Int]) {
-  proved require shares.is_division(times, pot) and (pot.spares_nobody or not @spares_nobody)
+  proved require pots.is_division(times, pot) and (pot.spares_nobody or not @spares_nobody)
   claim @total() == (old self).total() + pot.time
   claim only_got_shares(self, old self)
 
-  for (pool, time) in pot.certain_shares() { @certain[pool] += time }
+  certain = pot.certain_shares(way => if way.payer is :pot(above) { above } else { none })
+  for (above, time) in certain { @pots[above].certain += time }
 
   for at, time in times {
     invariant @total() == (old self).total() + times[..at].sum()
@@ -222,7 +213,12 @@ fn Ledger.add(edit self, payer: Payer, extra: Charge) {
   match payer {
     :part(part) => @parts.get_or_insert(part, Charge {}).add(extra)
     :nobody => @nobody.add(extra)
-    :pool(pool) => @pools[pool].add(extra)
+    :pot(at) => {
+      edit pot = @pots[at]
+      pot.time += extra.time
+      pot.has_share = pot.has_share or extra.is_estimated
+    }
+    :prepaid => panic("a settled stage is never paid out")
   }
 }
 

@@ -1,15 +1,8 @@
 // Works out whom each outside function worked for, from the ways that it was reached in each run.
 import graph
 import ./comparison { Comparison, Run }
+import ./pots { Call, Part, Payer, Pot, Way }
 import ./profile { Amount, Function }
-
-// The calls that one of the user's functions made to an outside one. Both are numbers of matches,
-// so a part is the same in both runs, and namesakes that are compared as one share theirs.
-pub data Part { owner: Size, callee: Size }
-
-// `nobody` pays while none of the user's functions is running. A pool holds the time of code that
-// was reached in several ways, until it's shared out.
-pub type Payer = part(Part) | nobody | pool(Size)
 
 pub type Role =
   | mine
@@ -20,19 +13,9 @@ pub type Role =
   // makes.
   | open(Payer)
 
-// Both are numbers of matches. There's no caller for the calls from outside the profile.
-pub data Call { caller: Size?, callee: Size }
-
-// Calls that lead into a pool's code, and how long they waited for further calls. If they weren't
-// timed, that's the most that they could have taken.
-pub data Entrance { call: Call, payer: Payer, calls: Amount, waited: Amount, is_timed: Bool }
-
-// A stage is an outside function, or several that recurse when both runs' calls are put together.
-// It has the same number in both runs, and its callers have lower ones.
-pub data Pool { stage: Size, entrances: List<Entrance> }
-
-// Pools are in the order of their stages, and a pool's entrances only come from earlier pools.
-pub data Routes { roles: List<Role>, stage_of_match: List<u32>, pools: List<Pool> = [] }
+// `pots` are those that the run has to share, with no time in them yet. They're in the order of
+// their stages, and a pot's ways are only paid by earlier pots.
+pub data Routes { roles: List<Role>, stage_of_match: List<u32>, pots: List<Pot> = [] }
 
 // Returns the earlier run's routes and the later one's.
 pub fn of_both(compared: Comparison, my_files: Set<Text>) -> (Routes, Routes) {
@@ -88,11 +71,11 @@ fn Routes.new(run: Run, my_files: Set<Text>, stage_of_match: [u32]) -> Routes {
     if is_mine[members[0]] or not is_open[members[0]] { continue }
 
     // The cycle's own members are all still sealed, so calls within it are left out.
-    found = members.flat_map(member => {
-      entrances(run, member, caller => routes.payer_of_call(run, caller, member))
+    ways = members.flat_map(member => {
+      ways_into(run, member, caller => routes.payer_of_call(run, caller, member))
     })
 
-    payer = routes.payer_through(Pool { stage, entrances: found })
+    payer = routes.payer_through(Pot { stage, ways })
     for member in members { routes.roles[member] = :open(payer) }
   }
 
@@ -109,11 +92,11 @@ pub fn Routes.payer_of_call(self, run: Run, caller: Size, callee: Size) -> Payer
 }
 
 // Lists the calls to a function from outside the profile, and from each caller that has a payer.
-pub fn entrances(run: Run, position: Size, payer_of: fn(Size) -> Payer?) -> List<Entrance> {
+pub fn ways_into(run: Run, position: Size, payer_of: fn(Size) -> Payer?) -> List<Way> {
   function = run.profile.functions[position]
   callee = run.match_of[position]
   is_timed = function.has_timed_callers()
-  var found = List<Entrance>(), apart = 0, longest = 0
+  var found = List<Way>(), apart = 0, longest = 0
   for caller in function.callers {
     payer = payer_of(caller.position) else continue
     var waited = function.times.cumulative
@@ -124,7 +107,7 @@ pub fn entrances(run: Run, position: Size, payer_of: fn(Size) -> Payer?) -> List
     }
 
     call = Call { caller: run.match_of[caller.position], callee }
-    found.push(Entrance { call, payer, calls: caller.calls, waited, is_timed })
+    found.push(Way { call, payer, calls: caller.calls, waited, is_timed })
   }
 
   calls = function.top_level_calls()
@@ -132,18 +115,18 @@ pub fn entrances(run: Run, position: Size, payer_of: fn(Size) -> Payer?) -> List
     // Callers that recurse with it can wait at the same time, so their times aren't added up.
     waited = max(function.times.cumulative - top_level_own(function) - max(apart, longest), 0)
     call = Call { caller: none, callee }
-    found.push(Entrance { call, payer: :nobody, calls, waited, is_timed })
+    found.push(Way { call, payer: :nobody, calls, waited, is_timed })
   }
 
   found
 }
 
-// Starts a pool, unless all the entrances have one payer.
-fn Routes.payer_through(edit self, take pool: Pool) -> Payer {
-  first = pool.entrances.first() else return :nobody
-  if pool.entrances.all(entrance => entrance.payer == first.payer) { return first.payer }
-  @pools.push(pool)
-  :pool(@pools.size - 1)
+// Starts a pot, unless all the ways have one payer.
+fn Routes.payer_through(edit self, take pot: Pot) -> Payer {
+  first = pot.ways.first() else return :nobody
+  if pot.ways.all(way => way.payer == first.payer) { return first.payer }
+  @pots.push(pot)
+  :pot(@pots.size - 1)
 }
 
 // The own time of the calls from outside the profile, if the other callers' records settle it.

@@ -22,9 +22,10 @@ fn roles_of(lines: [Str]) -> List<Text> {
 fn payer_name(payer: Payer, routes: Routes, run: Run) -> Text {
   match payer {
     :nobody => "nobody"
+    :prepaid => "prepaid"
     :part(part) => "{name_of(part.owner, run)}>{name_of(part.callee, run)}"
-    :pool(pool) => routes.pools[pool].entrances
-      .map(entrance => "{payer_name(entrance.payer, routes, run)} {entrance.waited / ms}")
+    :pot(pot) => routes.pots[pot].ways
+      .map(way => "{payer_name(way.payer, routes, run)} {way.waited / ms}")
       .join(" or ")
   }
 }
@@ -59,7 +60,7 @@ test "a call with none of my functions running is a way too" {
     == ["wrap works for main>wrap 30 or nobody 10"]
 }
 
-test "an outside recursion is one pool, whichever member it's entered by" {
+test "an outside recursion is one pot, whichever member it's entered by" {
   roles = roles_of(["f lib:a:1 lib:b:2 price 1 10", "g lib:b:2 lib:a:1 1 30"])
   expect roles.size == 2
   expect roles.all(role => role.ends_with("f>a 10 or g>b 30") or role.ends_with("g>b 30 or f>a 10"))

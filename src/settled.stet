@@ -2,31 +2,30 @@
 // code never calls back or has one payer. The other run may have to share the same code's time, and
 // then needs to know how much of it both runs spent. Nothing here is charged to anyone.
 import ./comparison { Run }
+import ./pots { Pot, Way, all_waits }
 import ./profile { Amount, max_amount }
-import ./routes { Entrance, Routes }
-import ./shares { Pot }
+import ./routes { Routes }
 
-// `time` is that of the calls that its functions made, without the user's functions. `certain` is
-// as in a pot.
-data Stage {
-  time: i128 = 0,
-  certain: i128 = 0,
-  entrances: List<Entrance> = [],
-  is_sealed: Bool = true,
+pub type Settled {
+  // These have an item for each stage. A pot has the time of the calls that the stage's functions
+  // made, without the user's functions. A stage is sealed if all its functions are.
+  by_stage: List<Pot>,
+  is_sealed: List<Bool>,
+
+  stage_of_match: List<u32>,
 }
-
-pub type Settled { stages: List<Stage>, stage_of_match: List<u32> }
 
 pub fn Settled.new(run: Run, found: Routes) -> Settled {
   stage_of: List<Size> = run.match_of.map(number => found.stage_of_match[number])
-  var stages = List.filled(found.stage_of_match.size, Stage {})
+  var by_stage = List.filled_by(found.stage_of_match.size, stage => Pot { stage })
+  var is_sealed = List.filled(by_stage.size, true)
   for position, role in found.roles {
     if role is :mine { continue }
 
-    edit stage = stages[stage_of[position]]
-    if role is :open(_) { stage.is_sealed = false }
-    stage.entrances.append(routes.entrances(run, position, caller => {
-      if stage_of[caller] == stage_of[position] { none } else { :pool(stage_of[caller]) }
+    here = stage_of[position]
+    if role is :open(_) { is_sealed[here] = false }
+    by_stage[here].ways.append(routes.ways_into(run, position, caller => {
+      if stage_of[caller] == here { none } else { :prepaid }
     }))
   }
 
@@ -35,35 +34,37 @@ pub fn Settled.new(run: Run, found: Routes) -> Settled {
 
     here = stage_of[position]
     if not function.has_timed_callers() {
-      stages[here].time += function.times.own
+      add_up(edit by_stage[here].time, function.times.own)
       continue
     }
 
     for caller in function.callers {
       times = caller.times else never
       above = stage_of[caller.position]
-      is_whole = stages[here].is_sealed and above != here
-      stages[above].time += if is_whole { times.cumulative } else { times.own }
+      is_whole = is_sealed[here] and above != here
+      add_up(edit by_stage[above].time, if is_whole { times.cumulative } else { times.own })
     }
   }
 
-  for edit stage in stages { stage.certain = stage.time }
-  Settled { stages, stage_of_match: found.stage_of_match }
+  for edit pot in by_stage { pot.certain = pot.time }
+  Settled { by_stage, is_sealed, stage_of_match: found.stage_of_match }
 }
 
-pub fn Settled.stage_count(self) -> Size { @stages.size }
+// A stage that only recurses in the other run can be passed the same time twice, so its sum can
+// exceed any run's.
+fn add_up(edit sum: Amount, time: Amount) { sum = min(sum + time, max_amount) }
+
+pub fn Settled.stage_count(self) -> Size { @by_stage.size }
 
 // Every later stage has to have been passed up.
-pub fn Settled.pot(self, number: Size) -> Pot {
-  stage = @stages[number]
-  if stage.time == 0 or stage.entrances.is_empty() { return Pot {} }
+pub fn Settled.pot(self, stage: Size) -> Pot {
+  spent = @by_stage[stage]
+  if spent.time == 0 or spent.ways.is_empty() { return Pot { stage } }
 
-  // A stage that only recurses in the other run can be passed the same time twice.
-  time = Amount(min(stage.time, max_amount))
-  var ways = shares.merged(stage.entrances)
-  if stage.is_sealed {
+  var ways = pots.merged(spent.ways)
+  if @is_sealed[stage] {
     // The recorded callers' waits are exact, so calls from outside the profile had just the rest.
-    var left = max(time - shares.all_waits(ways.filter(way => way.call.caller is not none)), 0)
+    var left = max(spent.time - all_waits(ways.filter(way => way.call.caller is not none)), 0)
     for edit way in ways {
       if way.call.caller is not none { continue }
       way.waited = min(way.waited, left)
@@ -71,21 +72,21 @@ pub fn Settled.pot(self, number: Size) -> Pot {
     }
   }
 
-  Pot { time, certain: Amount(min(stage.certain, time)), ways }
+  Pot { stage, ways, time: spent.time, certain: min(spent.certain, spent.time) }
 }
 
-// Adds a stage's shares to its callers' time. A sealed one's is there already.
-pub fn Settled.pass_up(edit self, number: Size, pot: Pot, times: [Int]) {
-  if @stages[number].is_sealed { return }
+// Adds a pot's shares to the stages that called it. A sealed one's time is there already.
+pub fn Settled.pass_up(edit self, pot: Pot, times: [Int]) {
+  if @is_sealed[pot.stage] { return }
 
-  // A ledger's pot has its own payers, and here each stage is a pool.
-  var by_stage = copy pot
-  for at, edit way in by_stage.ways {
-    caller = way.call.caller else continue
-    above = @stage_of_match[caller]
-    way.payer = :pool(above)
-    @stages[above].time += times[at]
+  for at, way in pot.ways {
+    above = @caller_stage(way) else continue
+    add_up(edit @by_stage[above].time, times[at])
   }
 
-  for (above, time) in by_stage.certain_shares() { @stages[above].certain += time }
+  for (above, time) in pot.certain_shares(way => @caller_stage(way)) {
+    add_up(edit @by_stage[above].certain, time)
+  }
 }
+
+fn Settled.caller_stage(self, way: Way) -> Size? { @stage_of_match[try way.call.caller] }

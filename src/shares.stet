@@ -1,20 +1,7 @@
 // Divides the time of shared outside code among the calls that led into it, in both runs at once.
 // A wait includes the user's functions that were called back, so it only limits a share. If each
 // run were divided by its own waits, a slower callback would draw a share to whoever waited for it.
-import ./profile { Amount, max_amount }
-import ./routes { Call, Entrance }
-import ./tracing
-
-// What one run has to divide. Some of `time` may be a share of another pot, and `certain` is how
-// much of it must really have been spent under these ways.
-pub data Pot {
-  time: Amount = 0,
-  certain: Amount = 0,
-  ways: List<Entrance> = [],
-  spares_nobody: Bool = false,
-}
-
-pub fn Pot.is_empty(self) -> Bool { @time == 0 and @ways.is_empty() }
+part of pots
 
 // Stops sparing nobody, if the other run has settled time under the same calls. That run's charges
 // are fixed, so only this one can keep the two alike.
@@ -25,7 +12,7 @@ pub fn Pot.allow_nobody(edit self, settled: Pot) {
   waits = Map.of(settled.ways, way => (way.call, min(way.waited, settled.time)))
   ways = @ways.map(way => {
     if way.payer is not :nobody { return way }
-    Entrance { ..way, waited: min(way.waited, waits.get(way.call) else 0) }
+    Way { ..way, waited: min(way.waited, waits.get(way.call) else 0) }
   })
 
   if ways.any(way => way.payer is :nobody and way.waited > 0) {
@@ -62,7 +49,7 @@ pub spec fn is_division(shares: [Int], pot: Pot) -> Bool {
 data Kept { share: Amount, limit: Amount }
 
 // Pairs the positions of the ways that both runs have.
-fn same_ways(before: [Entrance], after: [Entrance]) -> List<(Size, Size)> {
+fn same_ways(before: [Way], after: [Way]) -> List<(Size, Size)> {
   var unpaired = Map<Call, Size>(), pairs = List<(Size, Size)>()
   for at, way in after { unpaired[way.call] = at }
   for at, way in before {
@@ -79,11 +66,15 @@ fn same_ways(before: [Entrance], after: [Entrance]) -> List<(Size, Size)> {
 
 // The time that could have been spent alike in both runs, under the shorter of each way's waits.
 fn Pot.common(before: Pot, after: Pot, pairs: [(Size, Size)]) -> Pot {
-  var common = Pot { spares_nobody: before.spares_nobody or after.spares_nobody }
+  var common = Pot {
+    stage: before.stage,
+    spares_nobody: before.spares_nobody or after.spares_nobody,
+  }
+
   for (at, other) in pairs {
     earlier = before.ways[at]
     later = after.ways[other]
-    common.ways.push(Entrance {
+    common.ways.push(Way {
       ..earlier,
       payer: if later.payer is :nobody { :nobody } else { earlier.payer },
       calls: min(earlier.calls, later.calls),
@@ -100,34 +91,9 @@ fn Pot.common(before: Pot, after: Pot, pairs: [(Size, Size)]) -> Pot {
   common
 }
 
-// For each pool that pays for some ways, the certain time that the other ways have no room for.
-pub fn Pot.certain_shares(self) -> List<(Size, Amount)> {
-  var waits = Map<Size, i128>()
-  for way in @ways {
-    if way.payer is :pool(pool) { waits.get_or_insert(pool, 0) += way.waited }
-  }
+fn Pot.spares(self, way: Way) -> Bool { @spares_nobody and way.payer is :nobody }
 
-  spare = max(@ways.sum(way => i128(way.waited)) - @certain, 0)
-  waits.map((pool, waited) => (pool, Amount(max(waited - spare, 0))))
-}
-
-// Untimed ways each have their callee's whole time, so together they can exceed any run's.
-pub fn all_waits(ways: [Entrance]) -> Amount {
-  Amount(min(ways.sum(way => i128(way.waited)), max_amount))
-}
-
-// Namesakes that are compared as one can have several entrances for one call.
-pub fn merged(entrances: [Entrance]) -> List<Entrance> {
-  entrances.group_by(way => (way.call, way.payer)).map((_, same) => Entrance {
-    ..same[0],
-    calls: same.sum(way => way.calls),
-    waited: all_waits(same),
-  })
-}
-
-fn Pot.spares(self, way: Entrance) -> Bool { @spares_nobody and way.payer is :nobody }
-
-fn Pot.limit(self, way: Entrance) -> Amount {
+fn Pot.limit(self, way: Way) -> Amount {
   if @spares(way) { 0 } else { way.waited }
 }
 
@@ -171,7 +137,7 @@ fn Pot.within_limits(self, kept: [Kept?]) -> List<Amount> {
 type Round = kept | new_ways | longer_waits | any_room
 
 // The most that a way's share can reach in this round.
-fn Pot.ceiling(self, round: Round, way: Entrance, kept: Kept?) -> Amount {
+fn Pot.ceiling(self, round: Round, way: Way, kept: Kept?) -> Amount {
   if @spares(way) { return 0 }
 
   both = kept else return if round is :kept { 0 } else { way.waited }
