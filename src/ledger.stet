@@ -1,4 +1,6 @@
 // Charges the time that each run spent in outside code to the user's functions, or to none.
+part sharing
+
 import ./comparison { Comparison, Run }
 import ./pots { Part, Payer, Pot, Way }
 import ./profile { Amount, Profile }
@@ -31,11 +33,10 @@ spec fn Ledger.total(self) -> Int {
 // Returns the earlier run's ledger and the later one's. Their shares depend on each other.
 pub fn of_both(compared: Comparison, my_files: Set<Text>) -> (Ledger, Ledger) {
   (before_routes, after_routes) = routes.of_both(compared, my_files)
-  var before = Ledger.unshared(compared.before, before_routes, my_files)
-  var after = Ledger.unshared(compared.after, after_routes, my_files)
-  settled = (Settled(compared.before, before_routes), Settled(compared.after, after_routes))
-  share_pots(edit before, edit after, settled)
-  (before, after)
+  var before = Side(compared.before, before_routes, my_files)
+  var after = Side(compared.after, after_routes, my_files)
+  share_pots(edit before, edit after)
+  (before.ledger, after.ledger)
 }
 
 fn Ledger.unshared(run: Run, found: Routes, my_files: Set<Text>) -> Ledger {
@@ -119,92 +120,6 @@ fn time_left_for_nobody(run: Profile, found: Routes, charged: Amount) -> Amount 
   }
 
   max(run.total - longest - charged, 0)
-}
-
-// Whatever got a share is marked, and no share went to nobody if it was to be spared.
-spec fn only_got_shares(later: Ledger, earlier: Ledger) -> Bool {
-  (later.nobody.is_estimated or later.nobody == earlier.nobody)
-    and later.spares_nobody == earlier.spares_nobody
-    and (not earlier.spares_nobody or later.nobody.time == earlier.nobody.time)
-    and every part, charge in later.parts {
-      charge.is_estimated or earlier.parts.get(part) == charge
-    }
-}
-
-// Goes from the last stage to the first, since a share can go to an earlier one's pot.
-fn share_pots(edit before: Ledger, edit after: Ledger, take settled: (Settled, Settled)) {
-  // All the pots' time ends up charged, and only once.
-  claim before.pots.is_empty() and before.total() == (old before).total()
-  claim after.pots.is_empty() and after.total() == (old after).total()
-
-  claim only_got_shares(before, old before) and only_got_shares(after, old after)
-
-  var stage = settled.0.stage_count()
-  while not before.pots.is_empty() or not after.pots.is_empty() {
-    stage -= 1
-    var earlier = before.take_pot(stage), later = after.take_pot(stage)
-
-    // A run with nothing to share here is charged already, but still shows what both runs spent.
-    is_earlier_settled = earlier.is_empty()
-    is_later_settled = later.is_empty()
-    if is_earlier_settled { earlier = settled.0.pot(stage) }
-    if is_later_settled { later = settled.1.pot(stage) }
-    if is_earlier_settled and not after.spares_nobody { later.allow_nobody(earlier) }
-    if is_later_settled and not before.spares_nobody { earlier.allow_nobody(later) }
-
-    (earlier_shares, later_shares) = pots.divide(earlier, later)
-    if not is_earlier_settled { before.pay(earlier, earlier_shares) }
-    if not is_later_settled { after.pay(later, later_shares) }
-    settled.0.pass_up(earlier, earlier_shares)
-    settled.1.pass_up(later, later_shares)
-  }
-}
-
-// Pours a stage's pots into one.
-fn Ledger.take_pot(edit self, stage: Size) -> Pot {
-  claim @total() + result.time == (old self).total()
-  claim identical(@parts, old @parts) and @nobody == old @nobody
-  claim result.spares_nobody or not @spares_nobody
-
-  var time: Amount = 0, certain = 0, ways = List<Way>()
-  while @pots.last()?.stage == stage {
-    held = @pots.pop() else panic("it has a last pot")
-    if held.time == 0 and not held.has_share { continue }
-
-    time += held.time
-    certain += held.certain
-    for way in held.ways {
-      match way.payer {
-        :pot(above) if @pots[above].stage == stage => @pots[above].has_share = true
-        :nobody => ways.push(Way { ..way, waited: min(way.waited, @left_for_nobody) })
-        else => ways.push(way)
-      }
-    }
-  }
-
-  Pot {
-    stage,
-    ways: pots.merged(ways),
-    time,
-    certain: min(certain, time),
-    spares_nobody: @spares_nobody or @is_nearly_spanned,
-  }
-}
-
-fn Ledger.pay(edit self, pot: Pot, times: [Int]) {
-  proved require pots.is_division(times, pot) and (pot.spares_nobody or not @spares_nobody)
-  claim @total() == (old self).total() + pot.time
-  claim only_got_shares(self, old self)
-
-  certain = pot.certain_shares(way => if way.payer is :pot(above) { above } else { none })
-  for (above, time) in certain { @pots[above].certain += time }
-
-  for at, time in times {
-    invariant @total() == (old self).total() + times[..at].sum()
-    invariant only_got_shares(self, old self)
-
-    @add(pot.ways[at].payer, Charge { time, is_estimated: true })
-  }
 }
 
 fn Ledger.add(edit self, payer: Payer, extra: Charge) {

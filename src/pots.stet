@@ -49,7 +49,8 @@ pub data Pot {
   time: Amount = 0,
   certain: Amount = 0,
 
-  has_share: Bool = false,  // It was given a share of another pot, even if that came to nothing.
+  has_share: Bool = false,   // It was given a share of another pot, even if that came to nothing.
+  is_settled: Bool = false,  // Its time is charged already.
   spares_nobody: Bool = false,
 }
 

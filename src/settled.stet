@@ -59,7 +59,7 @@ pub fn Settled.stage_count(self) -> Size { @by_stage.size }
 // Every later stage has to have been passed up.
 pub fn Settled.pot(self, stage: Size) -> Pot {
   spent = @by_stage[stage]
-  if spent.time == 0 or spent.ways.is_empty() { return Pot { stage } }
+  if spent.time == 0 or spent.ways.is_empty() { return Pot { stage, is_settled: true } }
 
   var ways = pots.merged(spent.ways)
   if @is_sealed[stage] {
@@ -72,7 +72,7 @@ pub fn Settled.pot(self, stage: Size) -> Pot {
     }
   }
 
-  Pot { stage, ways, time: spent.time, certain: min(spent.certain, spent.time) }
+  Pot { stage, ways, time: spent.time, certain: min(spent.certain, spent.time), is_settled: true }
 }
 
 // Adds a pot's shares to the stages that called it. A sealed one's time is there already.
