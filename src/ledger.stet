@@ -1,6 +1,7 @@
 // Charges the time that each run spent in outside code to the user's functions, or to none.
 part sharing
 
+import ./allowance { Allowance }
 import ./comparison { Comparison, Run }
 import ./pots { Part, Payer, Pot, Way }
 import ./profile { Amount, Profile }
@@ -17,13 +18,9 @@ pub type Ledger {
   // The profile doesn't say what the user's functions waited for, so nothing could be charged.
   pub readonly lacks_callers: Bool = false,
 
-  pots: List<Pot> = [],  // These are still to be shared.
-
-  // No share goes to nobody if one of the user's functions spans the run. If it nearly does, as
-  // with the profiler's own work around it, nobody only gets what it had in the other run.
-  left_for_nobody: Amount = 0,
-  spares_nobody: Bool = false,
-  is_nearly_spanned: Bool = false,
+  // The time that's still to be shared, and how much of it can go to nobody.
+  pots: List<Pot> = [],
+  allowance: Allowance = :nothing,
 }
 
 spec fn Ledger.total(self) -> Int {
@@ -42,7 +39,7 @@ pub fn of_both(compared: Comparison, my_files: Set<Text>) -> (Ledger, Ledger) {
 fn Ledger.unshared(run: Run, found: Routes, my_files: Set<Text>) -> Ledger {
   claim every position, function in run.profile.functions {
     if found.roles.get(position) == :mine and function.times.cumulative == run.profile.total {
-      result.spares_nobody or result.pots.is_empty()
+      result.allowance == :nothing
     }
   }
 
@@ -52,9 +49,7 @@ fn Ledger.unshared(run: Run, found: Routes, my_files: Set<Text>) -> Ledger {
   for position in 0..found.roles.size { ledger.charge_calls(run, found, position) }
   ledger.nobody.time += sealed_top_level_time(run.profile, found)
   for edit pot in ledger.pots { pot.certain = pot.time }
-  ledger.left_for_nobody = time_left_for_nobody(run.profile, found, ledger.nobody.time)
-  ledger.spares_nobody = ledger.left_for_nobody == 0
-  ledger.is_nearly_spanned = ledger.left_for_nobody <= profile.negligible_time(run.profile.total)
+  ledger.allowance = Allowance(run.profile, found, ledger.nobody.time)
   ledger
 }
 
@@ -105,21 +100,6 @@ fn sealed_top_level_time(run: Profile, found: Routes) -> Int {
 
   // A damaged profile's callers may have more than all of it.
   outermost.keys().sum(cycle => max(left[cycle], 0))
-}
-
-// The most that could still be charged to nobody. That's nothing if one of the user's functions
-// spans the run.
-fn time_left_for_nobody(run: Profile, found: Routes, charged: Amount) -> Amount {
-  claim every position, function in run.functions {
-    if found.roles.get(position) == :mine and function.times.cumulative == run.total { result == 0 }
-  }
-
-  var longest: Amount = 0
-  for position, function in run.functions {
-    if found.roles[position] is :mine { longest = max(longest, function.times.cumulative) }
-  }
-
-  max(run.total - longest - charged, 0)
 }
 
 fn Ledger.add(edit self, payer: Payer, extra: Charge) {

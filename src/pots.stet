@@ -12,9 +12,10 @@
 // - A stage is *settled* in a run that has nothing to share there. That run's time is charged
 //   already, but it's still measured as a pot, so that the other run's can be divided alike.
 //
-// routes.stet finds the stages and ways, and ledger.stet fills the pots. Then each stage's two
-// pots, one from each run, are divided together by shares.stet. A way from outside code can be paid
-// by an earlier stage's pot, so that goes from the last stage to the first.
+// routes.stet finds the stages and ways, ledger.stet fills the pots, and settled.stet measures the
+// settled stages. Then sharing.stet takes each stage's two pots, one from each run, and has
+// allowance.stet limit what goes to nobody and shares.stet divide them. A way from outside code can
+// be paid by an earlier stage's pot, so that goes from the last stage to the first.
 part shares
 
 import ./profile { Amount, max_amount }
@@ -49,9 +50,9 @@ pub data Pot {
   time: Amount = 0,
   certain: Amount = 0,
 
-  has_share: Bool = false,   // It was given a share of another pot, even if that came to nothing.
-  is_settled: Bool = false,  // Its time is charged already.
-  spares_nobody: Bool = false,
+  has_share: Bool = false,      // It got a share of another pot, even if that came to nothing.
+  is_settled: Bool = false,     // Its time is charged already.
+  spares_nobody: Bool = false,  // No share goes to nobody. allowance.stet decides this.
 }
 
 pub fn Pot.is_empty(self) -> Bool { @time == 0 and @ways.is_empty() }

@@ -3,24 +3,6 @@
 // run were divided by its own waits, a slower callback would draw a share to whoever waited for it.
 part of pots
 
-// Stops sparing nobody, if the other run has settled time under the same calls. That run's charges
-// are fixed, so only this one can keep the two alike.
-pub fn Pot.allow_nobody(edit self, settled: Pot) {
-  claim @time == old @time
-
-  if not @spares_nobody { return }
-  waits = Map.of(settled.ways, way => (way.call, min(way.waited, settled.time)))
-  ways = @ways.map(way => {
-    if way.payer is not :nobody { return way }
-    Way { ..way, waited: min(way.waited, waits.get(way.call) else 0) }
-  })
-
-  if ways.any(way => way.payer is :nobody and way.waited > 0) {
-    @ways = ways
-    @spares_nobody = false
-  }
-}
-
 // Returns each run's shares, in the order of its ways. The time that both runs spent is divided
 // once, and given out alike in both. Only what's left in each can change a charge.
 pub fn divide(before: Pot, after: Pot) -> (List<Int>, List<Int>) {

@@ -8,11 +8,11 @@ fn Side.new(run: Run, found: Routes, my_files: Set<Text>) -> Side {
   Side { ledger: Ledger.unshared(run, found, my_files), settled: Settled(run, found) }
 }
 
-// Whatever got a share is marked, and no share went to nobody if it was to be spared.
+// Whatever got a share is marked, and no share went to nobody if it was allowed nothing.
 spec fn only_got_shares(later: Ledger, earlier: Ledger) -> Bool {
   (later.nobody.is_estimated or later.nobody == earlier.nobody)
-    and later.spares_nobody == earlier.spares_nobody
-    and (not earlier.spares_nobody or later.nobody.time == earlier.nobody.time)
+    and later.allowance == earlier.allowance
+    and (earlier.allowance != :nothing or later.nobody.time == earlier.nobody.time)
     and every part, charge in later.parts {
       charge.is_estimated or earlier.parts.get(part) == charge
     }
@@ -31,8 +31,8 @@ fn share_pots(edit before: Side, edit after: Side) {
   while not before.ledger.pots.is_empty() or not after.ledger.pots.is_empty() {
     stage -= 1
     var earlier = before.take_pot(stage), later = after.take_pot(stage)
-    if earlier.is_settled and not after.ledger.spares_nobody { later.allow_nobody(earlier) }
-    if later.is_settled and not before.ledger.spares_nobody { earlier.allow_nobody(later) }
+    before.ledger.allowance.apply(edit earlier, later)
+    after.ledger.allowance.apply(edit later, earlier)
 
     (earlier_shares, later_shares) = pots.divide(earlier, later)
     before.give_out(earlier, earlier_shares)
@@ -48,6 +48,9 @@ fn Side.take_pot(edit self, stage: Size) -> Pot {
 
 // Any earlier stage may turn out to be settled, so the shares are always passed up.
 fn Side.give_out(edit self, pot: Pot, shares: [Int]) {
+  proved require pots.is_division(shares, pot)
+  proved require pot.is_settled or pot.spares_nobody or @ledger.allowance != :nothing
+
   if not pot.is_settled { @ledger.pay(pot, shares) }
   @settled.pass_up(pot, shares)
 }
@@ -56,7 +59,6 @@ fn Side.give_out(edit self, pot: Pot, shares: [Int]) {
 fn Ledger.take_pot(edit self, stage: Size) -> Pot {
   claim @total() + result.time == (old self).total()
   claim identical(@parts, old @parts) and @nobody == old @nobody
-  claim result.spares_nobody or not @spares_nobody
 
   var time: Amount = 0, certain = 0, ways = List<Way>()
   while @pots.last()?.stage == stage {
@@ -68,23 +70,16 @@ fn Ledger.take_pot(edit self, stage: Size) -> Pot {
     for way in held.ways {
       match way.payer {
         :pot(above) if @pots[above].stage == stage => @pots[above].has_share = true
-        :nobody => ways.push(Way { ..way, waited: min(way.waited, @left_for_nobody) })
-        else => ways.push(way)
+        else => ways.push(@allowance.capped(way))
       }
     }
   }
 
-  Pot {
-    stage,
-    ways: pots.merged(ways),
-    time,
-    certain: min(certain, time),
-    spares_nobody: @spares_nobody or @is_nearly_spanned,
-  }
+  Pot { stage, ways: pots.merged(ways), time, certain: min(certain, time) }
 }
 
 fn Ledger.pay(edit self, pot: Pot, times: [Int]) {
-  proved require pots.is_division(times, pot) and (pot.spares_nobody or not @spares_nobody)
+  proved require pots.is_division(times, pot) and (pot.spares_nobody or @allowance != :nothing)
   claim @total() == (old self).total() + pot.time
   claim only_got_shares(self, old self)
 
