@@ -7,7 +7,11 @@ pub data Change { before: Usage, after: Usage }
 // Time spent waiting for other functions is left out, since it's counted as theirs.
 pub fn Change.added(self) -> Int { @after.own - @before.own }
 
-// How far the cost per call moved: by a thousandth at most, by a quarter at most, or by more.
+// A real clock is never exact. So in telling namesakes apart, a time or a cost per call counts as
+// kept if it moved by at most one part in this many.
+pub const jitter_fraction = 4
+
+// How far the cost per call moved: by a thousandth at most, by no more than jitter, or by more.
 pub type Drift = steady | slight | large
 
 pub fn Change.drift(self) -> Drift {
@@ -16,7 +20,13 @@ pub fn Change.drift(self) -> Drift {
   later = i128(@after.own) * @before.calls
   lower = min(earlier, later)
   gap = max(earlier, later) - lower
-  if gap <= lower / 1000 { :steady } else if gap <= lower / 4 { :slight } else { :large }
+  if gap <= lower / 1000 {
+    :steady
+  } else if gap <= lower / jitter_fraction {
+    :slight
+  } else {
+    :large
+  }
 }
 
 pub data Split { from_calls: Int, from_cost: Int }
@@ -51,7 +61,7 @@ pub table Cause | of_slowdown: Str                             | of_speedup: Str
 }
 
 // Names the larger reason why `slow` took longer than `fast`, or both if each grew by over a
-// quarter.
+// quarter. That limit only picks the words, and has nothing to do with `jitter_fraction`.
 pub fn cause(fast: Usage, slow: Usage) -> Cause {
   require slow.own > fast.own
 

@@ -1,6 +1,10 @@
 // Matches up one family: the functions of each run that have one name in one file.
 part of matching
 
+// Namesakes are only taken to have traded places if that brings their times over this many times
+// as close.
+const trade_factor = 2
+
 // Whether the matches have each of the family's functions as often as it does.
 spec fn places_all(matches: [Match], family: Family) -> Bool {
   every position: Size {
@@ -105,7 +109,7 @@ fn match_namesakes(family: Family, tolerance: Amount) -> List<Match> {
 
   // Built-ins all have the line 0, so there a line that stayed the same shows nothing.
   is_settled = not pairing.is_contested
-    and pairing.pairs.all(pair => pair.before.line == pair.after.line and pair.before.line != 0)
+    and pairing.pairs.all(pair => pair.has_same_line() and pair.before.line != 0)
   doubt: Doubt? = if is_settled { none } else { :namesakes }
   paired = clear.map(pair => pair.matched(doubt))
   if rest.before.is_empty() or rest.after.is_empty() { return paired + each_alone(rest, :unpaired) }
@@ -207,16 +211,6 @@ fn pair_up<K: Key + Copy + Owned>(
   (pairing, Family {})
 }
 
-data Pair { before: Candidate, after: Candidate }
-
-spec fn paired_before(pairs: [Pair], position: Int) -> Int {
-  pairs.count(pair => pair.before.position == position)
-}
-
-spec fn paired_after(pairs: [Pair], position: Int) -> Int {
-  pairs.count(pair => pair.after.position == position)
-}
-
 spec fn are_from(pairs: [Pair], family: Family) -> Bool {
   every pair in pairs {
     family.before.has(pair.before) and family.after.has(pair.after)
@@ -248,9 +242,12 @@ fn pair_off(family: Family) -> Pairing {
 
   in_order = pair_by(family, member => (member.line, member.usage.own, member.usage.calls))
   by_time = pair_by(family, member => (member.usage.own, member.usage.calls, member.line))
-  if 2 * time_apart(by_time) >= time_apart(in_order) { return Pairing { pairs: in_order } }
+  if trade_factor * time_apart(by_time) >= time_apart(in_order) {
+    return Pairing { pairs: in_order }
+  }
+
   if misfit(by_time) <= misfit(in_order) { return Pairing { pairs: by_time } }
-  is_contested = in_order.any(pair => pair.change().drift() == :large)
+  is_contested = in_order.any(pair => not pair.kept_cost_per_call())
   Pairing { pairs: in_order, is_contested }
 }
 
@@ -272,7 +269,7 @@ fn pair_by(family: Family, key: fn(Candidate) -> (Int, Int, Int)) -> List<Pair> 
   pairs
 }
 
-fn time_apart(pairs: [Pair]) -> Int { pairs.sum(pair => pair.change().added().abs()) }
+fn time_apart(pairs: [Pair]) -> Int { pairs.sum(pair => pair.gap()) }
 
 // How much would have changed, if these were the pairs. A cost per call says more about which code
 // ran than a count does. Pairs are weighed by their time, since a quick one's is mostly noise.
@@ -286,12 +283,6 @@ fn misfit(pairs: [Pair]) -> i128 {
   }
 
   total
-}
-
-fn Pair.change(self) -> Change { Change { before: @before.usage, after: @after.usage } }
-
-fn Pair.matched(self, doubt: Doubt?) -> Match {
-  Match { before: [@before.position], after: [@after.position], doubt }
 }
 
 fn each_alone(family: Family, doubt: Doubt?) -> List<Match> {

@@ -1,9 +1,9 @@
 // Decides which function in one run is which in the other. A profile only knows a function by its
 // file, line and bare name. Lines shift whenever a file is edited, so functions are matched by file
 // and name, and it takes more evidence to tell apart namesakes, such as two classes' `__init__`.
-part evidence, family, rivals, proofs/matching
+part evidence, family, pair, rivals, proofs/matching
 
-import ./change { Change, Usage }
+import ./change { Change, Usage, jitter_fraction }
 import ./loader { Site }
 import ./moved_files { Moves }
 import ./profile { Amount, Function, Profile }

@@ -2,6 +2,10 @@
 // have taken a function's line or its neighbors. Only their times can then tell them apart.
 part of matching
 
+// A time that turns up in another pair is taken for the same work if it's off by at most one part
+// in this many. That's tighter than for jitter, since here any two times could meet by chance.
+const same_work_fraction = 20
+
 // Functions that any paired one may really be, by their own times in order.
 data Rivals { before: List<Amount>, after: List<Amount> }
 
@@ -52,17 +56,16 @@ fn find_unclear(pairs: [Pair], rest: Family, tolerance: Amount) -> List<Bool> {
     if not pair.kept_time(tolerance) { return are_mixed_up }
 
     // A pair that kept its line wins a tie.
-    rivals.come_within(pair.gap() - (if pair.before.line == pair.after.line { 1 } else { 0 }), pair)
+    rivals.come_within(pair.gap() - (if pair.has_same_line() { 1 } else { 0 }), pair)
   })
 }
 
 // With as many namesakes in each run, the sign is that one function's time turns up in another
 // pair. That's put down to chance if their lines and callers, or their neighbors, tell them apart.
 fn one_came_and_one_went(changed: [Pair]) -> Bool {
-  suspects = changed.filter(pair => pair.change().drift() == :large)
+  suspects = changed.filter(pair => not pair.kept_cost_per_call())
   is_in_place = suspects.all(pair => {
-    pair.before.line == pair.after.line
-      and pair.before.neighbors.callers == pair.after.neighbors.callers
+    pair.has_same_line() and pair.before.neighbors.callers == pair.after.neighbors.callers
   })
 
   if is_in_place { return false }
@@ -73,25 +76,10 @@ fn one_came_and_one_went(changed: [Pair]) -> Bool {
   suspects.group_by(pair => copy pair.before.neighbors).any((_, alike) => share_a_time(alike))
 }
 
-// Whether some earlier function's time is within a twentieth of some later one's.
+// Whether some earlier function's time turns up again as some later one's.
 fn share_a_time(pairs: [Pair]) -> Bool {
   later = pairs.map(pair => pair.after.usage.own).sorted()
-  pairs.any(pair => has_within(later, pair.before.usage.own / 20, pair.before.usage.own))
-}
-
-fn Pair.gap(self) -> Int { @change().added().abs() }
-
-// A real clock is never exact, so a quarter is let go too.
-fn Pair.kept_time(self, tolerance: Amount) -> Bool {
-  @gap() <= max(tolerance, min(@before.usage.own, @after.usage.own) / 4)
-}
-
-// Whether the others' calls are all far too quick to be this pair's work.
-fn Pair.dwarfs(self, others: Family) -> Bool {
-  others.after.all(other => is_far_quicker(other.usage, @before.usage))
-    and others.before.all(other => is_far_quicker(other.usage, @after.usage))
-}
-
-fn is_far_quicker(quick: Usage, slow: Usage) -> Bool {
-  20 * i128(quick.own) * slow.calls < i128(slow.own) * quick.calls
+  pairs.any(
+    pair => has_within(later, pair.before.usage.own / same_work_fraction, pair.before.usage.own)
+  )
 }
