@@ -95,8 +95,15 @@ fn doubt_about_move(name: Str, before: Candidate, after: Candidate) -> Doubt? {
   if is_called_alike { none } else { :other_callers }
 }
 
-// Pairs off those that it can. If it's unclear which of the others is which, any pairing could
-// leave out one that only moved and blame it as new, so they're pooled.
+// Decides in four passes, each of which needs the result of the one before.
+//
+// 1. Pair off all that can be, in the likeliest way. If namesakes came or went, some are left.
+// 2. Undo the pairs whose times changed, if a namesake that came or went could explain the change.
+// 3. Undo any other pair that has a better rival. The rivals include those that pass 2 let go.
+// 4. Pool all that are unpaired, unless they're all from one run. Any pairing of them could leave
+//    out one that only moved, and blame it as new.
+//
+// The pairs that stand are only certain if pass 1 made no guess, even among those that were undone.
 fn match_namesakes(family: Family, tolerance: Amount) -> List<Match> {
   require family.before.size > 1 or family.after.size > 1
   claim places_all(result, family)
@@ -105,15 +112,10 @@ fn match_namesakes(family: Family, tolerance: Amount) -> List<Match> {
   claim every found in result { is_complete(found, family) }
 
   (pairing, unpaired) = likeliest_pairs(family, tolerance)
-  (clear, rest) = without_unclear(pairing.pairs, unpaired, tolerance)
-
-  // Built-ins all have the line 0, so there a line that stayed the same shows nothing.
-  is_settled = not pairing.is_contested
-    and pairing.pairs.all(pair => pair.has_same_line() and pair.before.line != 0)
-  doubt: Doubt? = if is_settled { none } else { :namesakes }
-  paired = clear.map(pair => pair.matched(doubt))
-  if rest.before.is_empty() or rest.after.is_empty() { return paired + each_alone(rest, :unpaired) }
-  paired + [Match { before: positions(rest.before), after: positions(rest.after), doubt: :pooled }]
+  doubt: Doubt? = if pairing.is_guess() { :namesakes } else { none }
+  (trusted, rest) = without_doubtful_changes(pairing.pairs, unpaired, tolerance)
+  (clear, unclear) = without_outdone(trusted, rest, tolerance)
+  clear.map(pair => pair.matched(doubt)) + pooled_or_alone(unclear)
 }
 
 // Lines shift with any edit, so they only decide if some namesakes came or went and the others all
@@ -127,35 +129,61 @@ fn likeliest_pairs(family: Family, tolerance: Amount) -> (Pairing, Family) {
   pair_up(family, member => member.neighbors)
 }
 
-// Returns the pairs that are clear, and all the other functions.
-fn without_unclear(pairs: [Pair], unpaired: Family, tolerance: Amount) -> (List<Pair>, Family) {
+fn without_doubtful_changes(
+  take pairs: List<Pair>,
+  take unpaired: Family,
+  tolerance: Amount,
+) -> (List<Pair>, Family) {
+  changed = pairs.filter(pair => not pair.kept_time(tolerance))
+  is_in_doubt = one_came_and_one_went(changed, unpaired) or may_be_unpaired_work(changed, unpaired)
+  undo(pairs, unpaired, pair => is_in_doubt and not pair.kept_time(tolerance))
+}
+
+fn without_outdone(
+  take pairs: List<Pair>,
+  take unpaired: Family,
+  tolerance: Amount,
+) -> (List<Pair>, Family) {
+  rivals = Rivals(unpaired)
+  undo(pairs, unpaired, pair => pair.kept_time(tolerance) and rivals.outdo(pair))
+}
+
+// Returns the pairs that stand, and all the other functions.
+fn undo(
+  take pairs: List<Pair>,
+  take unpaired: Family,
+  is_unclear: fn(Pair) -> Bool,
+) -> (List<Pair>, Family) {
+  spec given = old pairs
+  spec others = old unpaired
   claim every position: Size {
     paired_before(result.0, position) + times_in(result.1.before, position)
-        == paired_before(pairs, position) + times_in(unpaired.before, position)
+        == paired_before(given, position) + times_in(others.before, position)
       and paired_after(result.0, position) + times_in(result.1.after, position)
-        == paired_after(pairs, position) + times_in(unpaired.after, position)
+        == paired_after(given, position) + times_in(others.after, position)
   }
 
-  claim every pair in result.0 { pairs.has(pair) }
-  claim result.1.before.size - result.1.after.size == unpaired.before.size - unpaired.after.size
+  claim every pair in result.0 { given.has(pair) }
+  claim result.1.before.size - result.1.after.size == others.before.size - others.after.size
 
-  are_unclear = find_unclear(pairs, unpaired, tolerance)
-  var clear = List<Pair>(), rest = copy unpaired
-  for at, pair in pairs {
+  var clear = List<Pair>(), rest = unpaired
+  for at, pair in take pairs {
     invariant every position: Size {
       paired_before(clear, position) + times_in(rest.before, position)
-          == paired_before(pairs[..at], position) + times_in(unpaired.before, position)
+          == paired_before(given[..at], position) + times_in(others.before, position)
         and paired_after(clear, position) + times_in(rest.after, position)
-          == paired_after(pairs[..at], position) + times_in(unpaired.after, position)
+          == paired_after(given[..at], position) + times_in(others.after, position)
     }
 
-    if are_unclear[at] { rest.add(pair) } else { clear.push(pair) }
+    if is_unclear(pair) { rest.add(pair) } else { clear.push(pair) }
   }
 
   (clear, rest)
 }
 
-fn Family.add(edit self, pair: Pair) {
+fn Family.is_empty(self) -> Bool { @before.is_empty() and @after.is_empty() }
+
+fn Family.add(edit self, take pair: Pair) {
   @before.push(pair.before)
   @after.push(pair.after)
 }
@@ -227,6 +255,11 @@ spec fn pairs_all(pairs: [Pair], family: Family) -> Bool {
 // It's contested if the evidence points both ways, so that it's a guess even if no line changed.
 data Pairing { pairs: List<Pair> = [], is_contested: Bool = false }
 
+// Built-ins all have the line 0, so there a line that stayed the same shows nothing.
+fn Pairing.is_guess(self) -> Bool {
+  @is_contested or not @pairs.all(pair => pair.has_same_line() and pair.before.line != 0)
+}
+
 fn Pairing.add(edit self, take other: Pairing) {
   @is_contested = @is_contested or other.is_contested
   @pairs.append(other.pairs)
@@ -283,6 +316,16 @@ fn misfit(pairs: [Pair]) -> i128 {
   }
 
   total
+}
+
+fn pooled_or_alone(unpaired: Family) -> List<Match> {
+  claim places_all(result, unpaired)
+
+  if unpaired.before.is_empty() or unpaired.after.is_empty() {
+    return each_alone(unpaired, :unpaired)
+  }
+
+  [Match { before: positions(unpaired.before), after: positions(unpaired.after), doubt: :pooled }]
 }
 
 fn each_alone(family: Family, doubt: Doubt?) -> List<Match> {

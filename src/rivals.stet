@@ -16,15 +16,35 @@ fn Rivals.new(family: Family) -> Rivals {
   }
 }
 
-// Whether a rival's time is this near to that of the pair's function in the other run.
-fn Rivals.come_within(self, distance: Int, pair: Pair) -> Bool {
-  has_within(@after, distance, pair.before.usage.own)
-    or has_within(@before, distance, pair.after.usage.own)
+// How close the nearest rival's time is to one of a pair's, beside how close those two are.
+type Closeness = closer | as_close | further
+
+fn Rivals.closeness(self, pair: Pair) -> Closeness {
+  to_earlier = distance_to_nearest(@after, pair.before.usage.own)
+  to_later = distance_to_nearest(@before, pair.after.usage.own)
+  nearest = lesser(to_earlier, to_later) else return :further
+  if nearest < pair.gap() { :closer } else if nearest == pair.gap() { :as_close } else { :further }
 }
 
-fn has_within(sorted: [Amount], distance: Int, time: Amount) -> Bool {
-  first = sorted.partition_point(other => other < time - distance)
-  sorted.get(first) is some(other) and other <= time + distance
+// A pair that kept its line wins a tie.
+fn Rivals.outdo(self, pair: Pair) -> Bool {
+  match @closeness(pair) {
+    :closer => true
+    :as_close => not pair.has_same_line()
+    :further => false
+  }
+}
+
+fn distance_to_nearest(sorted: [Amount], time: Amount) -> Int? {
+  above = sorted.partition_point(other => other < time)
+  lesser(
+    sorted.get(above - 1).map(other => time - other),
+    sorted.get(above).map(other => other - time),
+  )
+}
+
+fn lesser(a: Int?, b: Int?) -> Int? {
+  if a is some(first) and b is some(second) { min(first, second) } else { a else b }
 }
 
 // Whether these pairs, which were made by line and callers, leave no doubt that the rest came or
@@ -32,37 +52,21 @@ fn has_within(sorted: [Amount], distance: Int, time: Amount) -> Bool {
 fn stayed_put(pairs: [Pair], rest: Family, tolerance: Amount) -> Bool {
   rivals = Rivals(rest)
   (rest.before.is_empty() or rest.after.is_empty())
-    and pairs.all(pair => pair.kept_time(tolerance) and not rivals.come_within(pair.gap(), pair))
+    and pairs.all(pair => pair.kept_time(tolerance) and rivals.closeness(pair) == :further)
 }
 
-// For each pair, whether it's unclear that its two functions are one.
-fn find_unclear(pairs: [Pair], rest: Family, tolerance: Amount) -> List<Bool> {
-  claim result.size == pairs.size
-
-  changed = pairs.filter(pair => not pair.kept_time(tolerance))
-  are_mixed_up = if rest.before.is_empty() and rest.after.is_empty() {
-    one_came_and_one_went(changed)
-  } else {
-    not (changed is [pair] and pair.dwarfs(rest))
-  }
-
-  var others = copy rest
-  if are_mixed_up {
-    for pair in changed { others.add(pair) }
-  }
-
-  rivals = Rivals(others)
-  pairs.map(pair => {
-    if not pair.kept_time(tolerance) { return are_mixed_up }
-
-    // A pair that kept its line wins a tie.
-    rivals.come_within(pair.gap() - (if pair.has_same_line() { 1 } else { 0 }), pair)
-  })
+// Whether the work of the pairs that changed may really be that of an unpaired function. That's
+// only ruled out for a single pair, whose calls dwarf theirs.
+fn may_be_unpaired_work(changed: [Pair], unpaired: Family) -> Bool {
+  not unpaired.is_empty() and not (changed is [pair] and pair.dwarfs(unpaired))
 }
 
-// With as many namesakes in each run, the sign is that one function's time turns up in another
-// pair. That's put down to chance if their lines and callers, or their neighbors, tell them apart.
-fn one_came_and_one_went(changed: [Pair]) -> Bool {
+// Whether none is unpaired just because one came as another went. The sign is that one function's
+// time turns up in another pair. That's put down to chance if their lines and callers, or their
+// neighbors, tell them apart.
+fn one_came_and_one_went(changed: [Pair], unpaired: Family) -> Bool {
+  if not unpaired.is_empty() { return false }
+
   suspects = changed.filter(pair => not pair.kept_cost_per_call())
   is_in_place = suspects.all(pair => {
     pair.has_same_line() and pair.before.neighbors.callers == pair.after.neighbors.callers
@@ -79,7 +83,8 @@ fn one_came_and_one_went(changed: [Pair]) -> Bool {
 // Whether some earlier function's time turns up again as some later one's.
 fn share_a_time(pairs: [Pair]) -> Bool {
   later = pairs.map(pair => pair.after.usage.own).sorted()
-  pairs.any(
-    pair => has_within(later, pair.before.usage.own / same_work_fraction, pair.before.usage.own)
-  )
+  pairs.any(pair => {
+    time = pair.before.usage.own
+    distance_to_nearest(later, time) is some(distance) and distance <= time / same_work_fraction
+  })
 }
