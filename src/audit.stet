@@ -6,7 +6,14 @@ pub type Gap =
   | extra_calls(Int)       // Its callers made more calls than it got.
   | callers_disagree(Int)  // Its own time, added up by caller, isn't its own time.
   | missing_time(Int)      // It took longer than its own time and its callees' explain.
-  | excess_time(Int)       // It took less time than those add up to.
+  | less_than_parts(Int)   // It took less time than those add up to.
+
+fn Gap.time(self) -> Int {
+  match self {
+    :extra_calls(_) => 0
+    :callers_disagree(time) | :missing_time(time) | :less_than_parts(time) => time
+  }
+}
 
 // `position` is none for a gap in the run as a whole.
 pub data Flaw { position: Size?, gap: Gap }
@@ -51,6 +58,9 @@ spec fn covers_its_calls(run: Profile) -> Bool {
 }
 
 // Returns the worst first. Most real profiles have tiny gaps, so those are let go.
+//
+// One piece of damage can fail several checks, each by a gap of its own size. A cycle only gets the
+// flaws of the first check that finds any in it, so their order decides which gap the report shows.
 pub fn flaws(run: Profile) -> List<Flaw> {
   claim if result.is_empty() {
     is_tiny(run.total - run.recorded, run) and every function in run.functions {
@@ -62,20 +72,14 @@ pub fn flaws(run: Profile) -> List<Flaw> {
   claim if result.is_empty() { covers_its_calls(run) }
 
   tolerance = profile.negligible_time(run.total)
-  var found = List<Flaw>()
-  for position, function in run.functions {
-    invariant if found.is_empty() {
-      every done in run.functions[..position] { is_sound(done, run) }
-    }
-
-    if gap_in_record(function, tolerance) is some(gap) { found.push(Flaw { position, gap }) }
-  }
-
   roots = run.cycle_roots()
   waits = waits_out_of_cycles(run, roots)
-  found.append(imbalances(run, roots, waits, flawed_cycles(found, roots), tolerance))
-  found.append(shortfalls(run, roots, waits, flawed_cycles(found, roots), tolerance))
-  if found.is_empty() and gap_in_run(run, tolerance) is some(gap) {
+
+  // Keep these four in this order.
+  var found = flaws_within_records(run, tolerance)
+  found.append(flaws_in_whole_cycles(run, roots, waits, flawed_cycles(found, roots), tolerance))
+  found.append(flaws_in_single_members(run, roots, waits, flawed_cycles(found, roots), tolerance))
+  if found.is_empty() and gap_in_whole_run(run, tolerance) is some(gap) {
     found.push(Flaw { position: none, gap })
   }
 
@@ -121,8 +125,44 @@ fn flawed_cycles(known: [Flaw], roots: [Size]) -> Set<Size> {
   Set.of(known.filter_map(flaw => roots[try flaw.position]))
 }
 
-// Checks each cycle, or lone function, against what it called.
-fn imbalances(
+// Checks each function's record by itself, so its own time is the only part that's known here.
+fn flaws_within_records(run: Profile, tolerance: Int) -> List<Flaw> {
+  claim if result.is_empty() and is_tiny(tolerance, run) {
+    every function in run.functions { is_sound(function, run) }
+  }
+
+  var found = List<Flaw>()
+  for position, function in run.functions {
+    invariant if found.is_empty() and is_tiny(tolerance, run) {
+      every done in run.functions[..position] { is_sound(done, run) }
+    }
+
+    if gap_within_record(function, tolerance) is some(gap) { found.push(Flaw { position, gap }) }
+  }
+
+  found
+}
+
+fn gap_within_record(function: Function, tolerance: Int) -> Gap? {
+  top_level_calls = function.top_level_calls()
+  if top_level_calls < 0 { return :extra_calls(-top_level_calls) }
+
+  shortfall = function.times.own - function.times.cumulative
+  if shortfall > tolerance { return :less_than_parts(shortfall) }
+
+  var left: Int = function.times.own
+  for caller in function.callers { left -= (try caller.times).own }
+
+  // Calls from the top level have no caller record, so they account for any time that's left.
+  if left < -tolerance or (left > tolerance and top_level_calls == 0) {
+    return :callers_disagree(left.abs())
+  }
+
+  none
+}
+
+// Checks each cycle as a whole, or each lone function, against its own time and its calls.
+fn flaws_in_whole_cycles(
   run: Profile,
   roots: [Size],
   waits: [Int],
@@ -135,13 +175,38 @@ fn imbalances(
   cycles = List.filled_by(roots.size, position => position).group_by(position => roots[position])
   cycles.filter_map((root, members) => {
     if flawed.has(root) { return none }
-    imbalance(run.functions, members, members.sum(position => waits[position]), tolerance)
+    flaw_in_whole_cycle(run.functions, members, members.sum(position => waits[position]), tolerance)
   })
 }
 
-// Finds each function that took less than its own time and its wait. In a cycle that adds up as a
-// whole, the other members' times can cover such a gap.
-fn shortfalls(
+// A function's cumulative time is its own and its callees'. In a cycle the cumulative times
+// overlap, so the time that was spent is only known to lie between the longest of them and their
+// sum.
+fn flaw_in_whole_cycle(
+  functions: [Function],
+  members: [Int],
+  waited: Int,
+  tolerance: Int,
+) -> Flaw? {
+  spent = waited + members.sum(position => functions[position].times.own)
+  longest = try members.max_by(position => functions[position].times.cumulative)
+  missing = functions[longest].times.cumulative - spent
+  if missing > tolerance {
+    return Flaw { position: longest, gap: :missing_time(missing) }
+  }
+
+  shortfall = spent - members.sum(position => functions[position].times.cumulative)
+  if shortfall > tolerance {
+    return Flaw { position: longest, gap: :less_than_parts(shortfall) }
+  }
+
+  none
+}
+
+// Checks that each function took at least its own time and its calls out of its cycle. In a cycle
+// that adds up as a whole, the other members' times can cover such a gap. Unlike the check of whole
+// cycles, this also works where only some calls were timed.
+fn flaws_in_single_members(
   run: Profile,
   roots: [Size],
   waits: [Int],
@@ -157,70 +222,29 @@ fn shortfalls(
 
   var found = List<Flaw>()
   for position, function in run.functions {
-    excess = function.times.own + waits[position] - function.times.cumulative
-    if excess > tolerance and not flawed.has(roots[position]) {
-      found.push(Flaw { position, gap: :excess_time(excess) })
+    shortfall = function.times.own + waits[position] - function.times.cumulative
+    if shortfall > tolerance and not flawed.has(roots[position]) {
+      found.push(Flaw { position, gap: :less_than_parts(shortfall) })
     }
   }
 
   found
 }
 
-fn Gap.time(self) -> Int {
-  match self {
-    :extra_calls(_) => 0
-    :callers_disagree(time) | :missing_time(time) | :excess_time(time) => time
-  }
-}
-
-fn gap_in_record(function: Function, tolerance: Int) -> Gap? {
-  top_level_calls = function.top_level_calls()
-  if top_level_calls < 0 { return :extra_calls(-top_level_calls) }
-
-  excess = function.times.own - function.times.cumulative
-  if excess > tolerance { return :excess_time(excess) }
-
-  var left: Int = function.times.own
-  for caller in function.callers { left -= (try caller.times).own }
-
-  // Calls from the top level have no caller record, so they account for any time that's left.
-  if left < -tolerance or (left > tolerance and top_level_calls == 0) {
-    return :callers_disagree(left.abs())
-  }
-
-  none
-}
-
-// A function's cumulative time is its own and its callees'. In a cycle the cumulative times
-// overlap, so the time that was spent is only known to lie between the longest of them and their
-// sum.
-fn imbalance(functions: [Function], members: [Int], waited: Int, tolerance: Int) -> Flaw? {
-  spent = waited + members.sum(position => functions[position].times.own)
-  longest = try members.max_by(position => functions[position].times.cumulative)
-  missing = functions[longest].times.cumulative - spent
-  if missing > tolerance {
-    return Flaw { position: longest, gap: :missing_time(missing) }
-  }
-
-  excess = spent - members.sum(position => functions[position].times.cumulative)
-  if excess > tolerance { return Flaw { position: longest, gap: :excess_time(excess) } }
-  none
-}
-
-// Small gaps can add up to a large one, and `imbalance` can't be asked if callers weren't timed.
+// Small gaps can add up to a large one, and cycles can't be checked if callers weren't timed.
 // But no call can outlast all the own times together, and those were all spent in outermost calls.
-fn gap_in_run(run: Profile, tolerance: Int) -> Gap? {
+fn gap_in_whole_run(run: Profile, tolerance: Int) -> Gap? {
   longest = run.functions.map(function => function.times.cumulative).max() else 0
   missing = max(longest, run.total) - run.recorded
   if missing > tolerance { return :missing_time(missing) }
 
-  var excess: Int = run.recorded
+  var shortfall: Int = run.recorded
   for function in run.functions {
     // The `profile` module has the first call come from an entry that was never called itself.
     is_outermost = function.top_level_calls() > 0
       or function.callers.any(caller => run.functions[caller.position].calls == 0)
-    if is_outermost { excess -= function.times.cumulative }
+    if is_outermost { shortfall -= function.times.cumulative }
   }
 
-  if excess > tolerance { :excess_time(excess) } else { none }
+  if shortfall > tolerance { :less_than_parts(shortfall) } else { none }
 }

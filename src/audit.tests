@@ -28,9 +28,10 @@ test "a cumulative time that's too long or too short is found" {
   expect gaps_after("main", main => { main.times.cumulative += 30 * ms })
     == [("main", :missing_time(30 * ms))]
   expect gaps_after("main", main => { main.times.cumulative -= 30 * ms })
-    == [("main", :excess_time(30 * ms))]
+    == [("main", :less_than_parts(30 * ms))]
   expect gaps_after("b", b => { b.times.cumulative += 30 * ms }) == [("b", :missing_time(30 * ms))]
-  expect gaps_after("a", a => { a.times.cumulative = 10 * ms }) == [("a", :excess_time(30 * ms))]
+  expect gaps_after("a", a => { a.times.cumulative = 10 * ms })
+    == [("a", :less_than_parts(30 * ms))]
 }
 
 test "callers that disagree with a function's record are found" {
@@ -51,9 +52,9 @@ test "a gap is let go up to half a percent of the run, or a millisecond, and no 
   expect gaps_in(run, "a", a => { a.times.cumulative += gap })
     == List.filled(count, ("a", Gap.missing_time(gap)))
   expect gaps_in(run, "a", a => { a.times.cumulative -= gap })
-    == List.filled(count, ("a", Gap.excess_time(gap)))
+    == List.filled(count, ("a", Gap.less_than_parts(gap)))
   expect gaps_in(run, "leaf", leaf => { leaf.times.cumulative -= gap })
-    == List.filled(count, ("leaf", Gap.excess_time(gap)))
+    == List.filled(count, ("leaf", Gap.less_than_parts(gap)))
 
   change = each(gap, -gap)
   expect gaps_in(run, "a", a => {
@@ -76,13 +77,14 @@ test "time that's missing or extra is found even if callers were only counted" {
     == List.filled(count, ("the run", Gap.missing_time(gap)))
   expect gaps_in(run, "leaf", leaf => {
     leaf.times = profile.Times { own: 50 * ms + gap, cumulative: 50 * ms + gap }
-  }) == List.filled(count, ("the run", Gap.excess_time(gap)))
+  }) == List.filled(count, ("the run", Gap.less_than_parts(gap)))
 }
 
 test "gaps that are each too small to report can't add up unnoticed" {
   lines = List.filled_by(50, n => "main f{n} 1 20")
   var functions = copy run_of(lines.map(line => line[..])).functions
-  (change, gap) = each((-4 * ms, Gap.missing_time(200 * ms)), (4 * ms, Gap.excess_time(200 * ms)))
+  (change, gap) =
+    each((-4 * ms, Gap.missing_time(200 * ms)), (4 * ms, Gap.less_than_parts(200 * ms)))
   for edit function in functions[1..] { function.times.own += change }
   expect flaws(Profile.of(functions)) == [Flaw { position: none, gap }]
 }
@@ -90,7 +92,7 @@ test "gaps that are each too small to report can't add up unnoticed" {
 test "a recursion that took less than its parts is found" {
   var functions = copy run_of(["main a b a 1 40", "main a b leaf 1 500"]).functions
   for edit function in functions[1..3] { function.times.cumulative = 100 * ms }
-  expect flaws(Profile.of(functions)).map(flaw => flaw.gap) == [:excess_time(340 * ms)]
+  expect flaws(Profile.of(functions)).map(flaw => flaw.gap) == [:less_than_parts(340 * ms)]
 }
 
 test "a flaw in one function's record doesn't hide another's imbalance" {
@@ -101,6 +103,20 @@ test "a flaw in one function's record doesn't hide another's imbalance" {
     Flaw { position: 2, gap: :missing_time(30 * ms) },
     Flaw { position: 1, gap: :extra_calls(1) },
   ]
+}
+
+test "damage that fails several checks gets the gap of the first" {
+  // The record alone is 30 ms short, and with the call to leaf it would be 80 ms.
+  lone = run_of(["main a 1 40", "main a leaf 1 50"])
+  expect gaps_in(lone, "a", a => { a.times.cumulative = 10 * ms })
+    == [("a", :less_than_parts(30 * ms))]
+
+  // The cycle as a whole is 10 ms short, and b alone would be 400 ms.
+  cycle = run_of(["main a 1 40", "main a b a 1 0", "main a b leaf 1 500"])
+  var functions = copy cycle.functions
+  functions[1].times.cumulative = 430 * ms
+  functions[2].times.cumulative = 100 * ms
+  expect flaws(Profile.of(functions)) == [Flaw { position: 1, gap: :less_than_parts(10 * ms) }]
 }
 
 // Gives each function in turn a cumulative time that's just too short.

@@ -323,7 +323,7 @@ fn gap_text(gap: Gap) -> Text {
     :extra_calls(count) => "its callers made {count.with_noun("call")} more than it got"
     :callers_disagree(time) => "its own time is {units.time(time)} off from its callers' records"
     :missing_time(time) => "{units.time(time)} of its time is in no function's record"
-    :excess_time(time) => "it took {units.time(time)} less than its parts add up to"
+    :less_than_parts(time) => "it took {units.time(time)} less than its parts add up to"
   }
 }
 
