@@ -19,7 +19,6 @@
 part shares
 
 import ./profile { Amount, max_amount }
-import ./tracing
 
 // The calls that one of the user's functions made to an outside one. Both are numbers of matches,
 // so a part is the same in both runs, and namesakes that are compared as one share theirs.

@@ -3,6 +3,8 @@
 // run were divided by its own waits, a slower callback would draw a share to whoever waited for it.
 part of pots
 
+import ./portions
+
 // Returns each run's shares, in the order of its ways. The time that both runs spent is divided
 // once, and given out alike in both. Only what's left in each can change a charge.
 pub fn divide(before: Pot, after: Pot) -> (List<Int>, List<Int>) {
@@ -86,8 +88,8 @@ fn Pot.shares(self, kept: [Kept?]) -> List<Int> {
   if @time == 0 { return List.filled(@ways.size, 0) }
 
   weights = @within_limits(kept)
-  if weights.sum() > 0 { return tracing.apportion(@time, weights) }
-  tracing.apportion(@time, @ways.map(way => if @spares(way) { Amount(0) } else { 1 }))
+  if weights.sum() > 0 { return portions.apportion(@time, weights) }
+  portions.apportion(@time, @ways.map(way => if @spares(way) { Amount(0) } else { 1 }))
 }
 
 // Each way starts with what it kept. The rest goes to the ways that only this run has, then to

@@ -3,6 +3,7 @@
 // only one way up. Any other share is an estimate.
 import ./comparison { Comparison, Member, Run }
 import ./profile { Amount, Caller, Function, Times }
+import ./portions
 
 // `index` is a position among the group's members.
 pub data MemberId { group: Size, index: Size }
@@ -142,31 +143,10 @@ fn divide(
     links.map(link => max(max(waited(link.after), 0) - max(waited(link.before), 0), 0))
   if weights.sum() == 0 { weights = links.map(link => max(waited(link.after), 0)) }
   if weights.sum() == 0 { weights = links.map(_ => 1) }
-  parts = apportion(added, weights)
+  parts = portions.apportion(added, weights)
   List.filled_by(links.size, at => Share {
     source: links[at].source,
     added: parts[at],
     is_estimated,
   })
-}
-
-// Rounds the running total and not each part, so that nothing is lost.
-pub fn apportion(amount: Amount, weights: [Amount]) -> List<Int> {
-  require weights.sum() > 0
-  claim result.size == weights.size and result.sum() == amount
-  claim every at, part in result { part >= 0 and (weights[at] > 0 or part == 0) }
-
-  whole = weights.sum()
-  var parts = List<Int>(), weight_so_far = 0, given = 0
-  for at, weight in weights {
-    invariant weight_so_far == weights[..at].sum() and given == parts.sum()
-    invariant given * whole <= amount * weight_so_far < (given + 1) * whole
-
-    weight_so_far += weight
-    due = amount.mul_div(weight_so_far, whole, :floor) else panic("it's at most the amount")
-    parts.push(due - given)
-    given = due
-  }
-
-  parts
 }
