@@ -15,6 +15,9 @@ import ./units { Unit }
 
 const warning = "WARNING: its times don't add up"
 
+// A recursion's member is only shown if its change is at least a twentieth of the largest.
+const smallest_member_fraction = 20
+
 pub type Limit = Int where it >= 1
 
 pub data Detail {
@@ -24,13 +27,7 @@ pub data Detail {
 
 data Row { figure: Text = "", text: Text = "" }
 
-type Page {
-  compared: read Comparison,
-  call_graph: CallGraph,
-  detail: Detail,
-  unit: Unit,
-  rows: List<Row> = [],
-}
+type Page { compared: read Comparison, detail: Detail, unit: Unit, rows: List<Row> = [] }
 
 pub fn render(
   compared: Comparison,
@@ -41,8 +38,9 @@ pub fn render(
   var page = Page(compared, detail)
   difference = page.add_opening()
   if bill is some(charges) { page.add_bill(charges, account.noise, difference) }
-  slowdowns = page.add_findings("Slowdowns", account.slowdowns)
-  speedups = page.add_findings("Speedups", account.speedups)
+  call_graph = CallGraph(compared)
+  slowdowns = page.add_findings("Slowdowns", account.slowdowns, call_graph)
+  speedups = page.add_findings("Speedups", account.speedups, call_graph)
   page.add_summary(account, difference, slowdowns, speedups)
   page.add_unranked(account)
   page.add_heading("Checks")
@@ -53,7 +51,7 @@ pub fn render(
 
 fn Page.new(compared: Comparison, detail: Detail) -> Page {
   unit = Unit.suiting(max(compared.before.profile.total, compared.after.profile.total))
-  Page { compared, call_graph: CallGraph(compared), detail, unit }
+  Page { compared, detail, unit }
 }
 
 // Returns the difference that it printed, in ticks.
@@ -74,7 +72,7 @@ fn percentage(before: Int, after: Int) -> Text {
 }
 
 // Returns the sum of the figures that it printed, in ticks.
-fn Page.add_findings(edit self, title: Str, findings: [Finding]) -> Int {
+fn Page.add_findings(edit self, title: Str, findings: [Finding], call_graph: CallGraph) -> Int {
   if findings.is_empty() { return 0 }
 
   @add_heading(title)
@@ -84,7 +82,7 @@ fn Page.add_findings(edit self, title: Str, findings: [Finding]) -> Int {
     if rank > 0 { @add("", "") }
     printed += @add_amount(finding.added, @finding_title(rank, finding))
     @describe(finding)
-    if finding.added > 0 { @describe_callers(finding.group) }
+    if finding.added > 0 { @describe_callers(finding.group, call_graph) }
   }
 
   rest = findings[shown.size..]
@@ -115,7 +113,7 @@ fn Page.describe(edit self, finding: Finding) {
 
   @note("in the recursion:")
   ranked = members.sorted_by(member => -member.change.added().abs())
-  smallest = ranked[0].change.added().abs() / trail.smallest_fraction
+  smallest = ranked[0].change.added().abs() / smallest_member_fraction
   shown = ranked.first_items(@detail.top).filter(member => member.change.added().abs() >= smallest)
   for member in shown {
     label = labels.of_member(@compared, member)
@@ -150,8 +148,8 @@ fn cost(usage: Usage) -> Text {
   if usage.calls == 0 { "none" } else { units.time(usage.own / usage.calls) }
 }
 
-fn Page.describe_callers(edit self, culprit: Size) {
-  steps = trail.follow(@compared, @call_graph, culprit, @detail.depth)
+fn Page.describe_callers(edit self, culprit: Size, call_graph: CallGraph) {
+  steps = trail.follow(@compared, call_graph, culprit, @detail.depth)
   if steps.is_empty() { return }
 
   @note("called from:")

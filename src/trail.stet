@@ -5,7 +5,7 @@ import ./tracing { CallGraph, Share, Source }
 // At each fork, the largest share is followed, and up to two more if each is a twentieth of the
 // whole.
 const max_branches = 3
-pub const smallest_fraction = 20
+const smallest_fraction = 20
 
 // `others` stands for that many callers with small shares.
 pub type Callers = one(Source) | others(Size)
