@@ -70,8 +70,8 @@ pub fn Account.new(compared: Comparison, noise: Amount) -> Account {
     invariant slowdowns.sum(finding => finding.added)
         + speedups.sum(finding => finding.added)
         + within_noise
-      == compared.changes[..group].sum(done => done.after.own)
-        - compared.changes[..group].sum(done => done.before.own)
+      == compared.changes[..group].sum(done => done.after.time)
+        - compared.changes[..group].sum(done => done.before.time)
 
     added = change.added()
     if added > noise {
@@ -189,4 +189,4 @@ fn slowed_over(members: [Member], net: Int, time: Int) -> List<Unranked> {
   members.filter(member => member.change.added() > time).map(member => Unranked { member, net })
 }
 
-fn longer_time(member: Member) -> Int { max(member.change.before.own, member.change.after.own) }
+fn longer_time(member: Member) -> Int { max(member.change.before.time, member.change.after.time) }

@@ -26,8 +26,8 @@ pub data Bill {
 
 // A charge is the sum of its parts in each run, and is an estimate if any of them is.
 spec fn is_made_of_items(entry: Entry) -> Bool {
-  entry.member.change.before.own == entry.items.sum(item => item.change.before.own)
-    and entry.member.change.after.own == entry.items.sum(item => item.change.after.own)
+  entry.member.change.before.time == entry.items.sum(item => item.change.before.time)
+    and entry.member.change.after.time == entry.items.sum(item => item.change.after.time)
     and every item in entry.items { entry.is_estimated or not item.is_estimated }
 }
 
@@ -48,8 +48,8 @@ pub fn Bill.new(compared: Comparison, my_files: Set<Text>, noise: Amount) -> Bil
     after,
   )
   small = all.filter(entry => entry.added().abs() <= noise)
-  charged_before = all.sum(entry => entry.member.change.before.own) + before.nobody.time
-  charged_after = all.sum(entry => entry.member.change.after.own) + after.nobody.time
+  charged_before = all.sum(entry => entry.member.change.before.time) + before.nobody.time
+  charged_after = all.sum(entry => entry.member.change.after.time) + after.nobody.time
   lacks_callers = before.lacks_callers or after.lacks_callers
   Bill {
     members,
@@ -105,12 +105,12 @@ fn entry_of(member: Member, outside: [Item], lacks_callers: Bool) -> Entry {
   var items: List<Item> = [Item { callee: none, change: member.change, is_estimated: false }]
   items.extend(outside)
   change = Change {
-    before: Usage { ..member.change.before, own: items.sum(item => item.change.before.own) },
-    after: Usage { ..member.change.after, own: items.sum(item => item.change.after.own) },
+    before: Usage { ..member.change.before, time: items.sum(item => item.change.before.time) },
+    after: Usage { ..member.change.after, time: items.sum(item => item.change.after.time) },
   }
 
   is_estimated = lacks_callers or items.any(item => item.is_estimated)
   Entry { member: Member { ..member, change }, items, is_estimated }
 }
 
-fn usage(charge: Charge) -> Usage { Usage { calls: charge.calls, own: charge.time } }
+fn usage(charge: Charge) -> Usage { Usage { calls: charge.calls, time: charge.time } }

@@ -54,8 +54,8 @@ test "a bill adds up with nothing left over, and what isn't an estimate is true"
       or entry.added() == true_change(before, after, part => part.starts_with(owner))
     for item in entry.items {
       name = owner + (item.callee.map(callee => name_of(bill.members[callee], compared)) else "")
-      expect item.is_estimated or item.change.before.own == true_time(before, part => part == name)
-      expect item.is_estimated or item.change.after.own == true_time(after, part => part == name)
+      expect item.is_estimated or item.change.before.time == true_time(before, part => part == name)
+      expect item.is_estimated or item.change.after.time == true_time(after, part => part == name)
     }
   }
 }

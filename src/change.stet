@@ -1,11 +1,12 @@
 // How much a function, or a group of them, did in each run, and why that changed.
 import ./profile { Amount }
 
-pub data Usage { calls: Amount = 0, own: Amount = 0 }
+// In a comparison, `time` is the calls' own time. In a bill, it's what they're charged.
+pub data Usage { calls: Amount = 0, time: Amount = 0 }
 pub data Change { before: Usage, after: Usage }
 
-// Time spent waiting for other functions is left out, since it's counted as theirs.
-pub fn Change.added(self) -> Int { @after.own - @before.own }
+// Time that's counted as another function's is left out, even if this one waited for it.
+pub fn Change.added(self) -> Int { @after.time - @before.time }
 
 // A real clock is never exact. So in telling namesakes apart, a time or a cost per call counts as
 // kept if it moved by at most one part in this many.
@@ -16,8 +17,8 @@ pub type Drift = steady | slight | large
 
 pub fn Change.drift(self) -> Drift {
   // These are the two costs per call, multiplied by both counts so that they're whole numbers.
-  earlier = i128(@before.own) * @after.calls
-  later = i128(@after.own) * @before.calls
+  earlier = i128(@before.time) * @after.calls
+  later = i128(@after.time) * @before.calls
   lower = min(earlier, later)
   gap = max(earlier, later) - lower
   if gap <= lower / 1000 {
@@ -35,7 +36,7 @@ pub data Split { from_calls: Int, from_cost: Int }
 // The calls that one run had over the other are priced at that run's average, so that neither part
 // can be larger than a run's time.
 pub fn Change.split(self) -> Split {
-  claim result.from_calls + result.from_cost == @after.own - @before.own
+  claim result.from_calls + result.from_cost == @after.time - @before.time
   claim if @before.calls == @after.calls { result.from_calls == 0 }
 
   from_calls = if @after.calls >= @before.calls {
@@ -51,7 +52,7 @@ fn time_beyond(usage: Usage, calls: Amount) -> Int {
   require calls <= usage.calls
 
   if calls == usage.calls { return 0 }
-  usage.own.mul_div(usage.calls - calls, usage.calls, :floor) else never
+  usage.time.mul_div(usage.calls - calls, usage.calls, :floor) else never
 }
 
 pub table Cause | of_slowdown: Str                             | of_speedup: Str {
@@ -63,17 +64,17 @@ pub table Cause | of_slowdown: Str                             | of_speedup: Str
 // Names the larger reason why `slow` took longer than `fast`, or both if each grew by over a
 // quarter. That limit only picks the words, and has nothing to do with `jitter_fraction`.
 pub fn cause(fast: Usage, slow: Usage) -> Cause {
-  require slow.own > fast.own
+  require slow.time > fast.time
 
   // Neither reason is ever given unless it's true.
   claim if result != :cost { slow.calls > fast.calls }
-  claim if result != :calls and fast.calls > 0 { slow.own * fast.calls > fast.own * slow.calls }
+  claim if result != :calls and fast.calls > 0 { slow.time * fast.calls > fast.time * slow.calls }
 
   if slow.calls <= fast.calls { return :cost }
 
   // These are the two costs per call, multiplied by both counts so that they're whole numbers.
-  slow_cost = i128(slow.own) * fast.calls
-  fast_cost = i128(fast.own) * slow.calls
+  slow_cost = i128(slow.time) * fast.calls
+  fast_cost = i128(fast.time) * slow.calls
   if slow_cost <= fast_cost { return :calls }
   if 4 * slow.calls > 5 * fast.calls and 4 * slow_cost > 5 * fast_cost { return :both }
 

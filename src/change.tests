@@ -1,4 +1,4 @@
-fn usage(calls: Amount, own: Amount) -> Usage { Usage { calls, own } }
+fn usage(calls: Amount, time: Amount) -> Usage { Usage { calls, time } }
 
 expect cause(usage(10, 1000), usage(30, 3000)) == :calls
 expect cause(usage(10, 1000), usage(10, 3000)) == :cost

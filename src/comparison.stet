@@ -22,13 +22,13 @@ pub type Comparison {
   claim @members.size == @changes.size
 
   // No recorded time is lost or counted twice.
-  claim @changes.sum(change => change.before.own) == @before.profile.recorded
-  claim @changes.sum(change => change.after.own) == @after.profile.recorded
+  claim @changes.sum(change => change.before.time) == @before.profile.recorded
+  claim @changes.sum(change => change.after.time) == @after.profile.recorded
 
   // A group is only charged for its own functions' own time, and never for waiting.
   claim every group, change in @changes {
-    change.before.own == own_time_in(group, @before.profile.functions, @before.group_of)
-      and change.after.own == own_time_in(group, @after.profile.functions, @after.group_of)
+    change.before.time == own_time_in(group, @before.profile.functions, @before.group_of)
+      and change.after.time == own_time_in(group, @after.profile.functions, @after.group_of)
   }
 
 spec fn own_time_in(bucket: Int, functions: [Function], bucket_of: [Size]) -> Int {
@@ -76,7 +76,7 @@ spec fn is_side(positions: [Size], usage: Usage, group: Int, run: Run) -> Bool {
       and run.group_of.get(position) == group
       and if positions.size == 1 {
         function = run.profile.functions[position]
-        usage.calls == function.calls and usage.own == function.times.own
+        usage.calls == function.calls and usage.time == function.times.own
       }
   }
 }
@@ -203,15 +203,15 @@ fn tally_both(
 
 fn tally(functions: [Function], bucket_of: [Size], count: Size) -> List<Usage> {
   claim result.size == count
-  claim result.sum(usage => usage.own) == functions.sum(function => function.times.own)
-  claim every bucket, usage in result { usage.own == own_time_in(bucket, functions, bucket_of) }
+  claim result.sum(usage => usage.time) == functions.sum(function => function.times.own)
+  claim every bucket, usage in result { usage.time == own_time_in(bucket, functions, bucket_of) }
   claim every bucket, usage in result { usage.calls == calls_in(bucket, functions, bucket_of) }
 
   var usages = List.filled(count, Usage {})
   for position, function in functions {
     edit usage = usages[bucket_of[position]]
     usage.calls += function.calls
-    usage.own += function.times.own
+    usage.time += function.times.own
   }
 
   usages

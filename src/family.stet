@@ -273,8 +273,8 @@ fn pair_off(family: Family) -> Pairing {
   require family.before.size == family.after.size
   claim pairs_all(result.pairs, family) and are_from(result.pairs, family)
 
-  in_order = pair_by(family, member => (member.line, member.usage.own, member.usage.calls))
-  by_time = pair_by(family, member => (member.usage.own, member.usage.calls, member.line))
+  in_order = pair_by(family, member => (member.line, member.usage.time, member.usage.calls))
+  by_time = pair_by(family, member => (member.usage.time, member.usage.calls, member.line))
   if trade_factor * time_apart(by_time) >= time_apart(in_order) {
     return Pairing { pairs: in_order }
   }
@@ -312,7 +312,7 @@ fn misfit(pairs: [Pair]) -> i128 {
     change = pair.change()
     points =
       2 * Int(change.drift()) + (if change.before.calls == change.after.calls { 0 } else { 1 })
-    total += i128(change.before.own + change.after.own) * points
+    total += i128(change.before.time + change.after.time) * points
   }
 
   total

@@ -264,7 +264,7 @@ fn candidates(functions: [Function], earlier_paths: Map<Text, Text>) -> List<Can
     function = functions[position]
     callers = function.callers.map(caller => copy names[caller.position])
     neighbors = Neighbors { callers: distinct(callers), callees: distinct(callees[position]) }
-    usage = Usage { calls: function.calls, own: function.times.own }
+    usage = Usage { calls: function.calls, time: function.times.own }
     file = earlier_paths.get(function.site.file) else function.site.file
     identity = Identity { file, name: names[position] }
     Candidate { position, identity, line: function.site.line, usage, neighbors }

@@ -26,7 +26,7 @@ fn Pair.change(self) -> Change { Change { before: @before.usage, after: @after.u
 fn Pair.gap(self) -> Int { @change().added().abs() }
 
 fn Pair.kept_time(self, tolerance: Amount) -> Bool {
-  @gap() <= max(tolerance, min(@before.usage.own, @after.usage.own) / jitter_fraction)
+  @gap() <= max(tolerance, min(@before.usage.time, @after.usage.time) / jitter_fraction)
 }
 
 fn Pair.kept_cost_per_call(self) -> Bool { @change().drift() != :large }
@@ -38,5 +38,5 @@ fn Pair.dwarfs(self, others: Family) -> Bool {
 }
 
 fn is_far_quicker(quick: Usage, slow: Usage) -> Bool {
-  dwarfing_factor * i128(quick.own) * slow.calls < i128(slow.own) * quick.calls
+  dwarfing_factor * i128(quick.time) * slow.calls < i128(slow.time) * quick.calls
 }

@@ -145,7 +145,7 @@ fn Page.describe_member(edit self, member: Member, measure: Str, indent: Str) {
 }
 
 fn cost(usage: Usage) -> Text {
-  if usage.calls == 0 { "none" } else { units.time(usage.own / usage.calls) }
+  if usage.calls == 0 { "none" } else { units.time(usage.time / usage.calls) }
 }
 
 fn Page.describe_callers(edit self, culprit: Size, call_graph: CallGraph) {
@@ -199,11 +199,11 @@ fn reason(member: Member) -> Str {
   claim if result.contains("more often") { after.calls > before.calls }
   claim if result.contains("less often") { after.calls < before.calls }
   claim if result.contains("costs more") and before.calls > 0 {
-    after.own * before.calls > before.own * after.calls
+    after.time * before.calls > before.time * after.calls
   }
 
   claim if result.contains("costs less") and after.calls > 0 {
-    after.own * before.calls < before.own * after.calls
+    after.time * before.calls < before.time * after.calls
   }
 
   claim if result.contains("new") {
@@ -274,8 +274,8 @@ fn Page.add_unranked(edit self, account: Account) {
       @add_hidden_member("", entry, account.noise)
     } else {
       @add("", labels.of_member(@compared, member))
-      before = @unit.time(member.change.before.own)
-      after = @unit.time(member.change.after.own)
+      before = @unit.time(member.change.before.time)
+      after = @unit.time(member.change.after.time)
       @note("own time {before} -> {after}, but a namesake could be hiding its change")
     }
   }

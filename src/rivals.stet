@@ -11,8 +11,8 @@ data Rivals { before: List<Amount>, after: List<Amount> }
 
 fn Rivals.new(family: Family) -> Rivals {
   Rivals {
-    before: family.before.map(member => member.usage.own).sorted(),
-    after: family.after.map(member => member.usage.own).sorted(),
+    before: family.before.map(member => member.usage.time).sorted(),
+    after: family.after.map(member => member.usage.time).sorted(),
   }
 }
 
@@ -20,8 +20,8 @@ fn Rivals.new(family: Family) -> Rivals {
 type Closeness = closer | as_close | further
 
 fn Rivals.closeness(self, pair: Pair) -> Closeness {
-  to_earlier = distance_to_nearest(@after, pair.before.usage.own)
-  to_later = distance_to_nearest(@before, pair.after.usage.own)
+  to_earlier = distance_to_nearest(@after, pair.before.usage.time)
+  to_later = distance_to_nearest(@before, pair.after.usage.time)
   nearest = lesser(to_earlier, to_later) else return :further
   if nearest < pair.gap() { :closer } else if nearest == pair.gap() { :as_close } else { :further }
 }
@@ -82,9 +82,9 @@ fn one_came_and_one_went(changed: [Pair], unpaired: Family) -> Bool {
 
 // Whether some earlier function's time turns up again as some later one's.
 fn share_a_time(pairs: [Pair]) -> Bool {
-  later = pairs.map(pair => pair.after.usage.own).sorted()
+  later = pairs.map(pair => pair.after.usage.time).sorted()
   pairs.any(pair => {
-    time = pair.before.usage.own
+    time = pair.before.usage.time
     distance_to_nearest(later, time) is some(distance) and distance <= time / same_work_fraction
   })
 }

@@ -99,13 +99,13 @@ pub fn CallGraph.direct_shares(self, compared: Comparison, group: Size) -> List<
   // A recursion's own time isn't recorded by outside caller. But if it calls nothing else, that's
   // the same as the cumulative time, which is.
   if links.all(link => link.is_timed) {
-    if links.sum(link => link.before.own) == change.before.own
-        and links.sum(link => link.after.own) == change.after.own {
+    if links.sum(link => link.before.own) == change.before.time
+        and links.sum(link => link.after.own) == change.after.time {
       return measured(links, flow => flow.own)
     }
 
-    if links.sum(link => link.before.cumulative) == change.before.own
-        and links.sum(link => link.after.cumulative) == change.after.own {
+    if links.sum(link => link.before.cumulative) == change.before.time
+        and links.sum(link => link.after.cumulative) == change.after.time {
       return measured(links, flow => flow.cumulative)
     }
   }

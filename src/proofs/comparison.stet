@@ -8,7 +8,7 @@ proof fn tallied_side(side: [Size], usage: Usage, number: Size, group_of: [Size]
   }
 
   require is_numbered(side, number, run.match_of)
-  require usage.own == own_time_in(number, run.profile.functions, run.match_of)
+  require usage.time == own_time_in(number, run.profile.functions, run.match_of)
   require usage.calls == calls_in(number, run.profile.functions, run.match_of)
   claim is_side(side, usage, group_of[number], run)
 
