@@ -6,12 +6,10 @@ pub data Moves {
   // For each file that moved, its later path and its earlier one.
   earlier_paths: Map<Text, Text>,
 
-  // The path and name of each function whose file was left unpaired, if one of the rivals has that
-  // name.
+  // The path and name of each function whose file wasn't paired by its path, if such a file of the
+  // other run has the same name and a function of the same name.
   lookalikes: Set<(Text, Text)>,
 }
-
-data Namesakes { before: List<Text> = [], after: List<Text> = [] }
 
 // Pairs files by their paths, and where those tie, by a function that only two of them have.
 pub fn Moves.new(before: Profile, after: Profile) -> Moves {
@@ -30,17 +28,33 @@ pub fn Moves.new(before: Profile, after: Profile) -> Moves {
 
   var earlier = earlier_paths(before_files, after_files)
   earlier.retain((new_path, old_path) => contents.may_pair(old_path, new_path))
-  var taken = Set.of(earlier.values())
-  gone = by_names(before, path => not after_files.has(path) and not taken.has(path))
-  added = by_names(after, path => not before_files.has(path) and not earlier.has(path))
-  var lookalikes = Set<(Text, Text)>()
-  for names, old_paths in gone {
+
+  taken = Set.of(earlier.values())
+  unpaired = Unpaired {
+    gone: by_names(before, path => not after_files.has(path) and not taken.has(path)),
+    added: by_names(after, path => not before_files.has(path) and not earlier.has(path)),
+  }
+
+  unpaired.settle_ties(edit earlier, contents)
+  Moves { earlier_paths: earlier, lookalikes: unpaired.lookalikes() }
+}
+
+// The files that only one run has, and that their paths didn't pair.
+data Unpaired { gone: Map<Names, Set<Text>>, added: Map<Names, Set<Text>> }
+
+// Pairs two files of one name if no other has some function that both do.
+fn Unpaired.settle_ties(self, edit earlier: Map<Text, Text>, contents: Contents) {
+  claim every new_path, old_path in earlier {
+    (old earlier).get(new_path) == old_path or @lists(old_path, new_path)
+  }
+
+  var taken = Set<Text>()
+  for names, old_paths in @gone {
     invariant every new_path, old_path in earlier {
-      not before_files.has(new_path) and not after_files.has(old_path)
+      (old earlier).get(new_path) == old_path or @lists(old_path, new_path)
     }
 
-    new_paths = added.get(names) else continue
-    for path in old_paths.union(new_paths) { lookalikes.add((path, names.function)) }
+    new_paths = @added.get(names) else continue
     if old_paths.keys() is [old_path] and new_paths.keys() is [new_path] {
       if taken.has(old_path) or earlier.has(new_path) { continue }
       if not contents.may_pair(old_path, new_path) { continue }
@@ -48,8 +62,20 @@ pub fn Moves.new(before: Profile, after: Profile) -> Moves {
       taken.add(old_path)
     }
   }
+}
 
-  Moves { earlier_paths: earlier, lookalikes }
+spec fn Unpaired.lists(self, old_path: Text, new_path: Text) -> Bool {
+  (any _, paths in @gone { paths.has(old_path) }) and any _, paths in @added { paths.has(new_path) }
+}
+
+fn Unpaired.lookalikes(self) -> Set<(Text, Text)> {
+  var found = Set<(Text, Text)>()
+  for names, old_paths in @gone {
+    new_paths = @added.get(names) else continue
+    for path in old_paths.union(new_paths) { found.add((path, names.function)) }
+  }
+
+  found
 }
 
 // The telling names in each file that only one run has. A file with none is left out.
@@ -104,6 +130,9 @@ pub fn files(run: Profile) -> Set<Text> {
   Set.of(run.functions.map(function => copy function.site.file))
 }
 
+// The paths in each run that end alike.
+data SameEnding { before: List<Text> = [], after: List<Text> = [] }
+
 // For a path that only the later run has, gives the path that only the earlier run has and that
 // ends most like it. They need the same file name at least, and a tie pairs nothing.
 fn earlier_paths(before: Set<Text>, after: Set<Text>) -> Map<Text, Text> {
@@ -119,27 +148,27 @@ fn earlier_paths(before: Set<Text>, after: Set<Text>) -> Map<Text, Text> {
       not before.has(new_path) and not after.has(old_path)
     }
 
-    var by_ending = Map<List<Text>, Namesakes>()
+    var by_ending = Map<List<Text>, SameEnding>()
     for path in gone {
-      invariant every _, namesakes in by_ending {
-        namesakes.after.is_empty() and every other in namesakes.before { not after.has(other) }
+      invariant every _, alike in by_ending {
+        alike.after.is_empty() and every other in alike.before { not after.has(other) }
       }
 
-      by_ending.get_or_insert(ending(path, depth), Namesakes {}).before.push(path)
+      by_ending.get_or_insert(ending(path, depth), SameEnding {}).before.push(path)
     }
 
     for path in added {
-      invariant every _, namesakes in by_ending {
-        (every other in namesakes.after { not before.has(other) })
-          and every other in namesakes.before { not after.has(other) }
+      invariant every _, alike in by_ending {
+        (every other in alike.after { not before.has(other) })
+          and every other in alike.before { not after.has(other) }
       }
 
-      by_ending.get_or_insert(ending(path, depth), Namesakes {}).after.push(path)
+      by_ending.get_or_insert(ending(path, depth), SameEnding {}).after.push(path)
     }
 
     var taken = Set<Text>()
-    for _, namesakes in by_ending {
-      if namesakes.before is [old_path] and namesakes.after is [new_path] {
+    for _, alike in by_ending {
+      if alike.before is [old_path] and alike.after is [new_path] {
         earlier[new_path] = old_path
         taken.add(old_path)
       }
