@@ -1,8 +1,8 @@
 // Divides an amount in proportion to some weights, in whole numbers.
-import ./profile
+import ./profile { Amount }
 
 // Rounds the running total and not each part, so that nothing is lost.
-pub fn apportion(amount: profile.Amount, weights: [profile.Amount]) -> List<Int> {
+pub fn apportion(amount: Amount, weights: [Amount]) -> List<Int> {
   require weights.sum() > 0
   claim result.size == weights.size and result.sum() == amount
   claim every at, part in result { part >= 0 and (weights[at] > 0 or part == 0) }

@@ -18,6 +18,7 @@
 // be paid by an earlier stage's pot, so that goes from the last stage to the first.
 part shares
 
+import ./portions
 import ./profile { Amount, max_amount }
 
 // The calls that one of the user's functions made to an outside one. Both are numbers of matches,

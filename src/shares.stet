@@ -3,8 +3,6 @@
 // run were divided by its own waits, a slower callback would draw a share to whoever waited for it.
 part of pots
 
-import ./portions
-
 // Returns each run's shares, in the order of its ways. The time that both runs spent is divided
 // once, and given out alike in both. Only what's left in each can change a charge.
 pub fn divide(before: Pot, after: Pot) -> (List<Int>, List<Int>) {
