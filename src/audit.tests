@@ -82,7 +82,7 @@ test "time that's missing or extra is found even if callers were only counted" {
 
 test "gaps that are each too small to report can't add up unnoticed" {
   lines = List.filled_by(50, n => "main f{n} 1 20")
-  var functions = copy run_of(lines.map(line => line[..])).functions
+  var functions = copy run_of(lines).functions
   (change, gap) =
     each((-4 * ms, Gap.missing_time(200 * ms)), (4 * ms, Gap.less_than_parts(200 * ms)))
   for edit function in functions[1..] { function.times.own += change }

@@ -212,7 +212,7 @@ test "if the waits leave one way to divide shared work, the estimates are true" 
 }
 
 // Each entry's change, in milliseconds.
-fn changes_of(before: [Str], after: [Str], is_timed: Bool = true) -> Text {
+fn changes_of(before: [Text], after: [Text], is_timed: Bool = true) -> Text {
   compared = if is_timed {
     Comparison(run_of(before), run_of(after))
   } else {
@@ -228,7 +228,11 @@ fn changes_of(before: [Str], after: [Str], is_timed: Bool = true) -> Text {
 }
 
 test "added shared work goes to a new caller first, and then to those that waited longer" {
-  job = ["a l:wrap:1 price 1 9000", "a l:wrap:1 l:log:2 1 100", "b l:wrap:1 l:log:2 1 100"]
+  job: List<Text> = [
+    "a l:wrap:1 price 1 9000",
+    "a l:wrap:1 l:log:2 1 100",
+    "b l:wrap:1 l:log:2 1 100",
+  ]
   expect changes_of(job, job + ["b l:wrap:1 l:log:2 0 500"]) == "b 500"
   expect changes_of(job + ["b l:wrap:1 l:log:2 0 500"], job) == "b -500"
   expect changes_of(job, job + ["c l:wrap:1 l:log:2 1 500", "a l:wrap:1 price 0 300"])
@@ -236,7 +240,7 @@ test "added shared work goes to a new caller first, and then to those that waite
 }
 
 test "a stray call that changes what's shared doesn't get a function blamed for waiting" {
-  job = [
+  job: List<Text> = [
     "a l:outer:1 l:middle:2 l:inner:3 price 1 10",
     "b l:start:5 l:outer:1 l:middle:2 l:inner:3 l:write:4 1 1000",
     "b l:start:5 l:write:4 1 200",
@@ -245,44 +249,44 @@ test "a stray call that changes what's shared doesn't get a function blamed for 
   stray = each("c l:start:5", "c l:middle:2", "c l:inner:3 l:outer:1", "c l:inner:3 l:start:5")
   slower = "a l:outer:1 l:middle:2 l:inner:3 price 0 300"
   call = "{stray} 1 0"
-  expect changes_of(job, job + [slower, call[..]]) == "price 300"
-  expect changes_of(job + [call[..]], job + [slower]) == "price 300"
+  expect changes_of(job, job + [slower, call]) == "price 300"
+  expect changes_of(job + [call], job + [slower]) == "price 300"
 }
 
 test "none doesn't change when a slower callback makes my longest function span the run" {
-  job = ["l:exec:1 l:setup:2 1 100", "l:exec:1 main l:exec:1 price 1 100"]
+  job: List<Text> = ["l:exec:1 l:setup:2 1 100", "l:exec:1 main l:exec:1 price 1 100"]
   expect changes_of(job, job + ["l:exec:1 main l:exec:1 price 0 60000"]) == "price 60000"
 }
 
 test "a new caller with a callback gets none of the work of the only caller that there was" {
-  job = [
+  job: List<Text> = [
     "a l:dump:1 l:wrap:2 l:log:3 1 1000",
     "a l:dump:1 l:wrap:2 {each("l:idle:4", "key")} 1 5000",
   ]
-  added = ["b l:dump:1 l:wrap:2 price 1 9000", "b l:dump:1 l:wrap:2 l:log:3 1 200"]
-  expect changes_of(job, job[..] + added) == "b 200, price 9000"
-  expect changes_of(job[..] + added, job) == "b -200, price -9000"
+  added: List<Text> = ["b l:dump:1 l:wrap:2 price 1 9000", "b l:dump:1 l:wrap:2 l:log:3 1 200"]
+  expect changes_of(job, job + added) == "b 200, price 9000"
+  expect changes_of(job + added, job) == "b -200, price -9000"
 }
 
 test "none keeps its time when a new callback makes my longest function nearly span the run" {
-  job = ["l:exec:1 l:setup:2 1 100", "l:exec:1 main 1 100"]
-  expect changes_of(job, job[..] + ["l:exec:1 main l:exec:1 price 1 60000"]) == "price 60000"
+  job: List<Text> = ["l:exec:1 l:setup:2 1 100", "l:exec:1 main 1 100"]
+  expect changes_of(job, job + ["l:exec:1 main l:exec:1 price 1 60000"]) == "price 60000"
 }
 
 test "a new callback moves nothing, though a share below it was stretched past the waits" {
-  job = [
+  job: List<Text> = [
     "l:a:1 l:b:2 l:c:3 l:d:4 1 55",
     "l:a:1 save 1 80",
     "l:b:2 l:c:3 load l:b:2 3 570",
     "load l:d:4 l:c:3 3 530",
   ]
-  expect largest_other_change(run_of(job), run_of(job[..] + ["price l:a:1 price 1 9"])) == 0
+  expect largest_other_change(run_of(job), run_of(job + ["price l:a:1 price 1 9"])) == 0
 }
 
 test "shared work that only one run did is divided by that run's calls" {
-  job = ["a l:wrap:1 price 1 5000", "b l:wrap:1 price 1 5000"]
-  added = ["a l:wrap:1 l:log:2 1 800", "b l:wrap:1 l:log:2 1 200"]
-  expect changes_of(job, job[..] + added) == "a 500, b 500"
+  job: List<Text> = ["a l:wrap:1 price 1 5000", "b l:wrap:1 price 1 5000"]
+  added: List<Text> = ["a l:wrap:1 l:log:2 1 800", "b l:wrap:1 l:log:2 1 200"]
+  expect changes_of(job, job + added) == "a 500, b 500"
 }
 
 test "a callback in one run makes no estimate of a charge that both runs settle" {
@@ -295,8 +299,8 @@ test "a callback in one run makes no estimate of a charge that both runs settle"
 }
 
 test "where callers weren't timed, shared work follows their counts" {
-  before = ["a l:fetch:1 3 300", "b l:fetch:1 1 100"]
-  after = ["a l:fetch:1 1 100", "b l:fetch:1 3 300"]
+  before: List<Text> = ["a l:fetch:1 3 300", "b l:fetch:1 1 100"]
+  after: List<Text> = ["a l:fetch:1 1 100", "b l:fetch:1 3 300"]
   expect changes_of(before, after, is_timed: false) == "a -200, b 200"
 }
 

@@ -13,7 +13,7 @@ fn Comparison.names(self, group: Size) -> List<Text> {
 }
 
 // Describes each group by its members and the milliseconds that it added.
-fn groups(before: [Str], after: [Str]) -> List<Text> {
+fn groups(before: [Text], after: [Text]) -> List<Text> {
   compared = Comparison(run_of(before), run_of(after))
   List
     .filled_by(compared.changes.size, group => {

@@ -35,7 +35,7 @@ test "a wrong command line is refused" {
 }
 
 // Has the loader answer with these two runs, and returns the exit code.
-fn run_main(before: [Str], after: [Str], options: Str) -> u8 {
+fn run_main(before: [Text], after: [Text], options: Str) -> u8 {
   run_main_on(run_of(before), run_of(after), options)
 }
 
@@ -65,7 +65,7 @@ fn in_seconds(times: profile.Times) -> loader.Seconds {
 }
 
 // Returns the lines under YOUR CODE. It has to follow the difference, and change nothing else.
-fn your_code(before: [Str], after: [Str], mine: Str, options: Str = "") -> Text {
+fn your_code(before: [Text], after: [Text], mine: Str, options: Str = "") -> Text {
   Stdout.out.clear()
   expect run_main(before, after, options) == 0
   plain = Stdout.out.utf8_lossy()
@@ -298,7 +298,7 @@ const audit_encodes = "main audit:3 lib/codec.py:encode:1"
 const export_encodes = "main export:6 lib/codec.py:encode:1"
 
 fn job_section(before: [Text], after: [Text], mine: Str = "job.py", options: Str = "") -> Text {
-  your_code(before.map(line => line[..]), after.map(line => line[..]), "--mine {mine}", options)
+  your_code(before, after, "--mine {mine}", options)
 }
 
 test "a function that only waited for a slower callback isn't blamed" {
@@ -534,14 +534,14 @@ test "several paths, --top and --noise all reach the section" {
 }
 
 test "a path that selects no file is named, and there's no report" {
-  job = ["main lib/log.py:debug:1 60 60"]
+  job: List<Text> = ["main lib/log.py:debug:1 60 60"]
   expect run_main(job, job, "--mine job.py --mine lib/lo --mine jo") == 2
   expect Log.lines
     == ["where-time-went: no file in either profile is selected by --mine lib/lo or --mine jo"]
   expect Stdout.out == ""
 }
 
-fn brief(before: [Str], after: [Str], options: Str = "") -> Text {
+fn brief(before: [Text], after: [Text], options: Str = "") -> Text {
   expect run_main(before, after, "--brief {options}") == 0
   Stdout.out.utf8_lossy()
 }
@@ -643,7 +643,7 @@ test "--brief with --mine lists the charges that grew" {
 }
 
 test "--brief refuses the command lines that the full report does" {
-  job = ["main 1 100"]
+  job: List<Text> = ["main 1 100"]
   expect run_main(job, job, "--brief --mine elsewhere") == 2
   expect Log.lines == ["where-time-went: no file in either profile is selected by --mine elsewhere"]
 
@@ -669,9 +669,13 @@ test "a method that only moved isn't new, though a namesake took its line and it
 }
 
 test "in a file that wasn't edited, only a namesake that's really new is blamed" {
-  before = ["main:16 run:2 1 1400", "main:16 load:8 1 600"]
-  added = ["main:16 run:2 say:14 1 0", "main:16 run:5 1 0", "main:16 sync:15 load:11 1 250"]
-  expect brief(before, before[..] + added) == """
+  before: List<Text> = ["main:16 run:2 1 1400", "main:16 load:8 1 600"]
+  added: List<Text> = [
+    "main:16 run:2 say:14 1 0",
+    "main:16 run:5 1 0",
+    "main:16 sync:15 load:11 1 250",
+  ]
+  expect brief(before, before + added) == """
      2.000 s  before
      2.250 s  after
     +0.250 s  difference (+12.5%)
@@ -719,10 +723,10 @@ test "a record that two dataclasses shared gets a warning, though it's in a recu
 }
 
 test "a function that began passing a callback to a library isn't blamed for waiting" {
-  export = ["main export:5 lib/codec.py:encode:1 lib/codec.py:write:4 1 1000"]
-  direct = export[..] + ["main audit:3 convert:7 1 2000"]
+  export: List<Text> = ["main export:5 lib/codec.py:encode:1 lib/codec.py:write:4 1 1000"]
+  direct = export + ["main audit:3 convert:7 1 2000"]
   called_back =
-    export[..] + ["{audit_encodes} convert:7 1 2300", "{audit_encodes} lib/codec.py:write:4 1 0"]
+    export + ["{audit_encodes} convert:7 1 2300", "{audit_encodes} lib/codec.py:write:4 1 0"]
   expect your_code(direct, called_back, "--mine job.py") == """
     +0.300 s  1. convert (job.py:7)
                  costs more per call
@@ -821,7 +825,7 @@ test "just the scripts that aren't mine and span a run are named, if none's char
   before = scripted(files.0, outside.0, 100)
   after = scripted(files.1, outside.1, 100 + change + outside.0 - outside.1)
   options = "--mine app --noise 50ms {each("", "--brief")}"
-  expect run_main(before.map(line => line[..]), after.map(line => line[..]), options) == 0
+  expect run_main(before, after, options) == 0
   expect not Stdout.out.contains("--mine")
 
   var expected = Set<Text>()
@@ -842,11 +846,7 @@ fn exporting(writing: Int) -> List<Text> {
 }
 
 test "everything else is an estimate if an entry above it is" {
-  output = brief(
-    exporting(1000).map(line => line[..]),
-    exporting(3000).map(line => line[..]),
-    "--mine job.py",
-  )
+  output = brief(exporting(1000), exporting(3000), "--mine job.py")
   expect output == """
      1.000 s  before
      3.000 s  after
@@ -1105,9 +1105,9 @@ test "where callers weren't timed, --brief marks the shares and everything else"
 }
 
 test "a new callback that makes my function nearly span the run is the only entry" {
-  job = ["lib/app.py:start:1 main 1 100", "lib/app.py:start:1 lib/app.py:setup:4 1 100"]
-  callback = ["lib/app.py:start:1 main lib/app.py:start:1 price:3 1 60000"]
-  expect brief(job, job[..] + callback, "--mine job.py --noise 10ms") == """
+  job: List<Text> = ["lib/app.py:start:1 main 1 100", "lib/app.py:start:1 lib/app.py:setup:4 1 100"]
+  callback: List<Text> = ["lib/app.py:start:1 main lib/app.py:start:1 price:3 1 60000"]
+  expect brief(job, job + callback, "--mine job.py --noise 10ms") == """
       0.200 s  before
      60.200 s  after
     +60.000 s  difference (+30000.0%)

@@ -3,7 +3,7 @@ import ./loader
 import ./recording { Sample, run_of, sampled }
 
 // Describes each match of a function that has this name, as in "10 -> 12 namesakes".
-fn matches_of(name: Str, before_lines: [Str], after_lines: [Str]) -> List<Text> {
+fn matches_of(name: Str, before_lines: [Text], after_lines: [Text]) -> List<Text> {
   before = run_of(before_lines)
   after = run_of(after_lines)
   match_runs(before, after)
@@ -58,7 +58,7 @@ fn guesses(before: Profile, after: Profile) -> List<Size> {
 }
 
 test "generated code is a guess, and lost time casts no doubt on a named function or a built-in" {
-  lines = [
+  lines: List<Text> = [
     "m <string>:f:2 1 5",
     "m g:3 1 5",
     "m ~:<len>:0 1 5",
@@ -91,8 +91,8 @@ test "namesakes that traded places are told apart by their callers, or else thei
 }
 
 test "namesakes whose calls cost what they did don't trade places when their counts change" {
-  before = ["m f:2 100 10000", "m f:5 1 2000"]
-  after = each(
+  before: List<Text> = ["m f:2 100 10000", "m f:5 1 2000"]
+  after: List<Text> = each(
     ["m f:2 1 100", "m f:5 10 20000"],
     ["m f:2 1 104", "m f:5 10 19500"],    // A real clock is never exact.
     ["m f:2 1 104", "m f:5 100 195000"],  // Each has the count that the other had.
@@ -105,7 +105,7 @@ test "namesakes whose calls cost what they did don't trade places when their cou
 }
 
 test "namesakes that traded places are followed through noise and a change of count" {
-  (before, after) = each(
+  (before, after): (List<Text>, List<Text>) = each(
     (["m f:2 100 1000", "m f:5 1 10"], ["m f:5 100 1030", "m f:2 1 11"]),
     (["m f:2 1 100", "m f:5 2 4000"], ["m f:5 1 100", "m f:2 1 2000"]),
     (["m f:2 1 100", "m f:5 1 2000"], ["m f:5 1 140", "m f:2 1 3000"]),
@@ -114,7 +114,7 @@ test "namesakes that traded places are followed through noise and a change of co
 }
 
 test "a trade is followed past quick namesakes' noise, and past a tie in time" {
-  before = ["m f:2 1 100", "m f:5 1 2000", "m f:7 1 4", "m f:8 30 5"]
+  before: List<Text> = ["m f:2 1 100", "m f:5 1 2000", "m f:7 1 4", "m f:8 30 5"]
   expect matches_of("f", before, ["m f:5 1 110", "m f:2 1 2100", "m f:7 1 5", "m f:8 30 4"])[..2]
     == ["2 -> 5 namesakes", "5 -> 2 namesakes"]
   expect matches_of(
@@ -148,7 +148,7 @@ test "namesakes in order whose calls cost the same are never taken for each othe
     after.push("m f:{index + 1 + shift} {Int(later) + 1} {(Int(later) + 1) * costs[index]}")
   }
 
-  matches = match_runs(run_of(before.map(line => line[..])), run_of(after.map(line => line[..])))
+  matches = match_runs(run_of(before), run_of(after))
   expect matches.all(found => found.before == found.after)
   if shift == 0 { expect matches.all(found => found.doubt is none) }
 }
@@ -160,7 +160,7 @@ test "an extra namesake is uncertain, and is pooled if it could be any of them" 
 }
 
 test "beside an extra namesake, one whose time changed is pooled, unless the extra is far quicker" {
-  before = ["a f:10 1 1000", "b f:30 1 70"]
+  before: List<Text> = ["a f:10 1 1000", "b f:30 1 70"]
   expect matches_of("f", before, ["a f:10 1 0", "b f:30 1 70", "c f:20 1 5000"])
     == ["10 -> 10,20 pooled", "30 -> 30"]
   expect matches_of("f", before, ["a f:10 1 0", "b f:30 1 70", "c f:20 3 150"])
@@ -170,7 +170,7 @@ test "beside an extra namesake, one whose time changed is pooled, unless the ext
 }
 
 test "jitter doesn't get an extra namesake pooled, but a time that's as near as the old one's does" {
-  before = ["m f:10 1 1000", "m f:30 1 1"]
+  before: List<Text> = ["m f:10 1 1000", "m f:30 1 1"]
   expect matches_of("f", before, ["m f:10 1 1100", "m f:30 1 4", "m f:20 1 250"])
     == ["-> 20 unpaired", "10 -> 10", "30 -> 30"]
   expect matches_of("f", ["m f:10 1 1000"], ["m f:10 1 1000", "m f:20 1 1000"])
@@ -184,7 +184,7 @@ test "jitter doesn't get an extra namesake pooled, but a time that's as near as 
 test "namesakes are pooled if one came and one went, but not if two just traded workloads" {
   expect matches_of("f", ["m f:2 1 100", "m f:5 1 1400"], ["m f:5 1 1410", "m f:8 1 3000"])
     == ["2,5 -> 5,8 pooled"]
-  before = ["a f:2 1 100", "b f:5 1 1400"]
+  before: List<Text> = ["a f:2 1 100", "b f:5 1 1400"]
   expect matches_of("f", before, ["a f:2 g 1 0", "a f:2 1 1400", "b f:5 1 100"])
     == ["2 -> 2", "5 -> 5"]
   expect matches_of("f", before, ["a f:5 1 1400", "b f:8 1 100"])
@@ -192,7 +192,7 @@ test "namesakes are pooled if one came and one went, but not if two just traded 
 }
 
 // A test's stacks are split at spaces, so this writes `@` for the " at 0x" in a built-in's name.
-fn with_addresses(lines: [Str]) -> Profile {
+fn with_addresses(lines: [Text]) -> Profile {
   Profile.of(run_of(lines).functions.map(function => Function {
     ..function,
     site: loader.Site { ..function.site, name: function.site.name.replace("@", " at 0x") },
@@ -276,7 +276,7 @@ test "a function in another checkout is never flatly new or gone, whatever other
     lines.push("/lib{number}/{library.place.folder}utils.py:{name}:9 1 5")
   }
 
-  matches = match_runs(run_of(earlier.map(line => line[..])), run_of(later.map(line => line[..])))
+  matches = match_runs(run_of(earlier), run_of(later))
   for found in matches {
     if (found.before + found.after).all(position => position >= job.size) { continue }
     expect found.doubt is not none
@@ -319,7 +319,7 @@ fn run_of_methods(methods: [Method], run: Presence, is_edited: Bool) -> Profile 
     }
   }
 
-  run_of(stacks.map(stack => stack[..]))
+  run_of(stacks)
 }
 
 // For each match of the methods, their milliseconds in each run, by which they can be known.

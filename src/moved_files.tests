@@ -29,7 +29,7 @@ table Routine | function: Str | is_telling: Bool {
 type Folder = a | b | c
 data File { folder: Folder, first: Routine, others: List<Routine> }
 
-fn File.routines(self) -> List<Routine> { [@first][..] + @others.first_items(2) }
+fn File.routines(self) -> List<Routine> { [@first] + @others.first_items(2) }
 
 fn File.telling(self) -> Set<Routine> { Set.of(@routines().filter(routine => routine.is_telling)) }
 
@@ -45,7 +45,7 @@ fn run_with(run: Str, files: [File]) -> Profile {
     }
   }
 
-  run_of(stacks.map(stack => stack[..]))
+  run_of(stacks)
 }
 
 test "files that share only their name need a telling function's name in common, or none" (

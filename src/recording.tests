@@ -28,7 +28,7 @@ pub data Stack { sites: List<Site>, calls: Int, own: Int }
 
 // Each line is a stack, a count and milliseconds. "main parse 3 20" says that main called parse 3
 // times, for 20 ms in all. A function that no line ends with is given one call, which took no time.
-pub fn run_of(lines: [Str]) -> Profile {
+pub fn run_of(lines: [Text]) -> Profile {
   record(lines.map(line => {
     words = line.words().list()
     Stack {

@@ -3,7 +3,7 @@ import ./jobs { Moment, run_of_job }
 import ./matching { Doubt }
 import ./recording { Sample, ms, run_of, sampled, without_caller_times }
 
-fn report_of(before: [Str], after: [Str], top: Limit = 5) -> Text {
+fn report_of(before: [Text], after: [Text], top: Limit = 5) -> Text {
   compared = Comparison(run_of(before), run_of(after))
   render(compared, Account(compared, 10 * ms), Detail { top, depth: 2 })
 }
@@ -114,8 +114,8 @@ test "a recursion's members each get their own reason, even against the group's 
 }
 
 test "namesakes that are compared as one get no reason, since their average call misleads" {
-  alone = ["main f:2 100 1000"]
-  joined = ["main f:2 1 5000", "main f:5 100 1000"]
+  alone: List<Text> = ["main f:2 100 1000"]
+  joined: List<Text> = ["main f:2 1 5000", "main f:5 100 1000"]
   report = report_of(alone, joined)
   expect line_after("1. f (job.py:2,5, was line 2) [uncertain match]", report)
     == "took longer in all"
@@ -141,6 +141,8 @@ test "a function in another checkout isn't new because a new library has a file 
   expect report.contains("0 speedups")
 }
 
+fn stacks_in(text: Str) -> List<Text> { text.split(',').map(stack => "{stack}") }
+
 test "every kind of guess is marked and explained" {
   (doubt, before, after) = each(
     (Doubt.unnamed, "m <lambda>:3 1 100", "m <lambda>:4 1 900"),
@@ -153,7 +155,7 @@ test "every kind of guess is marked and explained" {
     (:pooled, "m f:3 1 100", "m f:3 1 900, m f:5 1 100"),
     (:unpaired, "a f:3 1 100", "a f:3 1 100, b f:5 1 900"),
   )
-  report = report_of(before.split(',').list(), after.split(',').list())
+  report = report_of(stacks_in(before), stacks_in(after))
   expect report.lines().any(line => line.contains(" 1. ") and line.ends_with(" [uncertain match]"))
   expect report.contains("uncertain: {doubt.explanation}\n")
 }
@@ -439,7 +441,7 @@ fn job_run(job: [Timed], own: fn(Timed) -> Int) -> Profile {
     }
   }
 
-  run_of(stacks.map(stack => stack[..]))
+  run_of(stacks)
 }
 
 fn job_comparison(job: [Timed]) -> Comparison {
@@ -657,7 +659,7 @@ fn report_with_bill(compared: Comparison, noise: profile.Amount, top: Limit) -> 
 }
 
 // Returns the lines under YOUR CODE, without their indents.
-fn your_code(before: [Str], after: [Str], top: Limit = 5) -> List<Text> {
+fn your_code(before: [Text], after: [Text], top: Limit = 5) -> List<Text> {
   report = report_with_bill(Comparison(run_of(before), run_of(after)), 10 * ms, top)
   lines = report.lines().map(line => "{line.trim()}")
   last = lines.find_where(line => line.ends_with("  in all")) else panic("it ends with a total")
@@ -703,7 +705,7 @@ test "a section with no entries still adds up" {
 }
 
 test "a sum is marked if any of its figures is an estimate" {
-  before = ["m a l:sort:1 key 1 0", "m b l:sort:1 key 1 0", "m c l:sort:1 key 1 0"]
+  before: List<Text> = ["m a l:sort:1 key 1 0", "m b l:sort:1 key 1 0", "m c l:sort:1 key 1 0"]
   lines = your_code(
     before,
     before + [

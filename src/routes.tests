@@ -2,7 +2,7 @@ import ./comparison { Comparison }
 import ./recording { ms, run_of }
 
 // Says whom each outside function worked for. The user's file is job.py.
-fn roles_of(lines: [Str]) -> List<Text> {
+fn roles_of(lines: [Text]) -> List<Text> {
   compared = Comparison(run_of(lines), run_of(lines))
   run = compared.after
   (_, routes) = of_both(compared, Set.of(["job.py"]))

@@ -28,7 +28,7 @@ fn direct(name: Str, before: Profile, after: Profile) -> List<Text> {
   described(compared, CallGraph(compared).direct_shares(compared, group_named(compared, name)))
 }
 
-fn above(name: Str, before: [Str], after: [Str], is_estimated: Bool = false) -> List<Text> {
+fn above(name: Str, before: [Text], after: [Text], is_estimated: Bool = false) -> List<Text> {
   compared = Comparison(run_of(before), run_of(after))
   below = Share { source: :top_level, added: 120 * ms, is_estimated }
   described(compared, CallGraph(compared).shares_above(group_named(compared, name), below, Set()))
@@ -41,7 +41,7 @@ test "direct callers' shares are measured, and needn't follow their calls" {
 }
 
 test "a recursion's shares are measured unless it also waits for others" {
-  before = ["a f g f 1 10", "b g f 1 10"]
+  before: List<Text> = ["a f g f 1 10", "b g f 1 10"]
   expect direct("f", run_of(before), run_of(["a f g f 1 40", "b g f 1 20"])) == ["a 30", "b 10"]
   expect direct("f", run_of(before), run_of(["a f g f 1 40", "b g f 1 20", "b g log 1 20"]))
     == ["a ~20", "b ~20"]
@@ -59,7 +59,7 @@ test "an only caller gets the whole share, which stays as sure as it was" {
 }
 
 test "several callers share by how much longer they waited, or else by how long" {
-  before = ["a f g 1 900", "b f g 1 10", "c f g 1 10"]
+  before: List<Text> = ["a f g 1 900", "b f g 1 10", "c f g 1 10"]
   expect above("f", before, ["a f g 1 900", "b f g 1 100", "c f g 1 40"])
     == ["a ~0", "b ~90", "c ~30"]
   expect above("f", before, ["a f g 1 20", "b f g 1 10", "c f g 1 10"])

@@ -1,7 +1,7 @@
 import ./recording { Sample, ms, run_of, sampled }
 
 // Describes the trail from f, with a dot for each level.
-fn trail_of(before: [Str], after: [Str], max_depth: Int = 9) -> List<Text> {
+fn trail_of(before: [Text], after: [Text], max_depth: Int = 9) -> List<Text> {
   compared = Comparison(run_of(before), run_of(after))
   functions = compared.after.profile.functions
   culprit = functions.find_where(function => function.site.name == "f") else panic("no f")
@@ -20,8 +20,8 @@ fn trail_of(before: [Str], after: [Str], max_depth: Int = 9) -> List<Text> {
 }
 
 test "shares are estimated from the first fork above a direct caller" {
-  before = ["main a load f 1 10", "main b load f 1 10"]
-  after = ["main a load f 1 40", "main b load f 1 80"]
+  before: List<Text> = ["main a load f 1 10", "main b load f 1 10"]
+  after: List<Text> = ["main a load f 1 40", "main b load f 1 80"]
   expect trail_of(before, after) == ["load 100", ".b ~70", "..main ~70", ".a ~30", "..main ~30"]
   expect trail_of(before, after, max_depth: 2) == ["load 100", ".b ~70 cut", ".a ~30 cut"]
 }
