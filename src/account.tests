@@ -1,7 +1,7 @@
 import random
 import ./loader { Site }
 import ./profile { Profile }
-import ./recording { Sample, Stack, ms, record, run_of, sampled, site, stack_of }
+import ./recording { Sample, Stack, edited, ms, record, run_of, sampled, site, stack_of }
 
 fn blamed(compared: Comparison, findings: [Finding]) -> List<Text> {
   findings.map(finding => {
@@ -75,9 +75,9 @@ test "when one function gets slower, its group is the only one blamed" (
 fn keeping(kept: u8, twins: [(u16, u32)], shared: Site) -> Profile {
   (calls, own) = twins[kept % twins.size]
   run = record([Stack { sites: [site("main"), shared], calls: 1 + Int(calls), own }])
-  var functions = copy run.functions
-  functions[0].times.cumulative = twins.sum(twin => Int(twin.1))
-  Profile.of(functions)
+  edited(run, functions => {
+    functions[0].times.cumulative = twins.sum(twin => Int(twin.1))
+  })
 }
 
 test "a job that didn't change has no certain finding, whichever records cProfile kept" (

@@ -1,15 +1,13 @@
 import random
-import ./jobs { Routine, run_of_job, with_untimed }
-import ./recording { Sample, ms, run_of, sampled, without_caller_times }
+import ./jobs { Routine, run_of_job }
+import ./recording { Sample, edited, ms, run_of, sampled, with_each, without_caller_times }
 
 // Audits a sound profile after one function's record was changed.
 fn gaps_in(sound: Profile, name: Str, damage: fn(edit Function)) -> List<(Text, Gap)> {
-  var functions = copy sound.functions
-  for edit function in functions {
+  run = with_each(sound, function => {
     if function.site.name == name { damage(edit function) }
-  }
+  })
 
-  run = Profile.of(functions)
   flaws(run).map(
     flaw => (flaw.position.map(at => copy run.functions[at].site.name) else "the run", flaw.gap)
   )
@@ -63,9 +61,11 @@ test "a gap is let go up to half a percent of the run, or a millisecond, and no 
 }
 
 test "the worst gap comes first" {
-  var functions = copy run_of(["main a 1 100", "main b 1 100", "main c 1 100"]).functions
-  for position, gap in [0, 20, 30, 10] { functions[position].times.cumulative -= gap * ms }
-  expect flaws(Profile.of(functions)).filter_map(flaw => flaw.position) == [2, 1, 3]
+  run = edited(run_of(["main a 1 100", "main b 1 100", "main c 1 100"]), functions => {
+    for position, gap in [0, 20, 30, 10] { functions[position].times.cumulative -= gap * ms }
+  })
+
+  expect flaws(run).filter_map(flaw => flaw.position) == [2, 1, 3]
 }
 
 test "time that's missing or extra is found even if callers were only counted" {
@@ -82,24 +82,30 @@ test "time that's missing or extra is found even if callers were only counted" {
 
 test "gaps that are each too small to report can't add up unnoticed" {
   lines = List.filled_by(50, n => "main f{n} 1 20")
-  var functions = copy run_of(lines).functions
   (change, gap) =
     each((-4 * ms, Gap.missing_time(200 * ms)), (4 * ms, Gap.less_than_parts(200 * ms)))
-  for edit function in functions[1..] { function.times.own += change }
-  expect flaws(Profile.of(functions)) == [Flaw { position: none, gap }]
+  run = edited(run_of(lines), functions => {
+    for edit function in functions[1..] { function.times.own += change }
+  })
+
+  expect flaws(run) == [Flaw { position: none, gap }]
 }
 
 test "a recursion that took less than its parts is found" {
-  var functions = copy run_of(["main a b a 1 40", "main a b leaf 1 500"]).functions
-  for edit function in functions[1..3] { function.times.cumulative = 100 * ms }
-  expect flaws(Profile.of(functions)).map(flaw => flaw.gap) == [:less_than_parts(340 * ms)]
+  run = edited(run_of(["main a b a 1 40", "main a b leaf 1 500"]), functions => {
+    for edit function in functions[1..3] { function.times.cumulative = 100 * ms }
+  })
+
+  expect flaws(run).map(flaw => flaw.gap) == [:less_than_parts(340 * ms)]
 }
 
 test "a flaw in one function's record doesn't hide another's imbalance" {
-  var functions = copy run_of(["main a 2 100", "main b 1 100"]).functions
-  functions[1].calls = 1
-  functions[2].times.cumulative += 30 * ms
-  expect flaws(Profile.of(functions)) == [
+  run = edited(run_of(["main a 2 100", "main b 1 100"]), functions => {
+    functions[1].calls = 1
+    functions[2].times.cumulative += 30 * ms
+  })
+
+  expect flaws(run) == [
     Flaw { position: 2, gap: :missing_time(30 * ms) },
     Flaw { position: 1, gap: :extra_calls(1) },
   ]
@@ -113,10 +119,12 @@ test "damage that fails several checks gets the gap of the first" {
 
   // The cycle as a whole is 10 ms short, and b alone would be 400 ms.
   cycle = run_of(["main a 1 40", "main a b a 1 0", "main a b leaf 1 500"])
-  var functions = copy cycle.functions
-  functions[1].times.cumulative = 430 * ms
-  functions[2].times.cumulative = 100 * ms
-  expect flaws(Profile.of(functions)) == [Flaw { position: 1, gap: :less_than_parts(10 * ms) }]
+  run = edited(cycle, functions => {
+    functions[1].times.cumulative = 430 * ms
+    functions[2].times.cumulative = 100 * ms
+  })
+
+  expect flaws(run) == [Flaw { position: 1, gap: :less_than_parts(10 * ms) }]
 }
 
 // Gives each function in turn a cumulative time that's just too short.
@@ -125,7 +133,7 @@ test "a function that took less than its own time and its calls out of its recur
   untimed: List<Routine>,
 ) {
   var rng = random.new(seed)
-  sound = with_untimed(run_of_job(jobs.tangled_job(edit rng)), each(List<Routine>(), copy untimed))
+  sound = run_of_job(jobs.tangled_job(edit rng), each(List<Routine>(), copy untimed))
   expect flaws(sound) == []
 
   roots = sound.cycle_roots()
@@ -139,8 +147,7 @@ test "a function that took less than its own time and its calls out of its recur
 
     too_short = parts - max(sound.total / 200, ms) - 1
     if too_short < 0 { continue }
-    var functions = copy sound.functions
-    functions[position].times.cumulative = too_short
-    expect flaws(Profile.of(functions)) != []
+    run = edited(sound, functions => { functions[position].times.cumulative = too_short })
+    expect flaws(run) != []
   }
 }

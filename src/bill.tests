@@ -1,7 +1,7 @@
 import random
-import ./jobs { Moment, Routine, run_of_job, stacks_of, true_times, with_untimed }
-import ./profile { Function, Profile }
-import ./recording { ms, run_of, without_caller_times }
+import ./jobs { Moment, Routine, run_of_job, stacks_of, true_times }
+import ./profile { Profile }
+import ./recording { edited, ms, run_of, without_caller_times, without_callers }
 
 // The user's file is job.py.
 fn bill_of(compared: Comparison, noise: Amount = 0) -> Bill {
@@ -31,7 +31,7 @@ test "a bill adds up with nothing left over, and what isn't an estimate is true"
   untimed: List<Routine>,
   noise: u32,
 ) {
-  earlier = with_untimed(run_of_job(before), each(List<Routine>(), copy untimed))
+  earlier = run_of_job(before, each(List<Routine>(), copy untimed))
   compared = Comparison(earlier, run_of_job(after))
   bill = bill_of(compared, noise)
   expect bill.uncharged == 0
@@ -83,7 +83,7 @@ fn with_price_retimed(
   edit rng: random.Rng,
   untimed: [Routine] = [],
 ) -> List<Moment> {
-  compared = Comparison(run_of(["lib:idle:1 1 0"]), with_untimed(run_of_job(job), untimed))
+  compared = Comparison(run_of(["lib:idle:1 1 0"]), run_of_job(job, untimed))
   bill = bill_of(compared)
   var unshared = Set<Text>()
   for entry in bill.entries.filter(entry => name_of(entry.member, compared) == "price") {
@@ -115,8 +115,8 @@ fn largest_other_change(before: Profile, after: Profile) -> Int {
 test "if only one of my functions changed, no other does, and nor does none" (seed: u32) {
   untimed: List<Routine> = each(List<Routine>(), copy Routine.all)
   for_tangled_jobs(seed, (job, edit rng) => {
-    before = with_untimed(run_of_job(job), untimed)
-    after = with_untimed(run_of_job(with_price_retimed(job, edit rng, untimed)), untimed)
+    before = run_of_job(job, untimed)
+    after = run_of_job(with_price_retimed(job, edit rng, untimed), untimed)
     expect largest_other_change(before, after) == 0
   })
 }
@@ -319,18 +319,20 @@ test "namesakes that are compared as one have one part, so nothing is shared bet
 
 test "time that a profile lost or overstated is charged to no function" {
   sound = run_of(["main lib:fetch:1 1 900"])
-  var functions = copy sound.functions
-  functions[0].times.cumulative += 50 * ms
-  lossy = bill_of(Comparison(sound, Profile.of(functions)))
-  expect lossy.entries.is_empty() and lossy.nobody.added == 0 and lossy.uncharged == 50 * ms
+  lossy = edited(sound, functions => { functions[0].times.cumulative += 50 * ms })
+  bill = bill_of(Comparison(sound, lossy))
+  expect bill.entries.is_empty() and bill.nobody.added == 0 and bill.uncharged == 50 * ms
 
-  functions[1].callers[0].times = profile.Times { own: 900 * ms, cumulative: 1000 * ms }
-  expect bill_of(Comparison(sound, Profile.of(functions))).uncharged == -50 * ms
+  overstated = edited(lossy, functions => {
+    functions[1].callers[0].times = profile.Times { own: 900 * ms, cumulative: 1000 * ms }
+  })
+
+  expect bill_of(Comparison(sound, overstated)).uncharged == -50 * ms
 }
 
 test "if a profile has no callers, all but own times are estimates" {
   whole = run_of(["main 1 100", "main lib:fetch:1 1 900"])
-  bare = Profile.of(whole.functions.map(function => Function { ..function, callers: [] }))
+  bare = without_callers(whole)
   bill = bill_of(if each(true, false) { Comparison(whole, bare) } else { Comparison(bare, whole) })
   [entry] = bill.entries else panic("only main is mine")
   expect entry.is_estimated and entry.items.map(item => item.is_estimated) == [false, true]

@@ -39,7 +39,11 @@ pub fn stacks_of(job: [Moment]) -> List<Stack> {
   })
 }
 
-pub fn run_of_job(job: [Moment]) -> Profile { recording.record(stacks_of(job)) }
+// The calls to the `untimed` routines are only counted.
+pub fn run_of_job(job: [Moment], untimed: [Routine] = []) -> Profile {
+  names = untimed.map(routine => "{routine.name}")
+  recording.without_caller_times(recording.record(stacks_of(job)), only: names)
+}
 
 // Names the part that a stack's time belongs to: "load>sort", "load>" for load's own time, or ""
 // if none of the user's functions was running.
@@ -52,17 +56,4 @@ pub fn true_times(job: [Moment]) -> Map<Text, Int> {
   var times = Map<Text, Int>()
   for stack in stacks_of(job) { times.get_or_insert(true_part(stack.sites), 0) += stack.own }
   times
-}
-
-// Keeps only the counts of the calls to these functions, as the older `profile` module does for
-// all.
-pub fn with_untimed(run: Profile, untimed: [Routine]) -> Profile {
-  var functions = copy run.functions
-  for edit function in functions {
-    if untimed.any(routine => routine.name == function.site.name) {
-      for edit caller in function.callers { caller.times = none }
-    }
-  }
-
-  Profile.of(functions)
 }

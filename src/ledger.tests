@@ -1,6 +1,6 @@
 import ./comparison { Comparison }
-import ./jobs { Moment, Routine, is_mine, run_of_job, true_times, with_untimed }
-import ./recording { ms, run_of, without_caller_times }
+import ./jobs { Moment, Routine, is_mine, run_of_job, true_times }
+import ./recording { ms, run_of, without_caller_times, without_callers }
 
 // The user's file is job.py.
 fn ledger_of(run: Profile) -> Ledger { of_both(Comparison(run, run), Set.of(["job.py"])).1 }
@@ -133,10 +133,6 @@ test "where callers weren't timed, no share goes to none if my top level spans t
   expect summary(run) == "~0, <module>>import ~2000"
 }
 
-fn without_callers(run: Profile) -> Profile {
-  Profile.of(run.functions.map(function => profile.Function { ..function, callers: [] }))
-}
-
 test "without callers' records, outside time only goes to none if my functions never waited" {
   waited = ledger_of(without_callers(run_of(["main lib:a:1 1 100"])))
   expect waited.lacks_callers and waited.nobody.time == 0
@@ -149,7 +145,7 @@ test "no time is charged twice or dropped, and what isn't an estimate is true" (
   job: List<Moment>,
   untimed: List<Routine>,
 ) {
-  run = with_untimed(run_of_job(job), each(List<Routine>(), copy untimed, copy Routine.all))
+  run = run_of_job(job, each(List<Routine>(), copy untimed, copy Routine.all))
   charges = charges_of(run)
   truth = true_times(job)
   own = run.functions.sum(function => if is_mine(function.site) { function.times.own } else { 0 })

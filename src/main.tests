@@ -1,6 +1,6 @@
 // These run the real main. The scripts in test/ give it real profiles.
 import system { FakeEnv, FakeLog, FakeStdout }
-import ./recording { run_of }
+import ./recording { edited, ms, run_of }
 
 with Env = FakeEnv.new(), Log = FakeLog.new(), Stdout, Console = FakeStdout.new()
 
@@ -859,9 +859,11 @@ test "everything else is an estimate if an entry above it is" {
 }
 
 test "time that a profile lost is unexplained in both sections, and gets a warning" {
-  var functions = copy run_of(["main load:3 1 1300"]).functions
-  functions[0].times.cumulative += 500 * recording.ms
-  expect run_main_on(run_of(["main load:3 1 1000"]), Profile.of(functions), "--mine job.py") == 0
+  lossy = edited(run_of(["main load:3 1 1300"]), functions => {
+    functions[0].times.cumulative += 500 * ms
+  })
+
+  expect run_main_on(run_of(["main load:3 1 1000"]), lossy, "--mine job.py") == 0
   expect Stdout.out.utf8_lossy() == """
      1.000 s  before
      1.800 s  after
@@ -1051,12 +1053,14 @@ test "--brief names the function that slowed most, though the whole run got fast
 
 test "a profile with three kinds of gap gets a report, with the worst gap first" {
   sound = run_of(["main load:3 1 1000", "main save:5 1 1100", "main ping:7 3 900"])
-  var functions = copy sound.functions
-  functions[1].times.own = 800 * recording.ms
-  functions[2].times.cumulative = 800 * recording.ms
-  functions[3].calls = 1
-  functions[3].primitive_calls = 1
-  expect full_report(sound, Profile.of(functions)) == """
+  damaged = edited(sound, functions => {
+    functions[1].times.own = 800 * ms
+    functions[2].times.cumulative = 800 * ms
+    functions[3].calls = 1
+    functions[3].primitive_calls = 1
+  })
+
+  expect full_report(sound, damaged) == """
      3.000 s  before
      3.000 s  after
     +0.000 s  difference (+0.0%)

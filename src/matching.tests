@@ -1,6 +1,5 @@
 import random
-import ./loader
-import ./recording { Sample, run_of, sampled }
+import ./recording { Sample, edited, run_of, sampled, with_each }
 
 // Describes each match of a function that has this name, as in "10 -> 12 namesakes".
 fn matches_of(name: Str, before_lines: [Text], after_lines: [Text]) -> List<Text> {
@@ -67,9 +66,7 @@ test "generated code is a guess, and lost time casts no doubt on a named functio
     "m <lambda>:4 1 5",
   ]
   sound = run_of(lines)
-  var functions = copy sound.functions
-  functions[0].times.cumulative += 9 * recording.ms
-  lossy = Profile.of(functions)
+  lossy = edited(sound, functions => { functions[0].times.cumulative += 9 * recording.ms })
   expect guesses(sound, sound) == [1]
   expect guesses(lossy, sound) == [1, 5, 6] and guesses(sound, lossy) == [1, 5, 6]
 }
@@ -193,10 +190,9 @@ test "namesakes are pooled if one came and one went, but not if two just traded 
 
 // A test's stacks are split at spaces, so this writes `@` for the " at 0x" in a built-in's name.
 fn with_addresses(lines: [Text]) -> Profile {
-  Profile.of(run_of(lines).functions.map(function => Function {
-    ..function,
-    site: loader.Site { ..function.site, name: function.site.name.replace("@", " at 0x") },
-  }))
+  with_each(run_of(lines), function => {
+    function.site.name = function.site.name.replace("@", " at 0x")
+  })
 }
 
 test "a built-in is matched for certain, whichever run has an address in its name" {

@@ -113,14 +113,31 @@ pub fn stack_of(sample: Sample) -> Stack {
 
 pub fn sampled(samples: [Sample]) -> Profile { record(samples.map(stack_of)) }
 
-// The older `profile` module only counts each caller's calls.
-pub fn without_caller_times(run: Profile) -> Profile {
-  Profile.of(run.functions.map(function => {
-    Function {
-      ..function,
-      callers: function.callers.map(caller => Caller { ..caller, times: none }),
-    }
-  }))
+// Returns a profile like this one, but for a change to its functions' records.
+pub fn edited(run: Profile, change: fn(edit List<Function>)) -> Profile {
+  var functions = copy run.functions
+  change(edit functions)
+  Profile.of(functions)
+}
+
+// The same, for a change that's made to each record.
+pub fn with_each(run: Profile, change: fn(edit Function)) -> Profile {
+  edited(run, functions => {
+    for edit function in functions { change(edit function) }
+  })
+}
+
+// The older `profile` module only counts each caller's calls. `only` limits that to the calls to
+// functions of these names.
+pub fn without_caller_times(run: Profile, only: List<Text>? = none) -> Profile {
+  with_each(run, function => {
+    if only is some(names) and not names.has(function.site.name) { return }
+    for edit caller in function.callers { caller.times = none }
+  })
+}
+
+pub fn without_callers(run: Profile) -> Profile {
+  with_each(run, function => function.callers.clear())
 }
 
 // Where two functions have one site, cProfile keeps one's record, and lists it as the caller of
@@ -130,14 +147,13 @@ pub fn with_lost_record(run: Profile, lost: Str, kept: Str) -> Profile {
     run.functions.find_where(function => function.site.name == name) else panic("it didn't run")
   }) else never
 
-  var functions = copy run.functions
-  functions.remove(from)
-  for edit function in functions {
-    for edit caller in function.callers {
-      if caller.position == from { caller.position = to }
-      if caller.position > from { caller.position -= 1 }
+  edited(run, functions => {
+    functions.remove(from)
+    for edit function in functions {
+      for edit caller in function.callers {
+        if caller.position == from { caller.position = to }
+        if caller.position > from { caller.position -= 1 }
+      }
     }
-  }
-
-  Profile.of(functions)
+  })
 }

@@ -1,7 +1,9 @@
 import random
 import ./jobs { Moment, run_of_job }
 import ./matching { Doubt }
-import ./recording { Sample, ms, run_of, sampled, without_caller_times }
+import ./recording {
+  Sample, edited, ms, run_of, sampled, with_each, without_caller_times, without_callers,
+}
 
 fn report_of(before: [Text], after: [Text], top: Limit = 5) -> Text {
   compared = Comparison(run_of(before), run_of(after))
@@ -277,15 +279,9 @@ fn checks_of(before: Profile, after: Profile, noise: profile.Amount = 0) -> List
   checks.lines().map(line => "{line.trim()}")
 }
 
-fn damaged(sound: Profile, damage: fn(edit [profile.Function])) -> Profile {
-  var functions = copy sound.functions
-  damage(edit functions)
-  Profile.of(functions)
-}
-
 test "each profile gets its own verdict, whatever the noise threshold" {
   sound = run_of(["main 1 100", "main load 1 900"])
-  bad = damaged(sound, functions => { functions[0].times.cumulative += 50 * ms })
+  bad = edited(sound, functions => { functions[0].times.cumulative += 50 * ms })
   gap = "main (job.py:1): 50.000 ms of its time is in no function's record"
   noise = each(0, 1000 * ms)
   expect checks_of(bad, sound, noise)
@@ -296,10 +292,10 @@ test "each profile gets its own verdict, whatever the noise threshold" {
 
 test "each kind of gap is put in words, and those that don't fit are counted" {
   sound = run_of(["main a 1 100", "main b 1 100", "main c 3 100"])
-  expect checks_of(sound, damaged(sound, functions => { functions[3].calls = 1 }))[2..]
+  expect checks_of(sound, edited(sound, functions => { functions[3].calls = 1 }))[2..]
     == ["c (job.py:1): its callers made 2 calls more than it got"]
 
-  bad = damaged(sound, functions => {
+  bad = edited(sound, functions => {
     functions[1].times.own -= 20 * ms
     functions[2].times.cumulative -= 30 * ms
     functions[3].calls = 1
@@ -314,7 +310,7 @@ test "each kind of gap is put in words, and those that don't fit are counted" {
 
 test "a profile without callers says what it can't show" {
   sound = run_of(["main a 1 100"])
-  expect checks_of(damaged(sound, functions => { functions[1].callers.clear() }), sound) == [
+  expect checks_of(without_callers(sound), sound) == [
     "before: its times add up",
     "it records no callers, so it shows no recursions or callers' shares",
     "after: its times add up",
@@ -786,10 +782,8 @@ test "profiles that make no sense still get a YOUR CODE that adds up" (
 }
 
 fn partly_mine(scribbles: [Scribble], scale: Int) -> Profile {
-  damaged(scribbled(scribbles, scale), functions => {
-    for edit function in functions {
-      if function.site.name != "parse" { function.site.file = "lib.py" }
-    }
+  with_each(scribbled(scribbles, scale), function => {
+    if function.site.name != "parse" { function.site.file = "lib.py" }
   })
 }
 
@@ -931,7 +925,7 @@ fn footnotes(brief: Str) -> List<Text> {
 
 test "the brief form warns about each damaged profile, and says nothing of a sound one" {
   sound = run_of(["main 1 100", "main load 1 900"])
-  bad = damaged(sound, functions => { functions[0].times.cumulative += 50 * ms })
+  bad = edited(sound, functions => { functions[0].times.cumulative += 50 * ms })
   expect brief_of(Comparison(sound, bad)) == """
      1.000 s  before
      1.050 s  after
@@ -945,8 +939,7 @@ test "the brief form warns about each damaged profile, and says nothing of a sou
   expect footnotes(brief_with_bill(Comparison(bad, bad), 1000 * ms, 1))
     == ["before: WARNING: its times don't add up", "after: WARNING: its times don't add up"]
 
-  without_callers = damaged(sound, functions => { functions[1].callers.clear() })
-  expect footnotes(brief_of(Comparison(sound, without_callers))) == []
+  expect footnotes(brief_of(Comparison(sound, without_callers(sound)))) == []
 }
 
 test "the brief form names the function that slowed most, though its recursion is a speedup" {
