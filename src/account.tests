@@ -1,12 +1,12 @@
 import random
 import ./loader { Site }
+import ./naming { name_of }
 import ./profile { Profile }
 import ./recording { Sample, Stack, edited, ms, record, run_of, sampled, site, stack_of }
 
 fn blamed(compared: Comparison, findings: [Finding]) -> List<Text> {
   findings.map(finding => {
-    position = compared.members[finding.group][0].found.after[0]
-    "{compared.after.profile.functions[position].site.name} {finding.added / ms}"
+    "{name_of(compared.members[finding.group][0], compared)} {finding.added / ms}"
   })
 }
 

@@ -1,19 +1,12 @@
 import random
 import ./jobs { Moment, Routine, run_of_job, stacks_of, true_times }
+import ./naming { name_of }
 import ./profile { Profile }
 import ./recording { edited, ms, run_of, without_caller_times, without_callers }
 
 // The user's file is job.py.
 fn bill_of(compared: Comparison, noise: Amount = 0) -> Bill {
   Bill(compared, Set.of(["job.py"]), noise)
-}
-
-fn name_of(member: Member, compared: Comparison) -> Text {
-  if member.found.after.first() is some(at) {
-    return compared.after.profile.functions[at].site.name
-  }
-
-  compared.before.profile.functions[member.found.before[0]].site.name
 }
 
 // Adds up the times of the parts whose names pass the test.

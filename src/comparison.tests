@@ -1,15 +1,8 @@
+import ./naming { name_of }
 import ./recording { Sample, ms, run_of, sampled }
 
 fn Comparison.names(self, group: Size) -> List<Text> {
-  @members[group]
-    .map(member => {
-      if member.found.after.first() is some(position) {
-        return copy @after.profile.functions[position].site.name
-      }
-
-      copy @before.profile.functions[member.found.before[0]].site.name
-    })
-    .sorted()
+  @members[group].map(member => name_of(member, self)).sorted()
 }
 
 // Describes each group by its members and the milliseconds that it added.

@@ -1,5 +1,6 @@
 import ./comparison { Comparison }
 import ./jobs { Moment, Routine, is_mine, run_of_job, true_times }
+import ./naming { name_of_match }
 import ./recording { ms, run_of, without_caller_times, without_callers }
 
 // The user's file is job.py.
@@ -7,19 +8,14 @@ fn ledger_of(run: Profile) -> Ledger { of_both(Comparison(run, run), Set.of(["jo
 
 // Parts are named as `jobs.true_part` names them.
 fn charges_of(recorded: Profile) -> Map<Text, Charge> {
-  run = Comparison(recorded, recorded).after
+  compared = Comparison(recorded, recorded)
   ledger = ledger_of(recorded)
   var charges: Map<Text, Charge> = Map.of_pairs([("", ledger.nobody)])
   for part, charge in ledger.parts {
-    charges["{name_of(part.owner, run)}>{name_of(part.callee, run)}"] = charge
+    charges["{name_of_match(part.owner, compared)}>{name_of_match(part.callee, compared)}"] = charge
   }
 
   charges
-}
-
-fn name_of(number: Size, run: Run) -> Text {
-  position = run.match_of.find(number) else panic("the runs are the same")
-  run.profile.functions[position].site.name
 }
 
 // In milliseconds, with "~" before an estimate.

@@ -1,38 +1,33 @@
 import ./comparison { Comparison }
+import ./naming { name_of_match }
 import ./recording { ms, run_of }
 
 // Says whom each outside function worked for. The user's file is job.py.
 fn roles_of(lines: [Text]) -> List<Text> {
   compared = Comparison(run_of(lines), run_of(lines))
-  run = compared.after
   (_, routes) = of_both(compared, Set.of(["job.py"]))
   var roles = List<Text>()
   for position, role in routes.roles {
-    name = run.profile.functions[position].site.name
+    name = compared.after.profile.functions[position].site.name
     match role {
       :mine => {}
       :sealed(_) => roles.push("{name} is sealed")
-      :open(payer) => roles.push("{name} works for {payer_name(payer, routes, run)}")
+      :open(payer) => roles.push("{name} works for {payer_name(payer, routes, compared)}")
     }
   }
 
   roles
 }
 
-fn payer_name(payer: Payer, routes: Routes, run: Run) -> Text {
+fn payer_name(payer: Payer, routes: Routes, compared: Comparison) -> Text {
   match payer {
     :nobody => "nobody"
     :prepaid => "prepaid"
-    :part(part) => "{name_of(part.owner, run)}>{name_of(part.callee, run)}"
+    :part(part) => "{name_of_match(part.owner, compared)}>{name_of_match(part.callee, compared)}"
     :pot(pot) => routes.pots[pot].ways
-      .map(way => "{payer_name(way.payer, routes, run)} {way.waited / ms}")
+      .map(way => "{payer_name(way.payer, routes, compared)} {way.waited / ms}")
       .join(" or ")
   }
-}
-
-fn name_of(number: Size, run: Run) -> Text {
-  position = run.match_of.find(number) else panic("the runs are the same")
-  run.profile.functions[position].site.name
 }
 
 test "outside code is sealed unless it can lead back to mine" {

@@ -1,3 +1,4 @@
+import ./naming { name_of }
 import ./profile { Profile }
 import ./recording { Sample, ms, run_of, sampled, stack_of, without_caller_times }
 
@@ -11,10 +12,7 @@ fn described(compared: Comparison, shares: [Share]) -> List<Text> {
   shares
     .map(share => {
       name = match share.source {
-        :member(id) => {
-          position = compared.members[id.group][id.index].found.after[0]
-          copy compared.after.profile.functions[position].site.name
-        }
+        :member(id) => name_of(compared.members[id.group][id.index], compared)
         :top_level => "top"
       }
 

@@ -1,3 +1,4 @@
+import ./naming { name_of }
 import ./recording { Sample, ms, run_of, sampled }
 
 // Describes the trail from f, with a dot for each level.
@@ -7,8 +8,7 @@ fn trail_of(before: [Text], after: [Text], max_depth: Int = 9) -> List<Text> {
   culprit = functions.find_where(function => function.site.name == "f") else panic("no f")
   follow(compared, CallGraph(compared), compared.after.group_of[culprit], max_depth).map(step => {
     name = match step.callers {
-      :one(:member(id)) =>
-        copy functions[compared.members[id.group][id.index].found.after[0]].site.name
+      :one(:member(id)) => name_of(compared.members[id.group][id.index], compared)
       :one(:top_level) => "top"
       :others(count) => "{count} others"
     }
