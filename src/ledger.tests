@@ -169,7 +169,9 @@ fn below(run: Profile, start: Size) -> Set<Size> {
   found
 }
 
-// The ticket's exception, word for word. It gives the parts that may have a share.
+// A slow model of which parts may have a share, from "Estimated shares" in README.md: those that
+// reach an outside function which leads back to the user's code, is reached in several ways, and
+// calls further outside code.
 fn sharers(run: Profile) -> Set<Text> {
   var ways = List.filled(run.functions.size, Set<Text>())
   for position, function in run.functions {
@@ -196,7 +198,7 @@ fn sharers(run: Profile) -> Set<Text> {
   found
 }
 
-test "the estimates are just those that the ticket's exception covers" (job: List<Moment>) {
+test "the estimates are just the parts whose time a profile doesn't settle" (job: List<Moment>) {
   // Nothing is marked for a share of no time, so here every call takes some.
   var busy = List<Moment>()
   for moment in job.first_items(6) {

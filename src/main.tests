@@ -281,16 +281,23 @@ test "a slow import is charged to the importer" {
     """
 }
 
-// audit and export call one encoder, which calls convert back for audit. The arguments are the
-// milliseconds that convert took, and that the encoder spent writing for each of them.
-fn encoding(convert: Int, for_audit: Int, for_export: Int) -> List<Text> {
+// audit and export call one encoder, which calls convert back for audit. The first three arguments
+// are the milliseconds that convert took, and that the encoder spent writing for each of them. The
+// last two are how often each called it.
+fn encoding(
+  convert: Int,
+  for_audit: Int,
+  for_export: Int,
+  audits: Int = 1,
+  exports: Int = 1,
+) -> List<Text> {
   [
     "main audit:3 1 20",
-    "{audit_encodes} 1 1",
-    "{audit_encodes} convert:8 1 {convert}",
-    "{audit_encodes} lib/codec.py:write:5 1 {for_audit}",
-    "{export_encodes} 1 1",
-    "{export_encodes} lib/codec.py:write:5 1 {for_export}",
+    "{audit_encodes} {audits} {audits}",
+    "{audit_encodes} convert:8 {audits} {convert}",
+    "{audit_encodes} lib/codec.py:write:5 {audits} {for_audit}",
+    "{export_encodes} {exports} {exports}",
+    "{export_encodes} lib/codec.py:write:5 {exports} {for_export}",
   ]
 }
 
@@ -344,19 +351,10 @@ test "jitter in other times doesn't get the function that waited blamed" {
     """
 }
 
-fn batches(convert: Int, exports: Int) -> List<Text> {
-  [
-    "main audit:3 1 20",
-    "{audit_encodes} 40 40",
-    "{audit_encodes} convert:8 40 {convert}",
-    "{audit_encodes} lib/codec.py:write:5 40 0",
-    "{export_encodes} {exports} {exports}",
-    "{export_encodes} lib/codec.py:write:5 {exports} {25 * exports}",
-  ]
-}
-
 test "one more call doesn't get the function that waited blamed" {
-  expect job_section(batches(40, 40), batches(400, 41), options: "--noise 50ms") == """
+  before = encoding(40, 0, 1000, audits: 40, exports: 40)
+  after = encoding(400, 0, 1025, audits: 40, exports: 41)
+  expect job_section(before, after, options: "--noise 50ms") == """
     +0.360 s  1. convert (job.py:8)
                  costs more per call
                  calls 40 -> 40, charged per call 1.000 ms -> 10.000 ms
@@ -424,12 +422,9 @@ test "a function isn't blamed for calling a decorated one that got slower" {
 }
 
 test "shared work that grew goes to the only caller that waited long enough for it" {
-  audit: List<Text> = [
-    "{audit_encodes} 39 39",
-    "{audit_encodes} convert:8 39 0",
-    "{audit_encodes} lib/codec.py:write:5 39 0",
-  ]
-  expect job_section(encoding(0, 80, 1000) + audit, encoding(0, 80, 3000) + audit) == """
+  before = encoding(0, 80, 1000, audits: 40)
+  after = encoding(0, 80, 3000, audits: 40)
+  expect job_section(before, after) == """
     +2.000 s  1. export (job.py:6) [estimated]
                  costs more per call
                  calls 1 -> 1, charged per call 1.001 s -> 3.001 s
@@ -837,22 +832,14 @@ test "just the scripts that aren't mine and span a run are named, if none's char
   expect Log.lines == expected.keys()
 }
 
-fn exporting(writing: Int) -> List<Text> {
-  [
-    "{audit_encodes} convert:7 1 0",
-    "{audit_encodes} lib/codec.py:write:4 1 0",
-    "main export:5 lib/codec.py:encode:1 lib/codec.py:write:4 1 {writing}",
-  ]
-}
-
 test "everything else is an estimate if an entry above it is" {
-  output = brief(exporting(1000), exporting(3000), "--mine job.py")
+  output = brief(encoding(0, 0, 1000), encoding(0, 0, 3000), "--mine job.py")
   expect output == """
-     1.000 s  before
-     3.000 s  after
-    +2.000 s  difference (+200.0%)
+     1.022 s  before
+     3.022 s  after
+    +2.000 s  difference (+195.7%)
 
-    +2.000 s  1. export (job.py:5) [estimated]: costs more per call
+    +2.000 s  1. export (job.py:6) [estimated]: costs more per call
     +0.000 s  everything else [estimated]
 
     """

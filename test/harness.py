@@ -15,10 +15,14 @@ def report(before, after, *options):
     return result.stdout
 
 
-def record(name, source, file="job.py", profiler=cProfile.Profile):
-    """Profiles source's main. Time only passes when it adds milliseconds to clock[0], so runs repeat exactly."""
+def record(name, source, file="job.py", profiler=cProfile.Profile, library=""):
+    """Profiles source's main, which can use all that library defines in lib.py.
+
+    Time only passes when the code adds milliseconds to clock[0], so runs repeat exactly.
+    """
     clock = [0]
     scope = {"clock": clock}
+    exec(compile(library, "lib.py", "exec"), scope)
     exec(compile(source, file, "exec"), scope)
     profile = profiler(lambda: clock[0] / 1000)
     profile.runcall(scope["main"])

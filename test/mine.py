@@ -8,18 +8,7 @@ import re
 import sys
 from collections import Counter
 
-from harness import expect_in, report, run
-
-
-def record(name, library, job, profiler=cProfile.Profile):
-    """Profiles job.py's main, which can use all that lib.py defines. Time passes as in harness.record."""
-    clock = [0]
-    scope = {"clock": clock}
-    exec(compile(library, "lib.py", "exec"), scope)
-    exec(compile(job, "job.py", "exec"), scope)
-    recording = profiler(lambda: clock[0] / 1000)
-    recording.runcall(scope["main"])
-    recording.dump_stats(name)
+from harness import expect_in, record, report, run
 
 
 def your_code(*options):
@@ -48,8 +37,8 @@ def main():
     write(rows())
 """
 for profiler in [cProfile.Profile, profile.Profile]:
-    record("before.prof", LIBRARY, JOB, profiler)
-    record("after.prof", LIBRARY.replace("+= 10", "+= 30"), JOB, profiler)
+    record("before.prof", JOB, profiler=profiler, library=LIBRARY)
+    record("after.prof", JOB, profiler=profiler, library=LIBRARY.replace("+= 10", "+= 30"))
     section = your_code("--mine", "job.py")
     expect_in(
         section,
@@ -121,7 +110,8 @@ def draw_calls(rng):
 def record_drawn(name, calls, profiler):
     start = f"def main():\n    for name, inner in {calls}:\n        table[name](inner)\n"
     table = "table = {%s}\n" % ", ".join(f"{callee!r}: {callee}" for callee in MINE + OUTSIDE)
-    record(name, "".join(BODY % f for f in OUTSIDE) + start, "".join(BODY % f for f in MINE) + table, profiler)
+    library = "".join(BODY % f for f in OUTSIDE) + start
+    record(name, "".join(BODY % f for f in MINE) + table, profiler=profiler, library=library)
     truth = Counter()
     for callee, plan in calls:
         charge(callee, plan, None, truth)
