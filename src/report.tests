@@ -1,19 +1,18 @@
 import random
+import ./decorators {
+  Drawn, SmallNoise, SmallTop, Timed, decorated, drawn_job, job_comparison, plain, with_faster_save,
+}
 import ./jobs { Moment, run_of_job }
 import ./matching { Doubt }
+import ./reading { figures, line_after, not_ranked, slowdowns_shown, trimmed_lines }
 import ./recording {
   Sample, edited, ms, run_of, sampled, with_each, without_caller_times, without_callers,
 }
+import ./scribbles { Scribble, partly_mine, scribbled }
 
 fn report_of(before: [Text], after: [Text], top: Limit = 5) -> Text {
   compared = Comparison(run_of(before), run_of(after))
   render(compared, Account(compared, 10 * ms), Detail { top, depth: 2 })
-}
-
-fn line_after(marker: Str, report: Str) -> Text {
-  lines = report.lines()
-  at = lines.find_where(line => line.contains(marker)) else panic("it isn't in the report")
-  "{lines[at + 1].trim()}"
 }
 
 test "a whole report" {
@@ -276,7 +275,7 @@ fn checks_of(before: Profile, after: Profile, noise: profile.Amount = 0) -> List
   compared = Comparison(before, after)
   report = render(compared, Account(compared, noise), Detail { top: 2, depth: 2 })
   (_, some(checks)) = report.cut_text("CHECKS\n") else panic("every report has checks")
-  checks.lines().map(line => "{line.trim()}")
+  trimmed_lines(checks)
 }
 
 test "each profile gets its own verdict, whatever the noise threshold" {
@@ -321,22 +320,6 @@ test "a name can't drive the terminal" {
   expect not report_of(["f 1 0"], ["\u{1b}[2J 1 100"]).has(0x1b)
 }
 
-// Reads the figures down the left of a section, in ticks.
-fn figures(report: Str, title: Str) -> List<Int> {
-  var found = List<Int>(), section = ""
-  for line in report.lines() {
-    if line.trim() is "YOUR CODE" | "SLOWDOWNS" | "SPEEDUPS" | "ACCOUNT" { section = line.trim() }
-
-    // Notes are indented past the whole column, and so past "before" on the first line.
-    column = report.find_bytes("before") else panic("it's on the first line")
-    if section == title and line.first_bytes(column).words().first() is some(figure) {
-      found.push(figure.replace(".", "").replace(",", "").to_int() else panic("not a figure"))
-    }
-  }
-
-  found
-}
-
 test "the figures add up as they're printed" (
   earlier: List<Sample>,
   later: List<Sample>,
@@ -354,33 +337,6 @@ test "the figures add up as they're printed" (
 
   // At most 14 figures were rounded, by half a tick each.
   if report.contains("rounding") { expect summary[summary.size - 2].abs() <= 7 }
-}
-
-// Any numbers at all, on few enough functions that they meet.
-data Scribble {
-  frame: recording.Frame,
-  calls: u8,
-  primitive_calls: u8,
-  own: u8,
-  cumulative: u8,
-  callers: List<(u8, u8, (u8, u8)?)>,
-}
-
-fn scribbled(scribbles: [Scribble], scale: Int) -> Profile {
-  Profile.of(scribbles.map(scribble => profile.Function {
-    site: recording.frame_site(scribble.frame),
-    calls: scribble.calls * scale,
-    primitive_calls: scribble.primitive_calls,
-    times: profile.Times { own: scribble.own * scale, cumulative: scribble.cumulative * scale },
-    callers: scribble.callers.map(((position, calls, times)) => profile.Caller {
-      position: position % scribbles.size,
-      calls: calls * scale,
-      times: times.map(((own, cumulative)) => profile.Times {
-        own: own * scale,
-        cumulative: cumulative * scale,
-      }),
-    }),
-  }))
 }
 
 test "profiles that make no sense still get a report that adds up" (
@@ -417,42 +373,9 @@ test "a function whose own time changed is named, or is in a group that's ranked
   }
 }
 
-// `own` is in milliseconds, before and after. Functions with the same decorator are one recursion.
-data Timed { name: Text, own: (Int, Int), decorator: Text? = none }
-
-fn decorated(name: Str, before: Int, after: Int) -> Timed {
-  Timed { name, own: (before, after), decorator: "wrapper" }
-}
-
-fn plain(name: Str, before: Int, after: Int) -> Timed { Timed { name, own: (before, after) } }
-
-fn job_run(job: [Timed], own: fn(Timed) -> Int) -> Profile {
-  var stacks: List<Text> = ["main 1 0"]
-  for function in job {
-    if function.decorator is some(wrapper) {
-      stacks.push("main {wrapper} {function.name} 1 {own(function)}")
-      stacks.push("main {wrapper} {function.name} {wrapper} 1 0")
-    } else {
-      stacks.push("main {function.name} 1 {own(function)}")
-    }
-  }
-
-  run_of(stacks)
-}
-
-fn job_comparison(job: [Timed]) -> Comparison {
-  Comparison(job_run(job, function => function.own.0), job_run(job, function => function.own.1))
-}
-
 fn job_report(job: [Timed], top: Limit = 5, noise: profile.Amount = 10 * ms) -> Text {
   compared = job_comparison(job)
   render(compared, Account(compared, noise), Detail { top, depth: 1 })
-}
-
-// Returns the lines under NOT RANKED, without their indents.
-fn not_ranked(report: Str) -> List<Text> {
-  (_, some(rest)) = report.cut_text("NOT RANKED\n") else return []
-  rest.cut_text("\n\n").0.lines().map(line => "{line.trim()}")
 }
 
 test "a large slowdown is named, though its recursion is past --top" {
@@ -476,14 +399,6 @@ test "a large slowdown is named, though its recursion is past --top" {
 
               CHECKS
     """)
-}
-
-fn with_faster_save(parse: Int, fetch: Int) -> List<Timed> {
-  [
-    decorated("parse:8", 1000, parse),
-    decorated("save:12", 25000, 1000),
-    plain("fetch:16", 1000, fetch),
-  ]
 }
 
 test "a slowdown is listed, though its recursion is a speedup" {
@@ -545,39 +460,6 @@ test "an uncertain member of a recursion that's a speedup is marked where it's n
     "+2.000 s  <lambda> (job.py:4, was line 3) [uncertain match]: costs more per call",
     "its recursion as a whole changed by -6.000 s",
   ]
-}
-
-// Times are a few whole seconds, so that changes often tie, cancel or equal the noise.
-type Seconds = Int where 0 <= it <= 9
-type Decorator = timed | cached | logged
-data Drawn { before: Seconds, after: Seconds, decorator: Decorator? }
-type SmallTop = Int where 1 <= it <= 4
-type SmallNoise = Int where 0 <= it <= 2
-
-fn drawn_job(drawn: [Drawn]) -> List<Timed> {
-  var job: List<Timed> = [plain("steady", 1000, 1000)]  // This keeps the report's unit to seconds.
-  for number, function in drawn.first_items(12) {
-    job.push(Timed {
-      name: "f{number}",
-      own: (function.before * 1000, function.after * 1000),
-      decorator: function.decorator.map(decorator => "{decorator.name}"),
-    })
-  }
-
-  job
-}
-
-fn Timed.added(self) -> Int { @own.1 - @own.0 }
-
-fn Timed.is_named_in(self, text: Str) -> Bool { text.contains(" {@name} (job.py:1)") }
-
-// The entries under SLOWDOWNS: each one's figure in milliseconds, and its first line.
-fn slowdowns_shown(report: Str) -> List<(Int, Text)> {
-  report.lines().filter_map(line => {
-    [figure, "s", rank, ..] = line.words().list() else return none
-    if not figure.starts_with("+") or not rank.ends_with(".") { return none }
-    (figure.replace(".", "").to_int() else panic("not a figure"), "{line}")
-  })
 }
 
 test "the function that slowed most is named as a slowdown, unless all those shown are as large" (
@@ -657,7 +539,7 @@ fn report_with_bill(compared: Comparison, noise: profile.Amount, top: Limit) -> 
 // Returns the lines under YOUR CODE, without their indents.
 fn your_code(before: [Text], after: [Text], top: Limit = 5) -> List<Text> {
   report = report_with_bill(Comparison(run_of(before), run_of(after)), 10 * ms, top)
-  lines = report.lines().map(line => "{line.trim()}")
+  lines = trimmed_lines(report)
   last = lines.find_where(line => line.ends_with("  in all")) else panic("it ends with a total")
   lines[5..=last]
 }
@@ -758,12 +640,12 @@ test "YOUR CODE adds up as it's printed, and the rest of the report stays the sa
   expect column[..column.size - 1].sum() == column[column.size - 1]
 
   // At most 7 figures were rounded, by half a tick each.
-  lines = report.lines().map(line => line.trim())
+  lines = trimmed_lines(report)
   last = lines.find_where(line => line.ends_with("  in all")) else panic("it ends with a total")
   if lines[last - 1].ends_with("rounding") { expect column[column.size - 2].abs() <= 3 }
 
   plain = render(compared, Account(compared, noise), detail)
-  expect lines[..3] + lines[last + 1..] == plain.lines().map(line => line.trim())
+  expect lines[..3] + lines[last + 1..] == trimmed_lines(plain)
 }
 
 test "profiles that make no sense still get a YOUR CODE that adds up" (
@@ -779,12 +661,6 @@ test "profiles that make no sense still get a YOUR CODE that adds up" (
   report = report_with_bill(compared, 0, 9)
   column = figures(report, "YOUR CODE")
   expect column[..column.size - 1].sum() == figures(report, "")[2]
-}
-
-fn partly_mine(scribbles: [Scribble], scale: Int) -> Profile {
-  with_each(scribbled(scribbles, scale), function => {
-    if function.site.name != "parse" { function.site.file = "lib.py" }
-  })
 }
 
 fn brief_of(compared: Comparison, top: Limit = 5, noise: profile.Amount = 10 * ms) -> Text {
@@ -834,7 +710,7 @@ test "a brief entry keeps the marks of a guess and of an estimate" {
 // Cuts one section of a full report down by hand: the first line of each entry that grew, and then
 // its reason. Only a figure that rounds to zero needs its reason to tell which way it went.
 fn cut_down(report: Str, section: Str) -> List<Text> {
-  lines = report.lines().map(line => line.trim())
+  lines = trimmed_lines(report)
   start = lines.find(section) else return []
   var entries = List<Text>()
   for at in start + 1..lines.size {
@@ -862,7 +738,7 @@ fn expect_agreement(compared: Comparison, noise: profile.Amount, top: Limit) {
     (brief_of(compared, top, noise), "SLOWDOWNS"),
     (brief_with_bill(compared, noise, top), "YOUR CODE"),
   ] {
-    lines = brief.lines().map(line => "{line.trim()}")
+    lines = trimmed_lines(brief)
     last =
       lines.find_where(line => line.contains("  everything else")) else panic("it's always there")
     mark = if lines[..last].any(line => line.contains("[estimated]")) { " [estimated]" } else { "" }
@@ -920,7 +796,7 @@ test "the two forms agree on profiles that make no sense" (
 // Returns the lines after "everything else", without their indents.
 fn footnotes(brief: Str) -> List<Text> {
   (_, some(rest)) = brief.cut_text("  everything else\n") else panic("it's always there")
-  rest.lines().map(line => "{line.trim()}")
+  trimmed_lines(rest)
 }
 
 test "the brief form warns about each damaged profile, and says nothing of a sound one" {
