@@ -57,3 +57,26 @@ pub fn true_times(job: [Moment]) -> Map<Text, Int> {
   for stack in stacks_of(job) { times.get_or_insert(true_part(stack.sites), 0) += stack.own }
   times
 }
+
+pub const audit_encodes = "main audit:3 lib/codec.py:encode:1"
+const export_encodes = "main export:6 lib/codec.py:encode:1"
+
+// audit and export call one encoder, which calls convert back for audit. The first three arguments
+// are the milliseconds that convert took, and that the encoder spent writing for each of them. The
+// last two are how often each called it.
+pub fn encoding(
+  convert: Int,
+  for_audit: Int,
+  for_export: Int,
+  audits: Int = 1,
+  exports: Int = 1,
+) -> List<Text> {
+  [
+    "main audit:3 1 20",
+    "{audit_encodes} {audits} {audits}",
+    "{audit_encodes} convert:8 {audits} {convert}",
+    "{audit_encodes} lib/codec.py:write:5 {audits} {for_audit}",
+    "{export_encodes} {exports} {exports}",
+    "{export_encodes} lib/codec.py:write:5 {exports} {for_export}",
+  ]
+}

@@ -1,8 +1,63 @@
-// These run the real main. The scripts in test/ give it real profiles.
-import system { FakeEnv, FakeLog, FakeStdout }
+// Runs the real main, here and for other modules' tests. The scripts in test/ give it real
+// profiles.
+import ./jobs { audit_encodes, encoding }
 import ./recording { edited, ms, run_of }
 
-with Env = FakeEnv.new(), Log = FakeLog.new(), Stdout, Console = FakeStdout.new()
+with main
+
+// Has the loader answer with these two runs, and returns the exit code.
+pub fn run_main(before: [Text], after: [Text], options: Str) -> u8 {
+  run_main_on(run_of(before), run_of(after), options)
+}
+
+pub fn run_main_on(before: Profile, after: Profile, options: Str) -> u8 {
+  Env.arguments = ". before.prof after.prof {options}".words().map(word => "{word}")
+  Pstats.load.answer_next(records_of(before))
+  Pstats.load.answer_next(records_of(after))
+  main()
+}
+
+fn records_of(run: Profile) -> List<loader.FunctionRecord> {
+  run.functions.map(function => loader.FunctionRecord {
+    site: function.site,
+    calls: function.calls,
+    primitive_calls: function.primitive_calls,
+    seconds: in_seconds(function.times),
+    callers: function.callers.map(caller => loader.CallerRecord {
+      caller: caller.position,
+      calls: caller.calls,
+      seconds: caller.times.map(in_seconds),
+    }),
+  })
+}
+
+fn in_seconds(times: profile.Times) -> loader.Seconds {
+  loader.Seconds { own: F64(times.own) / 1e9, cumulative: F64(times.cumulative) / 1e9 }
+}
+
+pub fn full_report(before: Profile, after: Profile, options: Str = "") -> Text {
+  expect run_main_on(before, after, options) == 0
+  Stdout.out.utf8_lossy()
+}
+
+pub fn brief(before: [Text], after: [Text], options: Str = "") -> Text {
+  expect run_main(before, after, "--brief {options}") == 0
+  Stdout.out.utf8_lossy()
+}
+
+// Returns the lines under YOUR CODE. It has to follow the difference, and change nothing else.
+pub fn your_code(before: [Text], after: [Text], mine: Str, options: Str = "") -> Text {
+  Stdout.out.clear()
+  expect run_main(before, after, options) == 0
+  plain = Stdout.out.utf8_lossy()
+  expect run_main(before, after, "{mine} {options}") == 0
+  output = Stdout.out.utf8_lossy()
+  lines = output[plain.size..].lines()
+  last = lines.find_where(line => line.ends_with("  in all")) else panic("it ends with a total")
+  expect lines[3] == "" and lines[4].trim() == "YOUR CODE"
+  expect lines[..3] + lines[last + 1..] == plain.lines()
+  lines[5..last + 1].join("\n")
+}
 
 test "a missing profile is refused" {
   Env.arguments = ["profiles", "a.prof", "b.prof"]
@@ -32,50 +87,6 @@ test "a wrong command line is refused" {
   arguments = each("dir a", "dir a b --top 0", "dir a b --noise=-1ms", "dir a b --noise 5")
   Env.arguments = arguments.words().map(word => "{word}")
   expect main() == 2
-}
-
-// Has the loader answer with these two runs, and returns the exit code.
-fn run_main(before: [Text], after: [Text], options: Str) -> u8 {
-  run_main_on(run_of(before), run_of(after), options)
-}
-
-fn run_main_on(before: Profile, after: Profile, options: Str) -> u8 {
-  Env.arguments = ". before.prof after.prof {options}".words().map(word => "{word}")
-  Pstats.load.answer_next(records_of(before))
-  Pstats.load.answer_next(records_of(after))
-  main()
-}
-
-fn records_of(run: Profile) -> List<loader.FunctionRecord> {
-  run.functions.map(function => loader.FunctionRecord {
-    site: function.site,
-    calls: function.calls,
-    primitive_calls: function.primitive_calls,
-    seconds: in_seconds(function.times),
-    callers: function.callers.map(caller => loader.CallerRecord {
-      caller: caller.position,
-      calls: caller.calls,
-      seconds: caller.times.map(in_seconds),
-    }),
-  })
-}
-
-fn in_seconds(times: profile.Times) -> loader.Seconds {
-  loader.Seconds { own: F64(times.own) / 1e9, cumulative: F64(times.cumulative) / 1e9 }
-}
-
-// Returns the lines under YOUR CODE. It has to follow the difference, and change nothing else.
-fn your_code(before: [Text], after: [Text], mine: Str, options: Str = "") -> Text {
-  Stdout.out.clear()
-  expect run_main(before, after, options) == 0
-  plain = Stdout.out.utf8_lossy()
-  expect run_main(before, after, "{mine} {options}") == 0
-  output = Stdout.out.utf8_lossy()
-  lines = output[plain.size..].lines()
-  last = lines.find_where(line => line.ends_with("  in all")) else panic("it ends with a total")
-  expect lines[3] == "" and lines[4].trim() == "YOUR CODE"
-  expect lines[..3] + lines[last + 1..] == plain.lines()
-  lines[5..last + 1].join("\n")
 }
 
 test "a library's slowdown is charged to the call that I changed" {
@@ -280,29 +291,6 @@ test "a slow import is charged to the importer" {
     +2.100 s  in all
     """
 }
-
-// audit and export call one encoder, which calls convert back for audit. The first three arguments
-// are the milliseconds that convert took, and that the encoder spent writing for each of them. The
-// last two are how often each called it.
-fn encoding(
-  convert: Int,
-  for_audit: Int,
-  for_export: Int,
-  audits: Int = 1,
-  exports: Int = 1,
-) -> List<Text> {
-  [
-    "main audit:3 1 20",
-    "{audit_encodes} {audits} {audits}",
-    "{audit_encodes} convert:8 {audits} {convert}",
-    "{audit_encodes} lib/codec.py:write:5 {audits} {for_audit}",
-    "{export_encodes} {exports} {exports}",
-    "{export_encodes} lib/codec.py:write:5 {exports} {for_export}",
-  ]
-}
-
-const audit_encodes = "main audit:3 lib/codec.py:encode:1"
-const export_encodes = "main export:6 lib/codec.py:encode:1"
 
 fn job_section(before: [Text], after: [Text], mine: Str = "job.py", options: Str = "") -> Text {
   your_code(before, after, "--mine {mine}", options)
@@ -536,117 +524,6 @@ test "a path that selects no file is named, and there's no report" {
   expect Stdout.out == ""
 }
 
-fn brief(before: [Text], after: [Text], options: Str = "") -> Text {
-  expect run_main(before, after, "--brief {options}") == 0
-  Stdout.out.utf8_lossy()
-}
-
-test "--brief has a line for each slowdown, and one for everything else" {
-  output = brief(
-    ["main checksum:3 1 300", "main fetch:5 4 200", "main save:7 1 500"],
-    ["main:3 checksum:5 1 800", "main:3 fetch:7 8 400", "main:3 save:9 1 450"],
-  )
-  expect output == """
-     1.000 s  before
-     1.650 s  after
-    +0.650 s  difference (+65.0%)
-
-    +0.500 s  1. checksum (job.py:5, was line 3): costs more per call
-    +0.200 s  2. fetch (job.py:7, was line 5): called more often
-    -0.050 s  everything else
-
-    """
-}
-
-test "--brief obeys --top, ignores --depth, and is only as wide as its own figures" {
-  output = brief(
-    ["main checksum:3 1 1000", "main fetch:5 2 2000", "main save:7 1 12000"],
-    ["main checksum:3 1 5000", "main fetch:5 5 5000", "main save:7 1 1500"],
-    each("--top 1", "--top 1 --depth 1"),
-  )
-  expect output == """
-    15.000 s  before
-    11.500 s  after
-    -3.500 s  difference (-23.3%)
-
-    +4.000 s  1. checksum (job.py:3): costs more per call
-    -7.500 s  everything else
-
-    """
-}
-
-test "--brief has everything else, even if --noise leaves no entries" {
-  output = brief(
-    ["main checksum:3 1 100", "main fetch:5 2 100", "main save:7 1 200"],
-    ["main checksum:3 1 130", "main fetch:5 3 150", "main save:7 1 200"],
-    "--noise 50ms",
-  )
-  expect output == """
-    400.000 ms  before
-    480.000 ms  after
-    +80.000 ms  difference (+20.0%)
-
-    +80.000 ms  everything else
-
-    """
-}
-
-test "--brief gives a recursion no reason, and has everything else even if it's zero" {
-  output = brief(
-    ["main walk:3 1 50", "main walk:3 visit:6 1 100", "main walk:3 visit:6 walk:3 1 50"],
-    [
-      "main walk:3 1 60",
-      "main walk:3 visit:6 1 400",
-      "main walk:3 visit:6 walk:3 1 60",
-      "main verify:9 1 40",
-    ],
-  )
-  expect output == """
-     200.000 ms  before
-     560.000 ms  after
-    +360.000 ms  difference (+180.0%)
-
-    +320.000 ms  1. visit (job.py:6) and 1 other in a recursion
-     +40.000 ms  2. verify (job.py:9): new: it didn't run before
-      +0.000 ms  everything else
-
-    """
-}
-
-test "--brief with --mine lists the charges that grew" {
-  output = brief(
-    ["main summarize:3 1 200", "main parse:5 3 300", "main save:7 1 500"],
-    [
-      "main summarize:3 1 200",
-      "main summarize:3 lib/log.py:info:1 4 400",
-      "main summarize:3 lib/log.py:info:1 lib/log.py:emit:4 4 300",
-      "main parse:5 8 800",
-      "main save:7 1 350",
-    ],
-    "--mine job.py",
-  )
-  expect output == """
-     1.000 s  before
-     2.050 s  after
-    +1.050 s  difference (+105.0%)
-
-    +0.700 s  1. summarize (job.py:3): costs more per call
-    +0.500 s  2. parse (job.py:5): called more often
-    -0.150 s  everything else
-
-    """
-}
-
-test "--brief refuses the command lines that the full report does" {
-  job: List<Text> = ["main 1 100"]
-  expect run_main(job, job, "--brief --mine elsewhere") == 2
-  expect Log.lines == ["where-time-went: no file in either profile is selected by --mine elsewhere"]
-
-  Env.arguments = ["dir", "a", "b", "--brief", "--depth", "0"]
-  expect main() == 2
-  expect Stdout.out == ""
-}
-
 test "a method that only moved isn't new, though a namesake took its line and its caller" {
   output = brief(
     ["main:6 __init__:2 1 1400", "main:6 checksum:4 1 100"],
@@ -832,19 +709,6 @@ test "just the scripts that aren't mine and span a run are named, if none's char
   expect Log.lines == expected.keys()
 }
 
-test "everything else is an estimate if an entry above it is" {
-  output = brief(encoding(0, 0, 1000), encoding(0, 0, 3000), "--mine job.py")
-  expect output == """
-     1.022 s  before
-     3.022 s  after
-    +2.000 s  difference (+195.7%)
-
-    +2.000 s  1. export (job.py:6) [estimated]: costs more per call
-    +0.000 s  everything else [estimated]
-
-    """
-}
-
 test "time that a profile lost is unexplained in both sections, and gets a warning" {
   lossy = edited(run_of(["main load:3 1 1300"]), functions => {
     functions[0].times.cumulative += 500 * ms
@@ -887,11 +751,6 @@ test "time that a profile lost is unexplained in both sections, and gets a warni
                  main (job.py:1): 500.000 ms of its time is in no function's record
 
     """
-}
-
-fn full_report(before: Profile, after: Profile, options: Str = "") -> Text {
-  expect run_main_on(before, after, options) == 0
-  Stdout.out.utf8_lossy()
 }
 
 test "namesakes that came and went are compared as one, and those that traded aren't ranked" {
@@ -1010,34 +869,6 @@ test "files that share only their name are matched just if they share a function
     """
 }
 
-test "--brief names the function that slowed most, though the whole run got faster" {
-  output = brief(
-    [
-      "main walk:3 1 500",
-      "main walk:3 visit:6 1 20000",
-      "main walk:3 visit:6 walk:3 1 500",
-      "main tidy:9 1 100",
-    ],
-    [
-      "main walk:3 1 8000",
-      "main walk:3 visit:6 1 1000",
-      "main walk:3 visit:6 walk:3 1 8000",
-      "main tidy:9 1 600",
-    ],
-  )
-  expect output == """
-    21.100 s  before
-    17.600 s  after
-    -3.500 s  difference (-16.6%)
-
-    +0.500 s  1. tidy (job.py:9): costs more per call
-    -4.000 s  everything else
-              not ranked: +15.000 s  walk (job.py:3): costs more per call
-                 its recursion as a whole changed by -4.000 s
-
-    """
-}
-
 test "a profile with three kinds of gap gets a report, with the worst gap first" {
   sound = run_of(["main load:3 1 1000", "main save:5 1 1100", "main ping:7 3 900"])
   damaged = edited(sound, functions => {
@@ -1074,27 +905,6 @@ test "a profile with three kinds of gap gets a report, with the worst gap first"
     """
 }
 
-test "where callers weren't timed, --brief marks the shares and everything else" {
-  before = recording.without_caller_times(run_of([
-    "main orders:3 lib/db.py:fetch:1 3 300",
-    "main refunds:4 lib/db.py:fetch:1 1 100",
-  ]))
-  after = recording.without_caller_times(run_of([
-    "main refunds:4 lib/db.py:fetch:1 1 300",
-    "main orders:3 lib/db.py:fetch:1 3 900",
-  ]))
-  expect full_report(before, after, "--brief --mine job.py") == """
-     0.400 s  before
-     1.200 s  after
-    +0.800 s  difference (+200.0%)
-
-    +0.600 s  1. orders (job.py:3) [estimated]: costs more per call
-    +0.200 s  2. refunds (job.py:4) [estimated]: costs more per call
-    +0.000 s  everything else [estimated]
-
-    """
-}
-
 test "a new callback that makes my function nearly span the run is the only entry" {
   job: List<Text> = ["lib/app.py:start:1 main 1 100", "lib/app.py:start:1 lib/app.py:setup:4 1 100"]
   callback: List<Text> = ["lib/app.py:start:1 main lib/app.py:start:1 price:3 1 60000"]
@@ -1107,4 +917,14 @@ test "a new callback that makes my function nearly span the run is the only entr
      +0.000 s  everything else
 
     """
+}
+
+test "--brief refuses the command lines that the full report does" {
+  job: List<Text> = ["main 1 100"]
+  expect run_main(job, job, "--brief --mine elsewhere") == 2
+  expect Log.lines == ["where-time-went: no file in either profile is selected by --mine elsewhere"]
+
+  Env.arguments = ["dir", "a", "b", "--brief", "--depth", "0"]
+  expect main() == 2
+  expect Stdout.out == ""
 }
