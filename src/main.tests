@@ -1,6 +1,5 @@
 // Runs the real main, here and for other modules' tests. The scripts in test/ give it real
 // profiles.
-import ./jobs { audit_encodes, encoding }
 import ./recording { edited, ms, run_of }
 
 with main
@@ -46,7 +45,12 @@ pub fn brief(before: [Text], after: [Text], options: Str = "") -> Text {
 }
 
 // Returns the lines under YOUR CODE. It has to follow the difference, and change nothing else.
-pub fn your_code(before: [Text], after: [Text], mine: Str, options: Str = "") -> Text {
+pub fn your_code(
+  before: [Text],
+  after: [Text],
+  mine: Str = "--mine job.py",
+  options: Str = "",
+) -> Text {
   Stdout.out.clear()
   expect run_main(before, after, options) == 0
   plain = Stdout.out.utf8_lossy()
@@ -87,433 +91,6 @@ test "a wrong command line is refused" {
   arguments = each("dir a", "dir a b --top 0", "dir a b --noise=-1ms", "dir a b --noise 5")
   Env.arguments = arguments.words().map(word => "{word}")
   expect main() == 2
-}
-
-test "a library's slowdown is charged to the call that I changed" {
-  section = your_code(
-    [
-      "main summarize:3 1 1000",
-      "main summarize:3 lib/log.py:debug:1 60 60",
-      "main export:6 1 500",
-      "main export:6 lib/log.py:dump:10 40 200",
-      "main export:6 lib/log.py:dump:10 lib/log.py:render:6 40 600",
-    ],
-    [
-      "main summarize:3 1 1010",
-      "main summarize:3 lib/log.py:info:3 60 600",
-      "main summarize:3 lib/log.py:info:3 lib/log.py:render:6 60 900",
-      "main summarize:3 lib/log.py:info:3 lib/log.py:emit:8 60 1200",
-      "main export:6 1 500",
-      "main export:6 lib/log.py:dump:10 50 250",
-      "main export:6 lib/log.py:dump:10 lib/log.py:render:6 50 750",
-    ],
-    "--mine job.py",
-  )
-  expect section == """
-    +2.650 s  1. summarize (job.py:3)
-                 costs more per call
-                 calls 1 -> 1, charged per call 1.060 s -> 3.710 s
-                 made up of:
-                   +2.700 s  info (lib/log.py:3), calls 0 -> 60
-                   -0.060 s  debug (lib/log.py:1), calls 60 -> 0
-                   +0.010 s  1 more
-
-    +0.200 s  2. export (job.py:6)
-                 costs more per call
-                 calls 1 -> 1, charged per call 1.300 s -> 1.500 s
-                 made up of:
-                   +0.200 s  dump (lib/log.py:10), calls 40 -> 50
-
-    +0.000 s  charged to none of your functions
-    +0.000 s  unexplained
-    +2.850 s  in all
-    """
-}
-
-test "a function that outside code calls back has its own charge" {
-  order = "main report:3 lib/sorting.py:order:1"
-  section = your_code(
-    [
-      "main report:3 1 200",
-      "{order} 1 100",
-      "{order} lib/sorting.py:compare:4 10 200",
-      "{order} price:6 10 100",
-      "{order} price:6 lib/db.py:fetch:1 10 500",
-    ],
-    [
-      "main report:3 1 200",
-      "{order} 1 100",
-      "{order} lib/sorting.py:compare:4 10 700",
-      "{order} price:6 10 300",
-      "{order} price:6 lib/db.py:fetch:1 10 3500",
-    ],
-    "--mine job.py",
-  )
-  expect section == """
-    +3.200 s  1. price (job.py:6)
-                 costs more per call
-                 calls 10 -> 10, charged per call 60.000 ms -> 380.000 ms
-                 made up of:
-                   +3.000 s  fetch (lib/db.py:1), calls 10 -> 10
-                   +0.200 s  its own time
-
-    +0.500 s  2. report (job.py:3)
-                 costs more per call
-                 calls 1 -> 1, charged per call 500.000 ms -> 1.000 s
-                 made up of:
-                   +0.500 s  order (lib/sorting.py:1), calls 1 -> 1
-
-    +0.000 s  charged to none of your functions
-    +0.000 s  unexplained
-    +3.700 s  in all
-    """
-}
-
-test "functions that recurse through a decorator each rank alone" {
-  outer = "main lib/timer.py:wrapper:1"
-  inner = "{outer} load:3 lib/timer.py:wrapper:1"
-  section = your_code(
-    [
-      "{outer} 1 10",
-      "{outer} load:3 1 4000",
-      "{inner} 4 40",
-      "{inner} parse:6 4 1000",
-      "{inner} parse:6 lib/codec.py:decode:1 4 400",
-    ],
-    [
-      "{outer} 1 110",
-      "{outer} load:3 1 1000",
-      "{inner} 4 440",
-      "{inner} parse:6 4 1000",
-      "{inner} parse:6 lib/codec.py:decode:1 4 3400",
-    ],
-    "--mine job.py",
-  )
-  expect section == """
-    +3.000 s  1. parse (job.py:6)
-                 costs more per call
-                 calls 4 -> 4, charged per call 350.000 ms -> 1.100 s
-                 made up of:
-                   +3.000 s  decode (lib/codec.py:1), calls 4 -> 4
-
-    +0.100 s  2. main (job.py:1)
-                 costs more per call
-                 calls 1 -> 1, charged per call 10.000 ms -> 110.000 ms
-                 made up of:
-                   +0.100 s  wrapper (lib/timer.py:1), calls 1 -> 1
-
-    -2.600 s  3. load (job.py:3)
-                 costs less per call
-                 calls 1 -> 1, charged per call 4.040 s -> 1.440 s
-                 made up of:
-                   +0.400 s  wrapper (lib/timer.py:1), calls 4 -> 4
-                   -3.000 s  its own time
-
-    +0.000 s  charged to none of your functions
-    +0.000 s  unexplained
-    +0.500 s  in all
-    """
-}
-
-test "time that a profile doesn't settle is shared, and marked" {
-  orders = "main orders:3 lib/sorting.py:order:1"
-  refunds = "main refunds:6 lib/sorting.py:order:1"
-  section = your_code(
-    [
-      "main orders:3 1 200",
-      "main refunds:6 1 200",
-      "{orders} 1 100",
-      "{orders} price:9 10 100",
-      "{orders} lib/sorting.py:compare:4 10 200",
-      "{refunds} 1 100",
-      "{refunds} price:9 10 100",
-      "{refunds} lib/sorting.py:compare:4 10 200",
-    ],
-    [
-      "main orders:3 1 500",
-      "main refunds:6 1 200",
-      "{orders} 1 100",
-      "{orders} price:9 10 300",
-      "{orders} lib/sorting.py:compare:4 10 1200",
-      "{refunds} 1 100",
-      "{refunds} price:9 10 300",
-      "{refunds} lib/sorting.py:compare:4 10 1200",
-    ],
-    "--mine job.py",
-  )
-  expect section == """
-    +1.300 s  1. orders (job.py:3) [estimated]
-                 costs more per call
-                 calls 1 -> 1, charged per call 500.000 ms -> 1.800 s
-                 made up of:
-                   +1.000 s  order (lib/sorting.py:1), calls 1 -> 1 [estimated]
-                   +0.300 s  its own time
-
-    +1.000 s  2. refunds (job.py:6) [estimated]
-                 costs more per call
-                 calls 1 -> 1, charged per call 500.000 ms -> 1.500 s
-                 made up of:
-                   +1.000 s  order (lib/sorting.py:1), calls 1 -> 1 [estimated]
-
-    +0.400 s  3. price (job.py:9)
-                 costs more per call
-                 calls 20 -> 20, charged per call 10.000 ms -> 30.000 ms
-                 made up of:
-                   +0.400 s  its own time
-
-    +0.000 s  charged to none of your functions
-    +0.000 s  unexplained
-    +2.700 s  in all
-    """
-}
-
-test "a slow import is charged to the importer" {
-  load = "~:exec:0 <module> <importlib>:_find_and_load:1"
-  section = your_code(
-    ["~:exec:0 <module> 1 3000"],
-    [
-      "~:exec:0 <module> 1 3000",
-      "{load} 1 100",
-      "{load} ~:globals:0 1 0",
-      "{load} ~:exec:0 lib/chart.py:<module>:1 1 2000",
-    ],
-    "--mine job.py",
-  )
-  expect section == """
-    +2.100 s  1. <module> (job.py:1) [estimated]
-                 costs more per call
-                 calls 1 -> 1, charged per call 3.000 s -> 5.100 s
-                 made up of:
-                   +2.100 s  _find_and_load (<importlib>:1), calls 0 -> 1 [estimated]
-
-    +0.000 s  charged to none of your functions [estimated]
-    +0.000 s  unexplained
-    +2.100 s  in all
-    """
-}
-
-fn job_section(before: [Text], after: [Text], mine: Str = "job.py", options: Str = "") -> Text {
-  your_code(before, after, "--mine {mine}", options)
-}
-
-test "a function that only waited for a slower callback isn't blamed" {
-  expect job_section(encoding(10, 0, 1000), encoding(310, 0, 1000)) == """
-    +0.300 s  1. convert (job.py:8)
-                 costs more per call
-                 calls 1 -> 1, charged per call 10.000 ms -> 310.000 ms
-                 made up of:
-                   +0.300 s  its own time
-
-    +0.000 s  charged to none of your functions
-    +0.000 s  unexplained [estimated]
-    +0.300 s  in all
-    """
-}
-
-test "a function that only waited for a faster callback isn't credited" {
-  expect job_section(encoding(310, 0, 1000), encoding(10, 0, 1000)) == """
-    -0.300 s  1. convert (job.py:8)
-                 costs less per call
-                 calls 1 -> 1, charged per call 310.000 ms -> 10.000 ms
-                 made up of:
-                   -0.300 s  its own time
-
-    +0.000 s  charged to none of your functions
-    +0.000 s  unexplained [estimated]
-    -0.300 s  in all
-    """
-}
-
-test "jitter in other times doesn't get the function that waited blamed" {
-  after = encoding(310, 0, 1003) + ["main audit:3 0 1"]
-  expect job_section(encoding(10, 0, 1000), after) == """
-    +0.300 s  1. convert (job.py:8)
-                 costs more per call
-                 calls 1 -> 1, charged per call 10.000 ms -> 310.000 ms
-                 made up of:
-                   +0.300 s  its own time
-
-    +0.000 s  charged to none of your functions
-    +0.004 s  unexplained [estimated]
-    +0.304 s  in all
-    """
-}
-
-test "one more call doesn't get the function that waited blamed" {
-  before = encoding(40, 0, 1000, audits: 40, exports: 40)
-  after = encoding(400, 0, 1025, audits: 40, exports: 41)
-  expect job_section(before, after, options: "--noise 50ms") == """
-    +0.360 s  1. convert (job.py:8)
-                 costs more per call
-                 calls 40 -> 40, charged per call 1.000 ms -> 10.000 ms
-                 made up of:
-                   +0.360 s  its own time
-
-    +0.000 s  charged to none of your functions
-    +0.026 s  unexplained [estimated]
-    +0.386 s  in all
-    """
-}
-
-fn importing(reading: Int) -> List<Text> {
-  load = "<importlib>:_find_and_load:1"
-  by_job = "~:exec:0 app/job.py:<module>:1 {load}"
-  by_views = "{by_job} ~:exec:0 app/views.py:<module>:1 {load}"
-  [
-    "{by_job} 2 2",
-    "{by_job} ~:globals:0 2 0",
-    "{by_job} ~:exec:0 2 0",
-    "{by_job} ~:exec:0 lib/chart.py:<module>:1 1 2000",
-    "{by_views} 1 1",
-    "{by_views} ~:globals:0 1 0",
-    "{by_views} ~:exec:0 app/rates.py:<module>:1 lib/disk.py:read:1 1 {reading}",
-  ]
-}
-
-test "a module of mine isn't blamed for importing another that got slower" {
-  expect job_section(importing(10), importing(510), "app") == """
-    +0.500 s  1. <module> (app/rates.py:1)
-                 costs more per call
-                 calls 1 -> 1, charged per call 10.000 ms -> 510.000 ms
-                 made up of:
-                   +0.500 s  read (lib/disk.py:1), calls 1 -> 1
-
-    +0.000 s  charged to none of your functions [estimated]
-    +0.000 s  unexplained [estimated]
-    +0.500 s  in all
-    """
-}
-
-fn retrying(parse: Int) -> List<Text> {
-  by_main = "main lib/retry.py:wrapper:1"
-  by_load = "{by_main} load:3 lib/retry.py:wrapper:1"
-  [
-    "{by_main} lib/retry.py:pause:5 1 3000",
-    "{by_load} 4 0",
-    "{by_load} lib/retry.py:pause:5 4 20",
-    "{by_load} parse:5 4 {parse}",
-  ]
-}
-
-test "a function isn't blamed for calling a decorated one that got slower" {
-  expect job_section(retrying(200), retrying(1200)) == """
-    +1.000 s  1. parse (job.py:5)
-                 costs more per call
-                 calls 4 -> 4, charged per call 50.000 ms -> 300.000 ms
-                 made up of:
-                   +1.000 s  its own time
-
-    +0.000 s  charged to none of your functions
-    +0.000 s  unexplained [estimated]
-    +1.000 s  in all
-    """
-}
-
-test "shared work that grew goes to the only caller that waited long enough for it" {
-  before = encoding(0, 80, 1000, audits: 40)
-  after = encoding(0, 80, 3000, audits: 40)
-  expect job_section(before, after) == """
-    +2.000 s  1. export (job.py:6) [estimated]
-                 costs more per call
-                 calls 1 -> 1, charged per call 1.001 s -> 3.001 s
-                 made up of:
-                   +2.000 s  encode (lib/codec.py:1), calls 1 -> 1 [estimated]
-
-    +0.000 s  charged to none of your functions
-    +0.000 s  unexplained [estimated]
-    +2.000 s  in all
-    """
-}
-
-test "shared work moves from one caller to another if their waits show that it did" {
-  expect job_section(encoding(0, 100, 1000), encoding(0, 900, 200)) == """
-    +0.800 s  1. audit (job.py:3) [estimated]
-                 costs more per call
-                 calls 1 -> 1, charged per call 121.000 ms -> 921.000 ms
-                 made up of:
-                   +0.800 s  encode (lib/codec.py:1), calls 1 -> 1 [estimated]
-
-    -0.800 s  2. export (job.py:6) [estimated]
-                 costs less per call
-                 calls 1 -> 1, charged per call 1.001 s -> 201.000 ms
-                 made up of:
-                   -0.800 s  encode (lib/codec.py:1), calls 1 -> 1 [estimated]
-
-    +0.000 s  charged to none of your functions
-    +0.000 s  unexplained
-    +0.000 s  in all
-    """
-}
-
-test "my code is followed into another checkout" {
-  earlier = "/builds/41/app/job.py"
-  later = "/builds/42/app/job.py"
-  section = your_code(
-    [
-      "{earlier}:main:1 1 1000",
-      "{earlier}:main:1 {earlier}:lookup:4 10 100",
-      "{earlier}:main:1 {earlier}:lookup:4 lib/db.py:fetch:1 10 900",
-    ],
-    [
-      "{later}:main:1 1 1000",
-      "{later}:main:1 {later}:lookup:6 40 400",
-      "{later}:main:1 {later}:lookup:6 lib/db.py:fetch:1 40 3600",
-    ],
-    "--mine /builds/42/app",
-  )
-  expect section == """
-    +3.000 s  1. lookup (/builds/42/app/job.py:6, was /builds/41/app/job.py:4) [uncertain match]
-                 called more often
-                 calls 10 -> 40, charged per call 100.000 ms -> 100.000 ms
-                 estimated: +3.000 s from the number of calls, +0.000 s from their cost
-                 uncertain: its file has a different path in each run
-                 made up of:
-                   +2.700 s  fetch (lib/db.py:1), calls 10 -> 40
-                   +0.300 s  its own time
-
-    +0.000 s  charged to none of your functions
-    +0.000 s  unexplained
-    +3.000 s  in all
-    """
-}
-
-test "several paths, --top and --noise all reach the section" {
-  web = "/srv/shop/.venv/site-packages/web.py"
-  checkout = "{web}:main:1 /srv/shop/views.py:checkout:1"
-  section = your_code(
-    [
-      "{web}:main:1 1 1000",
-      "{checkout} 1 300",
-      "{checkout} {web}:query:4 1 500",
-      "{checkout} /srv/shopkit/tax.py:tax:1 1 100",
-      "{web}:main:1 /srv/shop/views.py:ping:4 1 100",
-      "{web}:main:1 tasks.py:ship:1 1 400",
-    ],
-    [
-      "{web}:main:1 1 1700",
-      "{checkout} 1 150",
-      "{checkout} {web}:query:4 1 2500",
-      "{checkout} /srv/shopkit/tax.py:tax:1 1 1000",
-      "{web}:main:1 /srv/shop/views.py:ping:4 1 200",
-      "{web}:main:1 tasks.py:ship:1 1 1000",
-    ],
-    "--mine /srv/shop/ --mine tasks.py",
-    "--top 1 --noise 100ms",
-  )
-  expect section == """
-    +2.750 s  1. checkout (/srv/shop/views.py:1)
-                 costs more per call
-                 calls 1 -> 1, charged per call 900.000 ms -> 3.650 s
-                 made up of:
-                   +2.000 s  query (/srv/shop/.venv/site-packages/web.py:4), calls 1 -> 1
-                   +0.750 s  2 more
-
-    +0.600 s  1 more (see --top)
-
-    +0.700 s  charged to none of your functions
-    +0.100 s  unexplained
-    +4.150 s  in all
-    """
 }
 
 test "a path that selects no file is named, and there's no report" {
@@ -592,35 +169,6 @@ test "a record that two dataclasses shared gets a warning, though it's in a recu
     "after: WARNING: its times don't add up",
     "__init__ (<string>:2): it took 3.000 s less than its parts add up to",
   ]
-}
-
-test "a function that began passing a callback to a library isn't blamed for waiting" {
-  export: List<Text> = ["main export:5 lib/codec.py:encode:1 lib/codec.py:write:4 1 1000"]
-  direct = export + ["main audit:3 convert:7 1 2000"]
-  called_back =
-    export + ["{audit_encodes} convert:7 1 2300", "{audit_encodes} lib/codec.py:write:4 1 0"]
-  expect your_code(direct, called_back, "--mine job.py") == """
-    +0.300 s  1. convert (job.py:7)
-                 costs more per call
-                 calls 1 -> 1, charged per call 2.000 s -> 2.300 s
-                 made up of:
-                   +0.300 s  its own time
-
-    +0.000 s  charged to none of your functions
-    +0.000 s  unexplained [estimated]
-    +0.300 s  in all
-    """
-  expect your_code(called_back, direct, "--mine job.py") == """
-    -0.300 s  1. convert (job.py:7)
-                 costs less per call
-                 calls 1 -> 1, charged per call 2.300 s -> 2.000 s
-                 made up of:
-                   -0.300 s  its own time
-
-    +0.000 s  charged to none of your functions
-    +0.000 s  unexplained [estimated]
-    -0.300 s  in all
-    """
 }
 
 test "a library isn't mine because its file is named like one that I stopped using" {
@@ -901,20 +449,6 @@ test "a profile with three kinds of gap gets a report, with the worst gap first"
                  save (job.py:5): it took 300.000 ms less than its parts add up to
                  load (job.py:3): its own time is 200.000 ms off from its callers' records
                  ping (job.py:7): its callers made 2 calls more than it got
-
-    """
-}
-
-test "a new callback that makes my function nearly span the run is the only entry" {
-  job: List<Text> = ["lib/app.py:start:1 main 1 100", "lib/app.py:start:1 lib/app.py:setup:4 1 100"]
-  callback: List<Text> = ["lib/app.py:start:1 main lib/app.py:start:1 price:3 1 60000"]
-  expect brief(job, job + callback, "--mine job.py --noise 10ms") == """
-      0.200 s  before
-     60.200 s  after
-    +60.000 s  difference (+30000.0%)
-
-    +60.000 s  1. price (job.py:3): new: it didn't run before
-     +0.000 s  everything else
 
     """
 }

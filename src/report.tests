@@ -1,11 +1,10 @@
 import ./decorators {
   Drawn, SmallNoise, SmallTop, Timed, decorated, drawn_job, job_comparison, plain, with_faster_save,
 }
-import ./jobs { Moment, run_of_job }
 import ./matching { Doubt }
 import ./reading { figures, line_after, not_ranked, slowdowns_shown, trimmed_lines }
 import ./recording { Sample, edited, ms, run_of, sampled, without_caller_times, without_callers }
-import ./scribbles { Scribble, partly_mine, scribbled }
+import ./scribbles { Scribble, scribbled }
 
 fn report_of(before: [Text], after: [Text], top: Limit = 5) -> Text {
   compared = Comparison(run_of(before), run_of(after))
@@ -531,131 +530,4 @@ test "what's not ranked is just the members that their recursions hide, and isn'
 fn report_with_bill(compared: Comparison, noise: profile.Amount, top: Limit) -> Text {
   bill = Bill(compared, Set.of(["job.py"]), noise)
   render(compared, Account(compared, noise), Detail { top, depth: 2 }, bill)
-}
-
-// Returns the lines under YOUR CODE, without their indents.
-fn your_code(before: [Text], after: [Text], top: Limit = 5) -> List<Text> {
-  report = report_with_bill(Comparison(run_of(before), run_of(after)), 10 * ms, top)
-  lines = trimmed_lines(report)
-  last = lines.find_where(line => line.ends_with("  in all")) else panic("it ends with a total")
-  lines[5..=last]
-}
-
-test "entries have increases first, then decreases, each by size and then by label" {
-  lines = your_code(
-    ["m z 1 100", "m y 1 900", "m x 1 900", "m w 1 900", "m c 1 0", "m b 1 0", "m a 1 0"],
-    ["m z 1 0", "m y 1 0", "m x 1 0", "m w 1 700", "m c 1 50", "m b 1 20", "m a 1 20"],
-    top: 6,
-  )
-  expect lines.filter(line => line.contains("(job.py") or line.contains(" more (")) == [
-    "+0.050 s  1. c (job.py:1)",
-    "+0.020 s  2. a (job.py:1)",
-    "+0.020 s  3. b (job.py:1)",
-    "-0.900 s  4. x (job.py:1)",
-    "-0.900 s  5. y (job.py:1)",
-    "-0.200 s  6. w (job.py:1)",
-    "-0.100 s  1 more (see --top)",
-  ]
-}
-
-test "parts are in the same order, and one line sums the others that changed" {
-  lines = your_code(
-    ["m l:z:1 1 100", "m l:y:1 1 900", "m l:same:1 1 5", "m l:small:1 1 0", "m l:j:1 1 0"],
-    ["m l:same:1 2 5", "m l:small:1 1 10", "m l:j:1 1 20", "m 1 20", "m l:a:1 3 20"],
-    top: 4,
-  )
-  expect lines[3..9] == [
-    "made up of:",
-    "+0.020 s  a (l:1), calls 0 -> 3",
-    "+0.020 s  its own time",
-    "+0.020 s  j (l:1), calls 1 -> 1",
-    "-0.900 s  y (l:1), calls 1 -> 0",
-    "-0.090 s  2 more",
-  ]
-}
-
-test "a section with no entries still adds up" {
-  expect your_code(["l:run:1 m 1 1000"], ["l:run:1 m 1 1010", "l:run:1 1 500"])
-    == ["+0.500 s  charged to none of your functions", "+0.010 s  unexplained", "+0.510 s  in all"]
-}
-
-test "a sum is marked if any of its figures is an estimate" {
-  before: List<Text> = ["m a l:sort:1 key 1 0", "m b l:sort:1 key 1 0", "m c l:sort:1 key 1 0"]
-  lines = your_code(
-    before,
-    before + [
-      "m a 1 900",
-      "m a l:sort:1 l:compare:2 1 100",
-      "m b l:sort:1 l:compare:2 1 50",
-      "m c l:sort:1 l:compare:2 1 5",
-    ],
-    top: 1,
-  )
-  expect lines.filter(line => line.ends_with(" [estimated]")) == [
-    "+1.000 s  1. a (job.py:1) [estimated]",
-    "+0.100 s  1 more [estimated]",
-    "+0.050 s  1 more (see --top) [estimated]",
-    "+0.005 s  unexplained [estimated]",
-  ]
-}
-
-test "an entry's reason goes by its charge, and not by its own time" {
-  lines = your_code(
-    ["m f 10 1000", "m old l:get:1 1 300"],
-    ["m f 10 500", "m f l:get:1 10 2500", "m fresh l:get:1 1 100"],
-  )
-  expect lines[1] == "costs more per call"
-  expect lines.has("new: it didn't run before") and lines.has("gone: it no longer runs")
-}
-
-test "a function of mine that only moved has no entry, and nor has one whose library moved" {
-  lines = your_code(["m:1 f:5 /3.11/l.py:get:1 1 9000"], ["m:3 f:7 /3.12/l.py:get:9 1 9000"])
-  expect lines[0] == "+0.000 s  charged to none of your functions"
-}
-
-test "a guess is marked in an entry and in a part" {
-  lines = your_code(
-    ["m f:2 l:<lambda>:3 1 100"],
-    ["m f:2 l:<lambda>:4 1 100", "m f:5 l:<lambda>:4 1 900"],
-  )
-  expect lines[0] == "+0.900 s  1. f (job.py:2,5, was line 2) [uncertain match]"
-  expect lines[1] == "took longer in all"
-  expect lines.has("+0.900 s  <lambda> (l:4, was line 3) [uncertain match], calls 1 -> 2")
-}
-
-test "YOUR CODE adds up as it's printed, and the rest of the report stays the same" (
-  earlier: List<Moment>,
-  later: List<Moment>,
-  noise: u16,
-  top: u8,
-) {
-  compared = Comparison(run_of_job(earlier), run_of_job(later))
-  detail = Detail { top: 1 + top % 3, depth: 2 }
-  report = report_with_bill(compared, noise, detail.top)
-  column = figures(report, "YOUR CODE")
-  expect column.last() == figures(report, "")[2]
-  expect column[..column.size - 1].sum() == column[column.size - 1]
-
-  // At most 7 figures were rounded, by half a tick each.
-  lines = trimmed_lines(report)
-  last = lines.find_where(line => line.ends_with("  in all")) else panic("it ends with a total")
-  if lines[last - 1].ends_with("rounding") { expect column[column.size - 2].abs() <= 3 }
-
-  plain = render(compared, Account(compared, noise), detail)
-  expect lines[..3] + lines[last + 1..] == trimmed_lines(plain)
-}
-
-test "profiles that make no sense still get a YOUR CODE that adds up" (
-  earlier: List<Scribble>,
-  later: List<Scribble>,
-  is_huge: Bool,
-) {
-  scale = if is_huge { profile.max_amount / 1000 } else { ms }
-  compared = Comparison(partly_mine(earlier, scale), partly_mine(later, scale)) catch :too_large {
-    return
-  }
-
-  report = report_with_bill(compared, 0, 9)
-  column = figures(report, "YOUR CODE")
-  expect column[..column.size - 1].sum() == figures(report, "")[2]
 }
