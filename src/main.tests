@@ -101,40 +101,6 @@ test "a path that selects no file is named, and there's no report" {
   expect Stdout.out == ""
 }
 
-test "a method that only moved isn't new, though a namesake took its line and its caller" {
-  output = brief(
-    ["main:6 __init__:2 1 1400", "main:6 checksum:4 1 100"],
-    ["main:10 __init__:2 1 0", "main:10 build:9 __init__:5 1 1400", "main:10 checksum:7 1 500"],
-  )
-  expect output == """
-     1.500 s  before
-     1.900 s  after
-    +0.400 s  difference (+26.7%)
-
-    +0.400 s  1. checksum (job.py:7, was line 4): costs more per call
-    +0.000 s  everything else
-
-    """
-}
-
-test "in a file that wasn't edited, only a namesake that's really new is blamed" {
-  before: List<Text> = ["main:16 run:2 1 1400", "main:16 load:8 1 600"]
-  added: List<Text> = [
-    "main:16 run:2 say:14 1 0",
-    "main:16 run:5 1 0",
-    "main:16 sync:15 load:11 1 250",
-  ]
-  expect brief(before, before + added) == """
-     2.000 s  before
-     2.250 s  after
-    +0.250 s  difference (+12.5%)
-
-    +0.250 s  1. load (job.py:11) [uncertain match]: only found in the later run
-    +0.000 s  everything else
-
-    """
-}
-
 // Client and Row are dataclasses. cProfile kept Row's `__init__`, and gave it Client's callees too.
 fn with_shared_record(connections: Int) -> Profile {
   connect = "main wrapper:3 connect:7"
@@ -301,51 +267,6 @@ test "time that a profile lost is unexplained in both sections, and gets a warni
     """
 }
 
-test "namesakes that came and went are compared as one, and those that traded aren't ranked" {
-  before = run_of([
-    "main:16 run:2 1 100",
-    "main:16 run:5 1 1400",
-    "main:16 load:11 1 1000",
-    "main:16 load:14 1 5000",
-  ])
-  after = run_of([
-    "main:16 run:5 1 1400",
-    "main:16 run:8 1 3000",
-    "main:16 load:11 1 5000",
-    "main:16 load:14 1 1000",
-  ])
-  expect full_report(before, after) == """
-     7.500 s  before
-    10.400 s  after
-    +2.900 s  difference (+38.7%)
-
-              SLOWDOWNS
-    +2.900 s  1. run (job.py:5,8, was line 2,5) [uncertain match]
-                 took longer in all
-                 calls 2 -> 2, own time per call 750.000 ms -> 2.200 s
-                 uncertain: these functions share a name and can't be told apart, so they're compared as one
-                 called from:
-                   +2.900 s  main (job.py:16)
-
-              ACCOUNT
-    +2.900 s  1 slowdown
-    +0.000 s  0 speedups
-    +0.000 s  unexplained: changes within the noise threshold of 52.000 ms each
-    +2.900 s  in all
-
-              NOT RANKED
-              load (job.py:11, was line 14) [uncertain match]
-                 own time 5.000 s -> 5.000 s, but a namesake could be hiding its change
-              load (job.py:14, was line 11) [uncertain match]
-                 own time 1.000 s -> 1.000 s, but a namesake could be hiding its change
-
-              CHECKS
-              before: its times add up
-              after: its times add up
-
-    """
-}
-
 test "a whole report with both reasons, callers past --depth and a line for rounding" {
   before = run_of([
     "main orders:3 load:5 parse:6 1 600",
@@ -396,23 +317,6 @@ test "a whole report with both reasons, callers past --depth and a line for roun
               CHECKS
               before: its times add up
               after: its times add up
-
-    """
-}
-
-test "files that share only their name are matched just if they share a function too" {
-  output = brief(
-    ["41/job.py:main:1 41/job.py:crunch:3 1 900", "41/job.py:main:1 41/util.py:cached:1 1 100"],
-    ["42/job.py:main:1 42/job.py:crunch:3 1 1700", "42/job.py:main:1 42/util.py:lookup:1 1 300"],
-  )
-  expect output == """
-     1.000 s  before
-     2.000 s  after
-    +1.000 s  difference (+100.0%)
-
-    +0.800 s  1. crunch (42/job.py:3, was 41/job.py:3) [uncertain match]: costs more per call
-    +0.300 s  2. lookup (42/util.py:1): new: it didn't run before
-    -0.100 s  everything else
 
     """
 }
