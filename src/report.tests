@@ -1,7 +1,12 @@
+// The findings and the account. The other sections' tests are in your_code.tests, unranked.tests
+// and checks.tests, and the marks on matches are in guesses.tests.
 import ./decorators { Timed, job_comparison }
-import ./reading { figures, line_after, trimmed_lines }
-import ./recording { Sample, edited, ms, run_of, sampled, without_caller_times, without_callers }
+import ./main { full_report }
+import ./reading { figures, line_after }
+import ./recording { Sample, ms, run_of, sampled, without_caller_times }
 import ./scribbles { Scribble, scribbled }
+
+with main
 
 pub fn report_of(before: [Text], after: [Text], top: Limit = 5) -> Text {
   compared = Comparison(run_of(before), run_of(after))
@@ -69,6 +74,60 @@ test "a whole report" {
     """
 }
 
+test "a whole report with both reasons, callers past --depth and a line for rounding" {
+  before = run_of([
+    "main orders:3 load:5 parse:6 1 600",
+    "main refunds:4 load:5 parse:6 1 400",
+    "main fetch:8 1 100",
+    "main save:10 4 400",
+  ])
+  after = run_of([
+    "main refunds:4 load:5 parse:6 1 700",
+    "main orders:3 load:5 parse:6 1 1500.4",
+    "main fetch:8 2 500.4",
+    "main save:10 2 200",
+  ])
+  expect full_report(before, after, "--depth 2") == """
+     1.500 s  before
+     2.901 s  after
+    +1.401 s  difference (+93.4%)
+
+              SLOWDOWNS
+    +1.200 s  1. parse (job.py:6)
+                 costs more per call
+                 calls 2 -> 2, own time per call 500.000 ms -> 1.100 s
+                 called from:
+                   +1.200 s  load (job.py:5)
+                     +0.900 s  orders (job.py:3) [estimated] ...
+                     +0.300 s  refunds (job.py:4) [estimated] ...
+
+    +0.400 s  2. fetch (job.py:8)
+                 called more often, and costs more per call
+                 calls 1 -> 2, own time per call 100.000 ms -> 250.200 ms
+                 estimated: +0.250 s from the number of calls, +0.150 s from their cost
+                 called from:
+                   +0.400 s  main (job.py:1)
+
+              SPEEDUPS
+    -0.200 s  1. save (job.py:10)
+                 called less often
+                 calls 4 -> 2, own time per call 100.000 ms -> 100.000 ms
+                 estimated: -0.200 s from the number of calls, +0.000 s from their cost
+
+              ACCOUNT
+    +1.600 s  2 slowdowns
+    -0.200 s  1 speedup
+    +0.000 s  unexplained: changes within the noise threshold of 14.504 ms each
+    +0.001 s  rounding
+    +1.401 s  in all
+
+              CHECKS
+              before: its times add up
+              after: its times add up
+
+    """
+}
+
 test "a recursion is one finding, which is named after its culprit" {
   report = report_of(
     ["main even odd even 9 1000", "main even odd 9 1000"],
@@ -120,6 +179,8 @@ test "a recursion's members each get their own reason, even against the group's 
   expect report.contains("-2.000 s  b (job.py:1): called less often\n")
 }
 
+// Callers
+
 test "an estimated share is labeled, and a measured one isn't" {
   report = report_of(
     ["main a load f 1 1000", "main b load f 1 1000"],
@@ -152,51 +213,7 @@ test "a direct caller's share is labeled if either profile only counted callers"
   expect line_after("called from:", report).ends_with(" (job.py:1) [estimated]")
 }
 
-// Returns the lines under CHECKS, without their indents.
-fn checks_of(before: Profile, after: Profile, noise: profile.Amount = 0) -> List<Text> {
-  compared = Comparison(before, after)
-  report = render(compared, Account(compared, noise), Detail { top: 2, depth: 2 })
-  (_, some(checks)) = report.cut_text("CHECKS\n") else panic("every report has checks")
-  trimmed_lines(checks)
-}
-
-test "each profile gets its own verdict, whatever the noise threshold" {
-  sound = run_of(["main 1 100", "main load 1 900"])
-  bad = edited(sound, functions => { functions[0].times.cumulative += 50 * ms })
-  gap = "main (job.py:1): 50.000 ms of its time is in no function's record"
-  noise = each(0, 1000 * ms)
-  expect checks_of(bad, sound, noise)
-    == ["before: WARNING: its times don't add up", gap, "after: its times add up"]
-  expect checks_of(sound, bad, noise)
-    == ["before: its times add up", "after: WARNING: its times don't add up", gap]
-}
-
-test "each kind of gap is put in words, and those that don't fit are counted" {
-  sound = run_of(["main a 1 100", "main b 1 100", "main c 3 100"])
-  expect checks_of(sound, edited(sound, functions => { functions[3].calls = 1 }))[2..]
-    == ["c (job.py:1): its callers made 2 calls more than it got"]
-
-  bad = edited(sound, functions => {
-    functions[1].times.own -= 20 * ms
-    functions[2].times.cumulative -= 30 * ms
-    functions[3].calls = 1
-  })
-
-  expect checks_of(sound, bad)[2..] == [
-    "b (job.py:1): it took 30.000 ms less than its parts add up to",
-    "a (job.py:1): its own time is 20.000 ms off from its callers' records",
-    "1 more (see --top)",
-  ]
-}
-
-test "a profile without callers says what it can't show" {
-  sound = run_of(["main a 1 100"])
-  expect checks_of(without_callers(sound), sound) == [
-    "before: its times add up",
-    "it records no callers, so it shows no recursions or callers' shares",
-    "after: its times add up",
-  ]
-}
+// Any input at all
 
 test "a name can't drive the terminal" {
   expect not report_of(["f 1 0"], ["\u{1b}[2J 1 100"]).has(0x1b)
