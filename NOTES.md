@@ -86,15 +86,34 @@ There are none.
     among namesakes and took longer than the noise.
   - In a recursion that's a speedup or is past `--top`, a member is listed if it slowed by more than the noise,
     and either fewer than `--top` slowdowns are shown or it grew by more than the last. A tie isn't enough.
+- The brief form's "not ranked" line is left out with `--mine`, or if an entry names a function that slowed as
+  much, or if there are entries and all are at least as large.
 
 ### `--mine`
 - A path is compared with a profile's as it's spelled, so `./job.py` isn't `job.py`. Either kind of slash
   ends a folder's name. An empty path selects nothing, and neither does `~`, which is the file that a
   profile gives built-ins. Every path that selects nothing is named.
-- The lines that suggest a script follow the report, with the earlier run's first, and name each path once.
+- If what's charged to none changed by more than the noise, a line suggests each file that isn't the user's and
+  whose `<module>` spans either run, to within 0.5% or 1 ms. Paths that begin with `<` are skipped. The lines
+  follow the report, with the earlier run's first, and name each path once.
+- Entries and parts are shown if they changed by more than the noise, with the increases first. A part's counts
+  are of its owner's own calls to that outside function.
 - `--top` counts a list's increases and decreases together. Labels that tie are ordered byte by byte, and a
   function's own time has the label "its own time". A part counts as changed if its time did, whatever its
   calls did.
+- Shared time is divided like this. Outside functions that recurse together, counting both runs' calls, share as
+  one, and where callers were timed, an outside function's own time is exact and isn't shared.
+  - What both runs spent is divided once, by the callers' number of calls. No caller gets more than the shorter
+    of its two waits for that function's callees.
+  - What one run spent beyond that, or doesn't fit in those waits, is divided in that run, also by calls and
+    within the waits. It goes first to callers that only that run has, then to those that waited longer in it,
+    and then to the rest.
+  - If only one run has to share a function's time, as when a callback or a caller is new, the other's charges
+    stay exact, and the callers keep what they had there.
+  - Calls made with none of the user's functions running are taken to wait no longer than the longest of those
+    leaves of the run. If that spans the run, to within 0.5% or 1 ms, they get nothing beyond what they have in a
+    run that didn't have to share.
+  - Where callers weren't timed and their counts changed, each run is divided by its own calls.
 - `[estimated]` goes on everything that could have had a share of some time in either run, even if it got
   none, and on each line that sums such a figure, apart from "in all". If no time was shared, nothing is marked.
 - Time that a profile lost inside outside code is still charged to the call that it was lost in, if that

@@ -169,9 +169,9 @@ fn below(run: Profile, start: Size) -> Set<Size> {
   found
 }
 
-// A slow model of which parts may have a share, from "Estimated shares" in README.md: those that
-// reach an outside function which leads back to the user's code, is reached in several ways, and
-// calls further outside code.
+// A slow model of which parts may have a share, from README.md's account of `[estimated]`: those
+// that reach an outside function which leads back to the user's code, is reached in several ways,
+// and calls further outside code.
 fn sharers(run: Profile) -> Set<Text> {
   var ways = List.filled(run.functions.size, Set<Text>())
   for position, function in run.functions {

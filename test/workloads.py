@@ -153,6 +153,7 @@ expect_in(report("before.prof", "after.prof"), "+0.000 s difference", "1. __init
 samples = os.path.join(os.path.dirname(os.path.abspath(__file__)), "..", "samples", "record.py")
 subprocess.run([sys.executable, samples, "."], check=True)
 expect_in(report("yesterday.prof", "today.prof", "--noise", "0s"), "look_up_rate (job.py:20, was line 18)", "calls 200 -> 800")
+expect_in(report("yesterday.prof", "today.prof", "--brief"), "checksum (job.py:3, was line 1)", "everything else")
 expect_in(
     report("quiet.prof", "logged.prof", "--mine", "job.py"),
     "YOUR CODE", "1. summarize (job.py:9)", "made up of:", "info (", "calls 0 -> 10,000",
