@@ -16,7 +16,7 @@ fn Rivals.new(family: Family) -> Rivals {
   }
 }
 
-// How close the nearest rival's time is to one of a pair's, beside how close those two are.
+// Whether some rival's time is closer to one of a pair's two times than they are to each other.
 type Closeness = closer | as_close | further
 
 fn Rivals.closeness(self, pair: Pair) -> Closeness {

@@ -61,7 +61,7 @@ fn Routes.new(run: Run, my_files: Set<Text>, stage_of_match: [u32]) -> Routes {
     stage_of_match,
   }
 
-  // A cycle comes after all those that call it, so their roles are settled by then.
+  // A cycle comes after all those that call it, so their roles are known by then.
   stages: List<(Size, Size)> = List.filled_by(cycles.count, cycle => {
     (stage_of_match[run.match_of[cycles.members(cycle)[0]]], cycle)
   })
