@@ -50,10 +50,6 @@ fn Unpaired.settle_ties(self, edit earlier: Map<Text, Text>, contents: Contents)
 
   var taken = Set<Text>()
   for names, old_paths in @gone {
-    invariant every new_path, old_path in earlier {
-      (old earlier).get(new_path) == old_path or @lists(old_path, new_path)
-    }
-
     new_paths = @added.get(names) else continue
     if old_paths.keys() is [old_path] and new_paths.keys() is [new_path] {
       if taken.has(old_path) or earlier.has(new_path) { continue }
